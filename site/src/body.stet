@@ -1,0 +1,92 @@
+// A body is some balls of equal weight, and the links that hold them in shape.
+import ./ball { Ball, Microns, gravity_per_tick, tick_seconds }
+import ./vector { Vector }
+
+// A link keeps two balls from `shortest` to `longest` apart. `stiffness` is the share of an error
+// that it mends in one tick.
+pub data Link { first: Size, second: Size, shortest: F64, longest: F64, stiffness: F64 }
+
+// A change to one ball's step, which comes from outside its body.
+pub data Push { ball: Size, nudge: Microns }
+
+pub fn Push.new(ball: Size, change_of_velocity: Vector) -> Push {
+  Push { ball, nudge: Microns.from(change_of_velocity * tick_seconds) }
+}
+
+pub type Body {
+  pub readonly balls: List<Ball>,
+  links: List<Link>,
+  pub readonly ball_kilograms: F64,
+}
+
+pub fn Body.new(take balls: List<Ball>, take links: List<Link>, kilograms: F64) -> Body {
+  ball_kilograms = kilograms / F64(balls.size)
+  Body { balls, links, ball_kilograms }
+}
+
+pub fn Body.center(self) -> Vector {
+  var total = Vector {}
+  for ball in @balls { total += ball.place() }
+  total / F64(@balls.size)
+}
+
+pub fn Body.velocity(self) -> Vector {
+  var total = Vector {}
+  for ball in @balls { total += ball.velocity() }
+  total / F64(@balls.size)
+}
+
+// These are the height and the upward speed of the center of mass, times the number of balls.
+spec fn height(balls: [Ball]) -> Int { balls.sum(ball => ball.at.z) }
+spec fn climb(balls: [Ball]) -> Int { balls.sum(ball => ball.step.z) }
+
+// Whether a tick that took a body from `before` to `after` was exactly a tick of free fall.
+pub spec fn fell_freely(before: Body, after: Body) -> Bool {
+  climb(after.balls) == climb(before.balls) - gravity_per_tick * before.balls.size
+    and height(after.balls) == height(before.balls) + climb(after.balls)
+}
+
+// Moves the body on by one tick.
+pub fn Body.advance(edit self, pushes: [Push]) {
+  // However its links pull, a body can't hold itself up.
+  claim if pushes.is_empty() { fell_freely(old self, self) }
+
+  for push in pushes { @balls[push.ball].step.add(push.nudge) }
+  apply_gravity(edit @balls)
+  for link in @links { link.tighten(edit @balls) }
+  move(edit @balls)
+}
+
+fn apply_gravity(edit balls: List<Ball>) {
+  claim climb(balls) == climb(old balls) - gravity_per_tick * (old balls).size
+  claim height(balls) == height(old balls)
+
+  for edit ball in balls { ball.step.z -= gravity_per_tick }
+}
+
+fn Link.tighten(self, edit balls: List<Ball>) {
+  claim climb(balls) == climb(old balls) and height(balls) == height(old balls)
+
+  nudge = @pull(balls[@first], balls[@second])
+  balls[@first].step.add(nudge)
+  balls[@second].step.subtract(nudge)
+}
+
+fn move(edit balls: List<Ball>) {
+  claim climb(balls) == climb(old balls) and height(balls) == height(old balls) + climb(balls)
+
+  for edit ball in balls { ball.at.add(ball.step) }
+}
+
+// The share of their difference in speed that two linked balls lose in each tick, so that a
+// swinging limb comes to rest.
+const link_friction = 0.004
+
+// What the link adds to its first ball's step, and takes from its second's.
+fn Link.pull(self, first: Ball, second: Ball) -> Microns {
+  apart = second.next_place() - first.next_place()
+  length = max(apart.length(), 1e-6)
+  stretch = length - length.clamp(@shortest, @longest)
+  slip = second.step.meters() - first.step.meters()
+  Microns.from(apart * (stretch / length * @stiffness / 2.0) + slip * link_friction)
+}

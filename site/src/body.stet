@@ -3,7 +3,7 @@ import ./ball { Ball, Microns, gravity_per_tick, tick_seconds }
 import ./vector { Vector }
 
 // A link keeps two balls from `shortest` to `longest` apart. `stiffness` is the share of an error
-// that it mends in one tick.
+// that it mends at a time.
 pub data Link { first: Size, second: Size, shortest: F64, longest: F64, stiffness: F64 }
 
 // A change to one ball's step, which comes from outside its body.
@@ -49,11 +49,14 @@ pub spec fn fell_freely(before: Body, after: Body) -> Bool {
 // Moves the body on by one tick.
 pub fn Body.advance(edit self, pushes: [Push]) {
   // However its links pull, a body can't hold itself up.
-  claim if pushes.is_empty() { fell_freely(old self, self) }
+  claim if every push in pushes { push.nudge.z == 0 } { fell_freely(old self, self) }
 
   for push in pushes { @balls[push.ball].step.add(push.nudge) }
   apply_gravity(edit @balls)
+
+  // A pass in one direction alone feeds energy into a stiff body, until it shakes itself apart.
   for link in @links { link.tighten(edit @balls) }
+  for link in reverse @links { link.tighten(edit @balls) }
   move(edit @balls)
 }
 
@@ -78,9 +81,9 @@ fn move(edit balls: List<Ball>) {
   for edit ball in balls { ball.at.add(ball.step) }
 }
 
-// The share of their difference in speed that two linked balls lose in each tick, so that a
+// The share of their difference in speed that two linked balls lose at each pull, so that a
 // swinging limb comes to rest.
-const link_friction = 0.004
+const link_friction = 0.002
 
 // What the link adds to its first ball's step, and takes from its second's.
 fn Link.pull(self, first: Ball, second: Ball) -> Microns {

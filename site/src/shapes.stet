@@ -1,0 +1,165 @@
+// The three things that can be tossed in, as balls and links. Each is laid out lying flat, with its
+// length along x.
+import ./ball { Ball }
+import ./body { Body, Link }
+import ./vector { Vector }
+
+pub table Kind | label: Str     | kilograms: F64 {
+  surfer       | "Surfer"       | 65.0
+  mattress     | "Air mattress" | 12.0
+  sofa         | "Sofa"         | 80.0
+}
+
+// The surfer's balls, in order, for someone who lies face up.
+pub table Joint  | along: F64 | across: F64 | radius: F64 {
+  head           | 0.8        | 0.0         | 0.15
+  neck           | 0.56       | 0.0         | 0.11
+  left_shoulder  | 0.52       | -0.2        | 0.11
+  right_shoulder | 0.52       | 0.2         | 0.11
+  left_ribs      | 0.27       | -0.12       | 0.12
+  right_ribs     | 0.27       | 0.12        | 0.12
+  left_hip       | 0.02       | -0.12       | 0.12
+  right_hip      | 0.02       | 0.12        | 0.12
+  left_elbow     | 0.58       | -0.52       | 0.09
+  right_elbow    | 0.58       | 0.52        | 0.09
+  left_hand      | 0.78       | -0.76       | 0.09
+  right_hand     | 0.78       | 0.76        | 0.09
+  left_thigh     | -0.21      | -0.17       | 0.1
+  right_thigh    | -0.21      | 0.17        | 0.1
+  left_knee      | -0.44      | -0.22       | 0.1
+  right_knee     | -0.44      | 0.22        | 0.1
+  left_foot      | -0.88      | -0.32       | 0.1
+  right_foot     | -0.88      | 0.32        | 0.1
+}
+
+// The mattress is a grid of balls, and so is the sofa's seat. Both are listed a row at a time.
+pub const mattress_rows = 8
+pub const mattress_columns = 5
+pub const sofa_rows = 6
+pub const sofa_columns = 3
+
+// Makes a body whose origin is at `place`, turned by `angle` about the vertical.
+pub fn build(kind: Kind, place: Vector, angle: F64 = 0.0, velocity: Vector = Vector {}) -> Body {
+  shape = match kind {
+    :surfer => surfer()
+    :mattress => mattress()
+    :sofa => sofa()
+  }
+
+  balls = shape.balls.map(ball => Ball(place + ball.place().turned(angle), velocity, ball.radius))
+  Body(balls, shape.links, kind.kilograms)
+}
+
+type Shape { balls: List<Ball> = [], links: List<Link> = [] }
+
+fn Shape.add_ball(edit self, place: Vector, radius: F64) {
+  @balls.push(Ball(place, Vector {}, radius))
+}
+
+fn Shape.gap(self, first: Size, second: Size) -> F64 {
+  @balls[first].place().distance_to(@balls[second].place())
+}
+
+// Links two balls at their present distance. `slack` is the share of that by which they may close.
+fn Shape.link(edit self, first: Size, second: Size, stiffness: F64, slack: F64 = 0.0) {
+  gap = @gap(first, second)
+  @links.push(Link { first, second, shortest: gap * (1.0 - slack), longest: gap, stiffness })
+}
+
+fn Shape.join(edit self, first: Joint, second: Joint, stiffness: F64, slack: F64 = 0.0) {
+  @link(Int(first), Int(second), stiffness, slack: slack)
+}
+
+const torso: List<Joint> = [
+  :neck, :left_shoulder, :right_shoulder, :left_ribs, :right_ribs, :left_hip, :right_hip,
+]
+
+const bones: List<(Joint, Joint)> = [
+  (:head, :neck),
+  (:left_shoulder, :left_elbow), (:left_elbow, :left_hand),
+  (:right_shoulder, :right_elbow), (:right_elbow, :right_hand),
+  (:left_hip, :left_thigh), (:left_thigh, :left_knee), (:left_hip, :left_knee),
+  (:right_hip, :right_thigh), (:right_thigh, :right_knee), (:right_hip, :right_knee),
+  (:left_knee, :left_foot), (:right_knee, :right_foot),
+]
+
+// These keep a joint from folding flat, and each gives its slack.
+const tendons: List<(Joint, Joint, F64)> = [
+  (:head, :left_shoulder, 0.1), (:head, :right_shoulder, 0.1), (:head, :left_ribs, 0.04),
+  (:head, :right_ribs, 0.04),
+  (:left_shoulder, :left_hand, 0.4), (:right_shoulder, :right_hand, 0.4),
+  (:left_hip, :left_foot, 0.25), (:right_hip, :right_foot, 0.25),
+  (:left_shoulder, :left_knee, 0.12), (:right_shoulder, :right_knee, 0.12),
+  (:left_knee, :right_knee, 0.5),
+]
+
+// These are too weak to hold a limb up, but they spread the surfer out again after a tumble.
+const muscles: List<(Joint, Joint)> = [
+  (:left_hand, :left_hip), (:right_hand, :right_hip), (:left_hand, :right_hand),
+  (:left_elbow, :right_elbow), (:left_foot, :right_foot), (:left_foot, :neck), (:right_foot, :neck),
+]
+
+fn surfer() -> Shape {
+  var shape = Shape {}
+  for joint in Joint.all {
+    shape.add_ball(Vector { x: joint.along, y: joint.across }, joint.radius)
+  }
+
+  for i, joint in torso {
+    for other in torso[..i] { shape.join(joint, other, 0.8) }
+  }
+
+  for (first, second) in bones { shape.join(first, second, 1.0) }
+  for (first, second, slack) in tendons { shape.join(first, second, 0.3, slack: slack) }
+  for (first, second) in muscles { shape.join(first, second, 0.001) }
+  shape
+}
+
+fn Shape.add_grid(edit self, rows: Int, columns: Int, spacing: F64, radius: F64) {
+  for row in 0..rows {
+    for column in 0..columns {
+      x = F64(row) - F64(rows - 1) / 2.0
+      y = F64(column) - F64(columns - 1) / 2.0
+      @add_ball(Vector { x, y } * spacing, radius)
+    }
+  }
+}
+
+// Links between neighbors keep it from stretching, and longer ones let it sag but not fold.
+fn mattress() -> Shape {
+  var shape = Shape {}
+  shape.add_grid(mattress_rows, mattress_columns, 0.25, 0.14)
+  for first in 0..shape.balls.size {
+    for second in 0..first {
+      gap = shape.gap(first, second)
+      if gap < 0.4 { shape.link(first, second, 0.8) }
+      if gap.is_near(0.75, 0.01) { shape.link(first, second, 0.5) }
+    }
+  }
+
+  shape
+}
+
+// The sofa's balls that every other one is braced to: the seat's corners and the top of the back.
+pub const sofa_anchors: List<Size> = [0, 2, 15, 17, 19, 29]
+
+fn sofa() -> Shape {
+  var shape = Shape {}
+  shape.add_grid(sofa_rows, sofa_columns, 0.32, 0.2)
+  for row in 0..sofa_rows {
+    x = (F64(row) - 2.5) * 0.32
+    for z in [0.28, 0.52] { shape.add_ball(Vector { x, y: 0.38, z }, 0.17) }
+  }
+
+  for x in [-0.92, 0.92] {
+    for y in [-0.28, 0.04] { shape.add_ball(Vector { x, y, z: 0.26 }, 0.15) }
+  }
+
+  for i, anchor in sofa_anchors {
+    for other in 0..shape.balls.size {
+      if not sofa_anchors[..=i].has(other) { shape.link(anchor, other, 0.9) }
+    }
+  }
+
+  shape
+}

@@ -1,0 +1,75 @@
+// One member of the audience: their build, their stance and their two arms.
+import ./ball { tick_seconds }
+import ./vector { Vector, stageward }
+
+pub table Side | sign: F64 {
+  left         | 1.0
+  right        | -1.0
+}
+
+pub data Arm {
+  palm: Vector = Vector {},
+  velocity: Vector = Vector {},
+  energy: F64 = 1.0,  // From 1 for a fresh arm to 0 for a spent one.
+  load: F64 = 0.0,    // The weight on the palm, in newtons.
+}
+
+pub data Person {
+  height: F64,
+  feet: Vector,
+  facing: Vector = stageward,
+  crouch: F64 = 0.0,     // How far the shoulders are below their standing height.
+  is_here: Bool = true,  // Someone who has left keeps their number, so that they can come back.
+  arms: [Arm; 2] = [Arm {}, Arm {}],
+}
+
+pub fn Person.new(height: F64, feet: Vector) -> Person {
+  var person = Person { height, feet }
+  for side in Side.all { person.arms[Int(side)].palm = person.hanging_palm(side) }
+  person
+}
+
+pub fn Person.arm(self, side: Side) -> read Arm { @arms[Int(side)] }
+pub fn Person.reach(self) -> F64 { @height * 0.46 }
+pub fn Person.leftward(self) -> Vector { Vector { x: -@facing.y, y: @facing.x } }
+
+// The point between the shoulders.
+pub fn Person.collar(self) -> Vector { @feet + Vector { z: @height * 0.8 - @crouch } }
+
+pub fn Person.shoulder(self, side: Side) -> Vector {
+  @collar() + @leftward() * (side.sign * @height * 0.1)
+}
+
+pub fn Person.can_reach(self, side: Side, place: Vector) -> Bool {
+  @is_here and @shoulder(side).distance_to(place) <= @reach()
+}
+
+pub fn Person.hanging_palm(self, side: Side) -> Vector {
+  @shoulder(side) + (@facing * 0.25 + @leftward() * (side.sign * 0.1)).at_height(-0.85) * @reach()
+}
+
+// Moves a palm straight at a spot, fast enough to catch one that's falling.
+pub fn Person.reach_for(edit self, side: Side, spot: Vector) {
+  palm = @arm(side).palm
+  @put_palm(side, palm + (spot - palm).limited_to(9.0 * tick_seconds))
+  @arms[Int(side)].velocity = Vector {}
+}
+
+// Every move of a palm goes through here, so no arm is ever stretched.
+fn Person.put_palm(edit self, side: Side, place: Vector) {
+  shoulder = @shoulder(side)
+  @arms[Int(side)].palm = shoulder + (place - shoulder).limited_to(@reach())
+}
+
+test "someone 1.7 m tall can reach 2.14 m straight up, and less to one side" {
+  person = Person(1.7, Vector {})
+  expect person.can_reach(:left, Vector { y: 0.17, z: 2.14 })
+  expect not person.can_reach(:left, Vector { y: 0.17, z: 2.15 })
+  expect not person.can_reach(:right, Vector { y: 0.17, z: 2.14 })
+}
+
+test "a palm that reaches for something too far away stops at arm's length" {
+  var person = Person(1.7, Vector {})
+  for _ in 0..500 { person.reach_for(:left, Vector { y: 0.17, z: 5.0 }) }
+  expect person.arm(:left).palm.z.is_near(2.142, 0.001)
+}

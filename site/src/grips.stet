@@ -25,6 +25,14 @@ pub fn is_in_reach(hand: Hand, spot: Spot, people: [Person], things: Things) -> 
   person.can_reach(hand.side, ball.underside())
 }
 
+pub fn Grips.holder_of(self, spot: Spot) -> Hand? {
+  for hand, taken in @spots {
+    if taken == spot { return hand }
+  }
+
+  none
+}
+
 // Gives the spot to the hand, if both are free and the hand can reach it.
 pub fn Grips.grab(edit self, hand: Hand, spot: Spot, people: [Person], things: Things) -> Bool {
   spec are_free = every other, taken in old @spots { other != hand and taken != spot }
@@ -35,7 +43,7 @@ pub fn Grips.grab(edit self, hand: Hand, spot: Spot, people: [Person], things: T
   }
 
   if @spots.has(hand) or not is_in_reach(hand, spot, people, things) { return false }
-  if @spots.any((_, taken) => taken == spot) { return false }
+  if @holder_of(spot) is not none { return false }
   @spots[hand] = spot
   true
 }

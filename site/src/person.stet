@@ -10,8 +10,8 @@ pub table Side | sign: F64 {
 pub data Arm {
   palm: Vector = Vector {},
   velocity: Vector = Vector {},
-  energy: F64 = 1.0,  // From 1 for a fresh arm to 0 for a spent one.
-  load: F64 = 0.0,    // The weight on the palm, in newtons.
+  energy: F64 = 1.0,          // From 1 for a fresh arm to 0 for a spent one.
+  force: Vector = Vector {},  // How it pushes on its spot, in newtons.
 }
 
 pub data Person {
@@ -46,6 +46,19 @@ pub fn Person.can_reach(self, side: Side, place: Vector) -> Bool {
 
 pub fn Person.hanging_palm(self, side: Side) -> Vector {
   @shoulder(side) + (@facing * 0.25 + @leftward() * (side.sign * 0.1)).at_height(-0.85) * @reach()
+}
+
+// Whether a palm has arrived at a spot, and can bear weight there.
+pub fn Person.touches(self, side: Side, spot: Vector) -> Bool {
+  @can_reach(side, spot) and @arm(side).palm.distance_to(spot) <= 0.06
+}
+
+// Lets a free palm follow `aim` for one tick, on a spring that overshoots a little.
+pub fn Person.swing(edit self, side: Side, aim: Vector) {
+  Arm { palm, velocity, .. } = @arm(side)
+  next = velocity + ((aim - palm) * 110.0 - velocity * 11.0) * tick_seconds
+  @put_palm(side, palm + next * tick_seconds)
+  @arms[Int(side)].velocity = next
 }
 
 // Moves a palm straight at a spot, fast enough to catch one that's falling.

@@ -1,0 +1,76 @@
+// Which spots people would like. This only makes offers, and grips.stet decides.
+import ./ball { Ball }
+import ./effort
+import ./grips { Grips, Hand, Spot }
+import ./person { Person, Side }
+import ./thing { Things }
+import ./vector { Vector }
+
+pub data Offer { hand: Hand, spot: Spot, awkwardness: F64 }
+
+// Each pairing of a rested, empty hand with a spot that needs one, with the easiest first.
+pub fn offers(people: [Person], grips: Grips, things: Things) -> List<Offer> {
+  covered = Set.of(covered_spots(people, grips))
+  var found = List<Offer>()
+  for id, thing in things {
+    hands = hands_near(thing.body.center(), people, grips)
+    for i, ball in thing.body.balls {
+      spot = Spot { thing: id, ball: i }
+      if covered.has(spot) or is_sheltered(ball, things) { continue }
+      place = ball.underside()
+      for hand in hands {
+        if awkwardness(people[hand.person], hand.side, place) is some(awkwardness) {
+          found.push(Offer { hand, spot, awkwardness })
+        }
+      }
+    }
+  }
+
+  found.sort_by(offer => offer.awkwardness)
+  found
+}
+
+// The spots whose holders don't need relief yet.
+fn covered_spots(people: [Person], grips: Grips) -> List<Spot> {
+  grips.spots.filter((hand, _) => not is_tired(hand, people)).values()
+}
+
+pub fn is_tired(hand: Hand, people: [Person]) -> Bool {
+  people[hand.person].arm(hand.side).energy < effort.tired
+}
+
+fn hands_near(center: Vector, people: [Person], grips: Grips) -> List<Hand> {
+  var hands = List<Hand>()
+  for i, person in people {
+    if (person.feet - center).flat().length() > 1.8 { continue }
+    for side in Side.all {
+      hand = Hand { person: i, side }
+      if person.arm(side).energy > effort.fresh and not grips.spots.has(hand) { hands.push(hand) }
+    }
+  }
+
+  hands
+}
+
+// Whether another ball is in the way, as a mattress is for whoever lies on it.
+fn is_sheltered(ball: Ball, things: Things) -> Bool {
+  place = ball.place()
+  things.any((_, thing) => thing.body.balls.any(other => {
+    other.at.z < ball.at.z - 150_000
+      and (other.place() - place).flat().length() < other.radius + 0.06
+  }))
+}
+
+// People like a spot that's still coming toward them, and use their fresher arm. It's none for one
+// that they wouldn't try for.
+fn awkwardness(person: Person, side: Side, place: Vector) -> F64? {
+  if not person.can_reach(side, place) or place.z < person.height * 0.62 { return none }
+  offset = (place - person.shoulder(side)).flat() / person.reach()
+  if offset.x > 0.25 or offset.length() > 0.7 { return none }
+  (offset - Vector { x: -0.3 }).length() - person.arm(side).energy
+}
+
+// Whether a hand has pushed its spot as far as it comfortably can.
+pub fn has_passed_on(person: Person, side: Side, place: Vector) -> Bool {
+  place.x - person.shoulder(side).x > person.reach() * 0.6
+}

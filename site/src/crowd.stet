@@ -1,0 +1,102 @@
+// The audience, and what its hands are doing.
+import ./ball { tick_seconds }
+import ./body { Body, Push }
+import ./choosing
+import ./effort
+import ./grips { Grips, Hand, Spot, is_in_reach }
+import ./person { Person, Side }
+import ./thing { Things }
+import ./vector { Vector }
+
+// People make up their minds 60 times a second.
+const ticks_per_thought = 4
+
+pub type Crowd { pub readonly people: List<Person>, pub readonly grips: Grips, ticks: Int }
+
+pub fn Crowd.new(take people: List<Person>) -> Crowd { Crowd { people, grips: Grips(), ticks: 0 } }
+
+// Whether a hand that has chosen a spot of this body is really there, under it.
+pub fn Crowd.is_holding(self, hand: Hand, spot: Spot, body: Body) -> Bool {
+  @people[hand.person].touches(hand.side, body.balls[spot.ball].underside())
+}
+
+pub spec fn Crowd.has_a_hand_on(self, id: Int, body: Body) -> Bool {
+  any hand, spot in @grips.spots { spot.thing == id and @is_holding(hand, spot, body) }
+}
+
+// The pushes that the crowd gives one thing in this tick.
+pub fn Crowd.pushes_on(self, id: Int, body: Body) -> List<Push> {
+  claim result.is_empty() or @has_a_hand_on(id, body)
+
+  var pushes = List<Push>()
+  for hand, spot in @grips.spots {
+    if spot.thing == id and @is_holding(hand, spot, body) {
+      force = @people[hand.person].arm(hand.side).force
+      pushes.push(Push(spot.ball, force * (tick_seconds / body.ball_kilograms)))
+    }
+  }
+
+  pushes
+}
+
+pub fn Crowd.tick(edit self, things: Things) {
+  claim every hand, spot in @grips.spots { is_in_reach(hand, spot, @people, things) }
+
+  @grips.drop_unreachable(@people, things)
+  if @ticks % ticks_per_thought == 0 {
+    @pass_on(things)
+    @take_spots(things)
+  }
+
+  @move_arms(things)
+  @ticks += 1
+}
+
+fn Crowd.pass_on(edit self, things: Things) {
+  for hand, spot in copy @grips.spots {
+    place = things[spot.thing].body.balls[spot.ball].underside()
+    if choosing.has_passed_on(@people[hand.person], hand.side, place) { @grips.let_go(hand) }
+  }
+}
+
+fn Crowd.take_spots(edit self, things: Things) {
+  for offer in choosing.offers(@people, @grips, things) {
+    if @grips.spots.has(offer.hand) { continue }
+
+    // A tired arm only lets go once a fresh one is there to take its place.
+    if @grips.holder_of(offer.spot) is some(holder) and choosing.is_tired(holder, @people) {
+      @grips.let_go(holder)
+    }
+
+    _ = @grips.grab(offer.hand, offer.spot, @people, things)
+  }
+}
+
+fn Crowd.move_arms(edit self, things: Things) {
+  for i, edit person in @people {
+    for side in Side.all {
+      match @grips.spots.get(Hand { person: i, side }) {
+        some(spot) => work(edit person, side, things[spot.thing].body, spot.ball)
+        none => rest(edit person, side)
+      }
+    }
+  }
+}
+
+fn work(edit person: Person, side: Side, body: Body, index: Size) {
+  ball = body.balls[index]
+  person.reach_for(side, ball.underside())
+  person.arms[Int(side)].force = if person.touches(side, ball.underside()) {
+    effort.force_on(ball, body.ball_kilograms, person, side)
+  } else {
+    Vector {}
+  }
+
+  effort.tire(edit person.arms[Int(side)], true)
+}
+
+fn rest(edit person: Person, side: Side) {
+  person.swing(side, person.hanging_palm(side))
+  person.arms[Int(side)].force = Vector {}
+  effort.tire(edit person.arms[Int(side)], false)
+}

@@ -1,0 +1,87 @@
+import ./helpers { center, dropped_on, run }
+import ./shapes { Kind }
+import ./show { Show }
+import ./turnout
+
+test "a full crowd carries each thing over its heads, at a walking pace, to the stage" {
+  var show = dropped_on(turnout.audience(each(1, 2, 3)), each(Kind.all), 2.0)
+  run(edit show, 1.0)
+  for _ in 0..10 {
+    before = center(show)
+    run(edit show, 1.0)
+    expect center(show).z > 1.9
+    expect 0.5 < center(show).x - before.x < 1.0
+  }
+
+  run(edit show, 7.0)
+  expect center(show).x > 12.4 and center(show).z > 1.3
+}
+
+// How high the surfer is on reaching `x`.
+fn height_at(edit show: Show, x: F64) -> F64 {
+  while center(show).x < x and show.seconds() < 30.0 { show.tick() }
+  expect center(show).x >= x
+  center(show).z
+}
+
+test "a surfer dips over short people, and comes back up after them" {
+  people = turnout.audience(1).map(person => {
+    Person(if 4.5 < person.feet.x < 7.5 { 1.35 } else { 1.75 }, person.feet)
+  })
+
+  var show = dropped_on(people, :surfer, 1.5)
+  (before, over, after) =
+    (height_at(edit show, 3.0), height_at(edit show, 6.0), height_at(edit show, 10.0))
+  expect before - over > 0.35 and after - over > 0.35
+}
+
+test "a thin patch lowers a surfer to the floor, more gently than a fall" {
+  people = turnout.audience(1).filter(person => person.feet.x < 4.0 or person.feet.x > 8.0)
+  var show = dropped_on(people, :surfer, 2.0)
+  run(edit show, 1.5)
+  var fastest = 0.0
+  while center(show).z > 0.3 and show.seconds() < 30.0 {
+    show.tick()
+    fastest = max(fastest, -show.things[0].body.velocity().z)
+  }
+
+  // A fall from the hands would land at 6 m/s.
+  expect center(show).z <= 0.3 and fastest < 3.0
+}
+
+test "the hands under a thing bear its whole weight between them" {
+  kind = each(Kind.all)
+  var show = dropped_on(turnout.audience(1), kind, 2.0)
+  run(edit show, 2.0)
+  var total = 0.0
+  for _ in 0..1000 {
+    show.tick()
+    for person in show.crowd.people { total += person.arms[0].force.z + person.arms[1].force.z }
+  }
+
+  expect (total / 1000.0 / 9.8).is_near(kind.kilograms, kind.kilograms * 0.02)
+}
+
+test "under a sofa that stays where it is, tired arms give way to fresh ones" {
+  things = fixed_at_hand_height(:sofa)
+  var crowd = Crowd(turnout.audience(1)), reliefs = 0
+  for _ in 0..2400 {
+    before = crowd.grips
+    crowd.tick(things)
+    for hand, spot in before.spots {
+      if crowd.grips.holder_of(spot) is some(next) and next != hand {
+        expect crowd.people[hand.person].arm(hand.side).energy < 0.36
+        expect crowd.people[next.person].arm(next.side).energy > 0.64
+        reliefs += 1
+      }
+    }
+  }
+
+  expect reliefs >= 5
+}
+
+fn fixed_at_hand_height(kind: Kind) -> Things {
+  var show = Show([])
+  show.add(kind, shapes.build(kind, Vector { x: 5.0, y: 3.0, z: 2.05 }))
+  show.things
+}

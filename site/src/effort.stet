@@ -1,0 +1,52 @@
+// How hard an arm pushes on the spot that it holds, and how that tires it.
+import ./ball { Ball, tick_seconds }
+import ./hall
+import ./person { Arm, Person, Side }
+import ./vector { Vector }
+
+// How fast the crowd tries to pass things toward the stage, in m/s.
+pub const passing_speed = 0.8
+
+// An arm with less energy than this gives way to one that has more than `fresh`.
+pub const tired = 0.35
+pub const fresh = 0.65
+
+const stiffness = 620.0      // Newtons for each meter that the arm is bent.
+const damping = 75.0         // Newtons for each m/s at which the spot comes down.
+const full_strength = 230.0  // The most that a fresh arm can lift, in newtons.
+
+// Even a spent arm does a little, which is why a thin patch lowers a surfer and doesn't drop them.
+fn strength(person: Person, side: Side) -> F64 {
+  full_strength * (person.height / 1.7) * (0.15 + 0.85 * person.arm(side).energy)
+}
+
+// The arm is a spring that tries to straighten. A short person's is straight sooner, so a body
+// dips as it crosses them.
+pub fn force_on(ball: Ball, kilograms: F64, person: Person, side: Side) -> Vector {
+  (spot, velocity) = (ball.underside(), ball.velocity())
+  bend = straight_arm_height(person, side, spot) - spot.z
+
+  // Without this, the arm would overshoot in one tick on a ball as light as the mattress's.
+  gentleness = 1.0 / (1.0 + damping * tick_seconds / kilograms)
+  lift = ((stiffness * bend - damping * velocity.z) * gentleness).clamp(0.0, strength(person, side))
+  shove = (passing_velocity(spot) - velocity.flat()) * (damping * 0.5 * gentleness)
+  shove.limited_to(0.6 * lift).at_height(lift)
+}
+
+// How high the palm would be if the arm were all but straight, and still under the spot.
+fn straight_arm_height(person: Person, side: Side, spot: Vector) -> F64 {
+  shoulder = person.shoulder(side)
+  out = (spot - shoulder).flat().length() * 0.6
+  shoulder.z + max(person.reach() * person.reach() - out * out, 0.0).sqrt() * 0.94
+}
+
+// People near the sides also steer things back in, so that they don't go over the edge.
+fn passing_velocity(spot: Vector) -> Vector {
+  Vector { x: passing_speed, y: (spot.y.clamp(1.5, hall.width - 1.5) - spot.y) * 0.7 }
+}
+
+// Holding tires an arm, and the more so the heavier the load. It recovers when it has no spot.
+pub fn tire(edit arm: Arm, is_holding: Bool) {
+  change = if is_holding { -(0.03 + 0.55 * arm.force.z / full_strength) } else { 0.16 }
+  arm.energy = (arm.energy + change * tick_seconds).clamp(0.0, 1.0)
+}

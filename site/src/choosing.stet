@@ -1,6 +1,5 @@
 // Which spots people would like. This only makes offers, and grips.stet decides.
 import ./ball { Ball }
-import ./effort
 import ./grips { Grips, Hand, Spot }
 import ./person { Person, Side }
 import ./thing { Things }
@@ -36,7 +35,7 @@ fn covered_spots(people: [Person], grips: Grips) -> List<Spot> {
 }
 
 pub fn is_tired(hand: Hand, people: [Person]) -> Bool {
-  people[hand.person].arm(hand.side).energy < effort.tired
+  people[hand.person].arm(hand.side).is_tired()
 }
 
 fn hands_near(center: Vector, people: [Person], grips: Grips) -> List<Hand> {
@@ -45,7 +44,7 @@ fn hands_near(center: Vector, people: [Person], grips: Grips) -> List<Hand> {
     if (person.feet - center).flat().length() > 1.8 { continue }
     for side in Side.all {
       hand = Hand { person: i, side }
-      if person.arm(side).energy > effort.fresh and not grips.spots.has(hand) { hands.push(hand) }
+      if person.arm(side).is_fresh() and not grips.spots.has(hand) { hands.push(hand) }
     }
   }
 

@@ -7,6 +7,7 @@ import ./grips { Grips, Hand, Spot, is_in_reach }
 import ./person { Person, Side }
 import ./thing { Things }
 import ./vector { Vector }
+import ./watching
 
 // People make up their minds 60 times a second.
 const ticks_per_thought = 4
@@ -42,13 +43,15 @@ pub fn Crowd.pushes_on(self, id: Int, body: Body) -> List<Push> {
 pub fn Crowd.tick(edit self, things: Things) {
   claim every hand, spot in @grips.spots { is_in_reach(hand, spot, @people, things) }
 
+  for edit person in @people { person.follow_intent() }
+  @move_arms(things)
   @grips.drop_unreachable(@people, things)
   if @ticks % ticks_per_thought == 0 {
+    watching.make_up_minds(edit @people, things)
     @pass_on(things)
     @take_spots(things)
   }
 
-  @move_arms(things)
   @ticks += 1
 }
 
@@ -75,9 +78,11 @@ fn Crowd.take_spots(edit self, things: Things) {
 fn Crowd.move_arms(edit self, things: Things) {
   for i, edit person in @people {
     for side in Side.all {
-      match @grips.spots.get(Hand { person: i, side }) {
-        some(spot) => work(edit person, side, things[spot.thing].body, spot.ball)
-        none => rest(edit person, side)
+      spot = @grips.spots.get(Hand { person: i, side })
+      if spot is some(held) and things.get(held.thing) is some(thing) {
+        work(edit person, side, thing.body, held.ball)
+      } else {
+        rest(edit person, side)
       }
     }
   }
@@ -96,7 +101,7 @@ fn work(edit person: Person, side: Side, body: Body, index: Size) {
 }
 
 fn rest(edit person: Person, side: Side) {
-  person.swing(side, person.hanging_palm(side))
+  person.swing(side, person.idle_palm(side))
   person.arms[Int(side)].force = Vector {}
   effort.tire(edit person.arms[Int(side)], false)
 }

@@ -7,10 +7,6 @@ import ./vector { Vector }
 // How fast the crowd tries to pass things toward the stage, in m/s.
 pub const passing_speed = 0.8
 
-// An arm with less energy than this gives way to one that has more than `fresh`.
-pub const tired = 0.35
-pub const fresh = 0.65
-
 const stiffness = 620.0      // Newtons for each meter that the arm is bent.
 const damping = 75.0         // Newtons for each m/s at which the spot comes down.
 const full_strength = 230.0  // The most that a fresh arm can lift, in newtons.

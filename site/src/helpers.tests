@@ -2,7 +2,6 @@ import ./ball { ticks_per_second }
 import ./person { Person }
 import ./shapes { Kind }
 import ./show { Show }
-import ./turnout
 import ./vector { Vector }
 
 pub fn run(edit show: Show, seconds: F64) {

@@ -14,17 +14,32 @@ pub data Arm {
   force: Vector = Vector {},  // How it pushes on its spot, in newtons.
 }
 
+// A tired arm gives way to a fresh one, and then stays down until it's fresh itself.
+pub fn Arm.is_tired(self) -> Bool { @energy < 0.35 }
+pub fn Arm.is_fresh(self) -> Bool { @energy > 0.65 }
+
+// What someone means to do. It's decided now and then, and their body follows it smoothly.
+pub data Intent {
+  gaze: Vector = stageward,
+  readiness: F64 = 0.0,  // From 0 with nothing coming, to 1 with free hands up and waiting.
+  crouch: F64 = 0.0,
+  walk: Vector = Vector {},
+}
+
 pub data Person {
   height: F64,
+  home: Vector,
   feet: Vector,
   facing: Vector = stageward,
+  gaze: Vector = stageward,
   crouch: F64 = 0.0,     // How far the shoulders are below their standing height.
   is_here: Bool = true,  // Someone who has left keeps their number, so that they can come back.
   arms: [Arm; 2] = [Arm {}, Arm {}],
+  intent: Intent = Intent {},
 }
 
 pub fn Person.new(height: F64, feet: Vector) -> Person {
-  var person = Person { height, feet }
+  var person = Person { height, home: feet, feet }
   for side in Side.all { person.arms[Int(side)].palm = person.hanging_palm(side) }
   person
 }
@@ -36,6 +51,9 @@ pub fn Person.leftward(self) -> Vector { Vector { x: -@facing.y, y: @facing.x } 
 // The point between the shoulders.
 pub fn Person.collar(self) -> Vector { @feet + Vector { z: @height * 0.8 - @crouch } }
 
+pub fn Person.head(self) -> Vector { @collar() + Vector { z: @height * 0.115 } }
+pub fn Person.load(self) -> F64 { @arms[0].force.z + @arms[1].force.z }
+
 pub fn Person.shoulder(self, side: Side) -> Vector {
   @collar() + @leftward() * (side.sign * @height * 0.1)
 }
@@ -46,6 +64,23 @@ pub fn Person.can_reach(self, side: Side, place: Vector) -> Bool {
 
 pub fn Person.hanging_palm(self, side: Side) -> Vector {
   @shoulder(side) + (@facing * 0.25 + @leftward() * (side.sign * 0.1)).at_height(-0.85) * @reach()
+}
+
+// Where a hand with no spot would like to be. It goes up and out to meet whatever is coming.
+pub fn Person.idle_palm(self, side: Side) -> Vector {
+  if @intent.readiness == 0.0 or not @arm(side).is_fresh() { return @hanging_palm(side) }
+  out = @gaze.flat() * 0.35 + @leftward() * (side.sign * 0.18)
+  @hanging_palm(side).toward(@shoulder(side) + out.at_height(0.85) * @reach(), @intent.readiness)
+}
+
+// Turns, bends and walks for one tick.
+pub fn Person.follow_intent(edit self) {
+  @gaze = @gaze.toward(@intent.gaze, 9.0 * tick_seconds)
+
+  // The shoulders turn with the head, but never so far as to face away from the stage.
+  @facing = @facing.toward(@gaze.flat() + stageward * 1.05, 5.0 * tick_seconds).unit()
+  @crouch += (@intent.crouch - @crouch) * 7.0 * tick_seconds
+  @feet += @intent.walk * tick_seconds
 }
 
 // Whether a palm has arrived at a spot, and can bear weight there.

@@ -1,0 +1,73 @@
+// How people react to what they see: they look, get their hands up, brace, duck and make room.
+import ./body { Body }
+import ./hall
+import ./person { Intent, Person }
+import ./thing { Things }
+import ./vector { Vector, stageward }
+
+// `heading` is where the thing will be by the time that someone has raised their arms.
+data Sight { id: Int, center: Vector, heading: Vector }
+
+pub fn make_up_minds(edit people: List<Person>, things: Things) {
+  sights = things.map((id, thing) => {
+    center = thing.body.center()
+    Sight { id, center, heading: center + thing.body.velocity().flat().limited_to(3.0) * 0.6 }
+  })
+
+  for edit person in people {
+    var intent = watch(person, sights)
+    for sight in sights {
+      if distance(person, sight.center) < 1.7 {
+        make_room(edit intent, person, things[sight.id].body, sight.center)
+      }
+    }
+
+    person.intent = intent
+  }
+}
+
+fn distance(person: Person, place: Vector) -> F64 { (place - person.feet).flat().length() }
+
+// With nothing in the way, people drift back to where they stood. Their knees give under a load.
+fn watch(person: Person, sights: [Sight]) -> Intent {
+  walk = ((person.home - person.feet).flat() * 1.5).limited_to(0.4)
+  var intent = Intent { crouch: min(person.load() * 0.0005, 0.15), walk }
+  var nearest = 4.0
+  for sight in sights {
+    gap = distance(person, sight.heading)
+    if gap < nearest {
+      nearest = gap
+      intent.gaze = (sight.center - person.head()).unit()
+    }
+
+    if sight.center.z > 1.2 and sight.center.x < hall.stage_edge {
+      intent.readiness = max(intent.readiness, ((2.3 - gap) * 1.6).clamp(0.0, 1.0))
+    }
+  }
+
+  intent
+}
+
+const deepest_duck = 0.3
+
+// People duck under whatever comes down to their heads, and step out from under what's lower still.
+fn make_room(edit intent: Intent, person: Person, body: Body, center: Vector) {
+  for ball in body.balls {
+    spot = ball.underside()
+    clearance = distance(person, spot) - ball.radius - 0.22
+    if clearance > 0.1 or spot.x > hall.stage_edge { continue }
+
+    overlap = person.height - spot.z
+    intent.crouch = max(intent.crouch, if spot.z < 0.6 { 0.0 } else { min(overlap, deepest_duck) })
+    if overlap > deepest_duck + 0.15 {
+      away = (person.feet - center).flat().unit()
+      if clearance < 0.0 { intent.walk = within_hall(person.feet, away * 1.4) }
+      if intent.walk.dot(away) < 0.0 { intent.walk = Vector {} }
+    }
+  }
+}
+
+// Nobody backs into the stage.
+fn within_hall(feet: Vector, walk: Vector) -> Vector {
+  if feet.x > hall.stage_edge - 0.2 and walk.x > 0.0 { walk - stageward * walk.x } else { walk }
+}

@@ -1,0 +1,74 @@
+// Turns places in the hall into points on the screen, and back.
+import ./vector { Vector, up }
+
+// Where the camera looks, and from which way. At a `turn` of 0 the stage is on the right. The
+// picture is zoomed until it shows at least `across` by `down` meters at the target.
+pub data Shot { target: Vector, turn: F64, tilt: F64, across: F64, down: F64 }
+pub Shot is vector
+
+// The camera is always this far from its target, which keeps all of the hall in front of it.
+const distance = 21.0
+
+// A point on the screen. `scale` is the pixels that a meter takes up there.
+pub data Point { x: F64, y: F64, scale: F64 = 0.0 }
+
+pub data Camera {
+  eye: Vector,
+  ahead: Vector,
+  right: Vector,
+  above: Vector,
+  zoom: F64,
+  width: F64,
+  height: F64,
+}
+
+pub fn Camera.new(shot: Shot, width: F64, height: F64) -> Camera {
+  ahead = Vector { y: shot.tilt.cos(), z: -shot.tilt.sin() }.turned(shot.turn)
+  right = ahead.cross(up).unit()
+  zoom = min(width / shot.across, height / shot.down) * distance
+  eye = shot.target - ahead * distance
+  Camera { eye, ahead, right, above: right.cross(ahead), zoom, width, height }
+}
+
+pub fn Camera.project(self, place: Vector) -> Point {
+  offset = place - @eye
+  scale = @zoom / offset.dot(@ahead)
+  Point {
+    x: @width / 2.0 + offset.dot(@right) * scale,
+    y: @height / 2.0 - offset.dot(@above) * scale,
+    scale,
+  }
+}
+
+// Whether any of a ball of this radius could be on the screen.
+pub fn Camera.sees(self, place: Vector, radius: F64) -> Bool {
+  point = @project(place)
+  margin = radius * point.scale
+  -margin < point.x < @width + margin and -margin < point.y < @height + margin
+}
+
+// Whether a surface at `place`, whose outside faces along `normal`, is turned toward the camera.
+pub fn Camera.faces(self, place: Vector, normal: Vector) -> Bool {
+  (@eye - place).dot(normal) > 0.0
+}
+
+// What's further away is painted first. The camera looks down, so being high counts as being near,
+// which puts a surfer over the hands that hold them.
+pub fn Camera.depth(self, place: Vector) -> F64 {
+  (place - @eye).flat().length() - max(place.z - 0.7, 0.0) * 1.3
+}
+
+const level = Shot {
+  target: Vector { x: 5.0, z: 1.0 },
+  turn: 0.0,
+  tilt: 0.0,
+  across: 10.0,
+  down: 4.0,
+}
+
+test "the target is in the middle, the stage is to the right, and ten meters fill the width" {
+  camera = Camera(level, 1000.0, 800.0)
+  expect camera.project(level.target) == Point { x: 500.0, y: 400.0, scale: 100.0 }
+  expect camera.project(Vector { x: 10.0, z: 2.0 }) == Point { x: 1000.0, y: 300.0, scale: 100.0 }
+  expect camera.project(Vector { x: 10.0, y: 21.0, z: 1.0 }).x == 750.0
+}

@@ -52,12 +52,6 @@ pub fn Camera.faces(self, place: Vector, normal: Vector) -> Bool {
   (@eye - place).dot(normal) > 0.0
 }
 
-// What's further away is painted first. The camera looks down, so being high counts as being near,
-// which puts a surfer over the hands that hold them.
-pub fn Camera.depth(self, place: Vector) -> F64 {
-  (place - @eye).flat().length() - max(place.z - 0.7, 0.0) * 1.3
-}
-
 const level = Shot {
   target: Vector { x: 5.0, z: 1.0 },
   turn: 0.0,

@@ -9,11 +9,11 @@ import ./shapes
 pub var show = opening_show()
 
 const shot = Shot {
-  target: Vector { x: 7.9, y: 3.0, z: 1.5 },
+  target: Vector { x: 5.0, y: 3.0, z: 1.7 },
   turn: 0.3,
   tilt: 0.42,
-  across: 18.0,
-  down: 9.0,
+  across: 9.0,
+  down: 5.0,
 }
 
 // Time that has passed on the screen and not yet in the show, which only moves in whole ticks.
@@ -22,6 +22,8 @@ var seconds_owed = 0.0
 fn opening_show() -> Show {
   var first = Show(turnout.audience(1))
   first.add(:surfer, shapes.build(:surfer, Vector { x: 2.0, y: 3.0, z: 3.5 }))
+  first.add(:sofa, shapes.build(:sofa, Vector { x: 4.8, y: 3.0, z: 3.0 }, angle: 0.5))
+  first.add(:mattress, shapes.build(:mattress, Vector { x: 0.0, y: 2.0, z: 3.0 }, angle: 0.5))
   first
 }
 

@@ -1,18 +1,19 @@
 // What each member of the audience looks like, which has no effect on what they do.
 import random
+import ./dye { Dye }
 
 pub type Hairdo = short | long | bun | curls
 
-pub data Look { shirt: Text, sleeve: Text, skin: Text, hair: Text, hairdo: Hairdo }
+// The crowd wears cool colors, so that the warm ones of what it carries stand out.
+const shirts = [0x35598f, 0x4a4a9c, 0x63439a, 0x86408a, 0x2f7480, 0x2c3563, 0x8a3d68].map(Dye.new)
+const skins = [0xf2c3a6, 0xe2a887, 0xcb9069, 0xa9704c, 0x86553b, 0xedb7a6].map(Dye.new)
+const hairs = [0x1d1424, 0x2c1a28, 0x452826, 0x613724, 0x1d1424, 0x99522b, 0xc49a57].map(Dye.new)
 
-// The crowd wears dusky colors, so that what it carries stands out.
-const shirt_hues = [200, 215, 232, 250, 265, 285, 310, 335, 180]
+pub type Look { shirt_index: Size, skin_index: Size, hair_index: Size, pub hairdo: Hairdo }
 
-const skins: List<Text> = ["#e9b99c", "#d9a07f", "#c48a66", "#a26a48", "#7f5038", "#e4b0a0"]
-
-const hairs: List<Text> = [
-  "#1b1322", "#251726", "#3b2324", "#573222", "#1b1322", "#8a4a28", "#b98d4e", "#8f3b7c",
-]
+pub fn Look.shirt(self, light: F64) -> Str { shirts[@shirt_index].lit(light) }
+pub fn Look.skin(self, light: F64) -> Str { skins[@skin_index].lit(light) }
+pub fn Look.hair(self, light: F64) -> Str { hairs[@hair_index].lit(light) }
 
 const looks = make_looks()
 
@@ -20,15 +21,10 @@ pub fn of(person: Size) -> read Look { looks[person % looks.size] }
 
 fn make_looks() -> List<Look> {
   var rng = random.new(11)
-  List.filled_by(149, _ => {
-    hue = shirt_hues[rng.below(shirt_hues.size)]
-    (saturation, lightness) = (rng.between(25, 50), rng.between(20, 36))
-    Look {
-      shirt: "hsl({hue} {saturation}% {lightness}%)",
-      sleeve: "hsl({hue} {saturation}% {lightness + 7}%)",
-      skin: skins[rng.below(skins.size)],
-      hair: hairs[rng.below(hairs.size)],
-      hairdo: Hairdo.all[max(rng.below(6) - 2, 0)],
-    }
+  List.filled_by(149, _ => Look {
+    shirt_index: rng.below(shirts.size),
+    skin_index: rng.below(skins.size),
+    hair_index: rng.below(hairs.size),
+    hairdo: Hairdo.all[max(rng.below(6) - 2, 0)],
   })
 }

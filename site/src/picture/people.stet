@@ -7,35 +7,39 @@ import ../vector { Vector, up }
 const trousers = "#17132b"
 const eyes = "#1a1020"
 
-pub fn paint(easel: Easel, person: Person, look: Look) {
+pub fn paint(easel: Easel, person: Person, look: Look, light: F64) {
   is_left_near = easel.camera.faces(person.feet, person.leftward())
   (near, far) = if is_left_near { (Side.left, Side.right) } else { (Side.right, Side.left) }
-  paint_arm(easel, person, far, look)
-  paint_trunk(easel, person, look)
-  paint_head(easel, person, look)
-  paint_arm(easel, person, near, look)
+  paint_arm(easel, person, far, look, light)
+  paint_trunk(easel, person, look, light)
+  paint_head(easel, person, look, light)
+  paint_arm(easel, person, near, look, light)
 }
 
-fn paint_trunk(easel: Easel, person: Person, look: Look) {
+fn paint_trunk(easel: Easel, person: Person, look: Look, light: F64) {
   size = person.height
   hips = person.collar() - up * (size * 0.3) - person.facing * (person.crouch * 0.5)
   knees = hips.toward(person.feet, 0.5) + person.facing * (0.02 + person.crouch * 0.9)
   apart = person.leftward() * (size * 0.06)
   legs = [person.feet + apart * 1.4, knees + apart, hips, knees - apart, person.feet - apart * 1.4]
   easel.limb(legs, size * 0.085, trousers)
-  easel.limb([hips + up * 0.06, person.collar() - up * (size * 0.05)], size * 0.2, look.shirt)
+  easel.limb(
+    [hips + up * 0.06, person.collar() - up * (size * 0.05)],
+    size * 0.2,
+    look.shirt(light),
+  )
 }
 
 // The face is a ball set into the hair, on the side that the person is looking toward.
-fn paint_head(easel: Easel, person: Person, look: Look) {
+fn paint_head(easel: Easel, person: Person, look: Look, light: F64) {
   (head, gaze, radius) = (person.head(), person.gaze.unit(), person.height * 0.04 + 0.052)
   face = head + (gaze * 0.28 - up * 0.12) * radius
   is_turned_away = gaze.dot((easel.camera.eye - head).unit()) < -0.45
-  if is_turned_away { easel.ball(face, radius * 0.86, look.skin) }
-  paint_hair(easel, head + (up * 0.12 - gaze * 0.12) * radius, gaze, radius, look)
+  if is_turned_away { easel.ball(face, radius * 0.86, look.skin(light)) }
+  paint_hair(easel, head + (up * 0.12 - gaze * 0.12) * radius, gaze, radius, look, light)
   if is_turned_away { return }
 
-  easel.ball(face, radius * 0.86, look.skin)
+  easel.ball(face, radius * 0.86, look.skin(light))
   for side in Side.all {
     outward = (gaze + up.cross(gaze).unit() * (side.sign * 0.5) + up * 0.25).unit()
     if easel.camera.faces(face, outward) {
@@ -44,24 +48,31 @@ fn paint_head(easel: Easel, person: Person, look: Look) {
   }
 }
 
-fn paint_hair(easel: Easel, crown: Vector, gaze: Vector, radius: F64, look: Look) {
+fn paint_hair(easel: Easel, crown: Vector, gaze: Vector, radius: F64, look: Look, light: F64) {
   match look.hairdo {
-    :short => easel.ball(crown, radius, look.hair)
-    :curls => easel.ball(crown + up * (radius * 0.15), radius * 1.25, look.hair)
-    :long => easel.limb([crown, crown - (up + gaze.flat() * 0.4) * radius], radius * 2.0, look.hair)
+    :short => easel.ball(crown, radius, look.hair(light))
+    :curls => easel.ball(crown + up * (radius * 0.15), radius * 1.25, look.hair(light))
+    :long =>
+      easel.limb([crown, crown - (up + gaze.flat() * 0.4) * radius], radius * 2.0, look.hair(light))
     :bun => {
-      easel.ball(crown, radius, look.hair)
-      easel.ball(crown + (up * 0.9 - gaze * 0.7) * radius, radius * 0.5, look.hair)
+      easel.ball(crown, radius, look.hair(light))
+      easel.ball(crown + (up * 0.9 - gaze * 0.7) * radius, radius * 0.5, look.hair(light))
     }
   }
 }
 
-fn paint_arm(easel: Easel, person: Person, side: Side, look: Look) {
+fn paint_arm(easel: Easel, person: Person, side: Side, look: Look, light: F64) {
   (shoulder, palm) = (person.shoulder(side), person.arm(side).palm)
   elbow = elbow_of(person, side)
-  easel.limb([shoulder, elbow, palm], 0.068, look.skin)
-  easel.limb([shoulder, shoulder.toward(elbow, 0.5)], 0.105, look.sleeve)
-  if palm.z > shoulder.z { easel.ball(palm, 0.052, look.skin) }
+
+  // An arm that's bearing weight catches the light, so it can be told from those that are waiting.
+  is_working = person.arm(side).force.z > 0.0
+  skin = look.skin(if is_working { 1.0 } else { light * 0.72 })
+  easel.limb([shoulder, elbow, palm], 0.062, skin)
+  easel.limb([shoulder, shoulder.toward(elbow, 0.6)], 0.1, look.shirt(light + 0.15))
+  if palm.z > shoulder.z {
+    easel.ball(palm, if is_working { 0.062 } else { 0.048 }, skin)
+  }
 }
 
 // The two halves of an arm keep their lengths, so the elbow swings out as the palm comes in.

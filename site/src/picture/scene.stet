@@ -1,47 +1,49 @@
-// Paints a whole frame, from back to front.
+// Paints a whole frame.
 import browser
 import ./easel { Easel }
+import ./furniture
+import ./layers
 import ./looks
 import ./people
+import ./surfer
 import ./venue
 import ../hall
 import ../show { Show }
-import ../vector { Vector, up }
-
-type Piece = person(Size) | stage
-
-data Layer { piece: Piece, order: F64 }
+import ../vector { Vector }
 
 pub fn paint(easel: Easel, show: Show) {
   easel.pen.line_cap = :round
   easel.pen.line_join = :round
   venue.paint_floor(easel)
-  for layer in layers(easel, show) {
-    match layer.piece {
-      :person(i) => people.paint(easel, show.crowd.people[i], looks.of(i))
+  spotlights = show.things.map((_, thing) => thing.body.center())
+  for piece in layers.back_to_front(show, easel.camera) {
+    match piece {
       :stage => venue.paint_stage(easel)
+      :person(i) => {
+        person = show.crowd.people[i]
+        people.paint(easel, person, looks.of(i), light_at(person.feet, spotlights))
+      }
+      :thing(id) => paint_thing(easel, show, id)
+      :near_half_of_sofa(id) => furniture.paint_sofa(easel, show.things[id].body, :near)
     }
   }
 }
 
-fn layers(easel: Easel, show: Show) -> List<Layer> {
-  var found: List<Layer> = [Layer { piece: :stage, order: stage_order(easel) - 500.0 }]
-  for i, person in show.crowd.people {
-    if person.is_here and easel.camera.sees(person.feet + up, 1.6) {
-      found.push(Layer { piece: :person(i), order: order_at(easel, person.feet.flat()) })
-    }
+fn paint_thing(easel: Easel, show: Show, id: Int) {
+  thing = show.things[id]
+  match thing.kind {
+    :surfer => surfer.paint(easel, thing.body, id)
+    :mattress => furniture.paint_mattress(easel, thing.body)
+    :sofa => furniture.paint_sofa(easel, thing.body, :far)
+  }
+}
+
+// The hall is dim, apart from the glow of the stage and a spotlight on each thing.
+fn light_at(place: Vector, spotlights: [Vector]) -> F64 {
+  var light = 0.36 + 0.4 * max(1.0 - (hall.stage_edge - place.x) / 5.0, 0.0)
+  for spotlight in spotlights {
+    light = max(light, min(1.15 - (spotlight - place).flat().length() * 0.25, 0.85))
   }
 
-  found.sort_by(layer => layer.order)
-  found
-}
-
-// The stage and all that's on it are painted either before the crowd or after it, by which side of
-// its edge the camera is on.
-fn stage_order(easel: Easel) -> F64 {
-  if easel.camera.eye.x > hall.stage_edge { 1000.0 } else { -1000.0 }
-}
-
-fn order_at(easel: Easel, place: Vector) -> F64 {
-  (if place.x > hall.stage_edge { stage_order(easel) } else { 0.0 }) - easel.camera.depth(place)
+  light
 }

@@ -45,7 +45,7 @@ pub fn Person.new(height: F64, feet: Vector) -> Person {
 }
 
 pub fn Person.arm(self, side: Side) -> read Arm { @arms[Int(side)] }
-pub fn Person.reach(self) -> F64 { @height * 0.46 }
+pub fn Person.reach(self) -> F64 { @height * 0.52 }
 pub fn Person.leftward(self) -> Vector { Vector { x: -@facing.y, y: @facing.x } }
 
 // The point between the shoulders.
@@ -109,15 +109,15 @@ fn Person.put_palm(edit self, side: Side, place: Vector) {
   @arms[Int(side)].palm = shoulder + (place - shoulder).limited_to(@reach())
 }
 
-test "someone 1.7 m tall can reach 2.14 m straight up, and less to one side" {
+test "someone 1.7 m tall can reach 2.24 m straight up, and less to one side" {
   person = Person(1.7, Vector {})
-  expect person.can_reach(:left, Vector { y: 0.17, z: 2.14 })
-  expect not person.can_reach(:left, Vector { y: 0.17, z: 2.15 })
-  expect not person.can_reach(:right, Vector { y: 0.17, z: 2.14 })
+  expect person.can_reach(:left, Vector { y: 0.17, z: 2.24 })
+  expect not person.can_reach(:left, Vector { y: 0.17, z: 2.25 })
+  expect not person.can_reach(:right, Vector { y: 0.17, z: 2.24 })
 }
 
 test "a palm that reaches for something too far away stops at arm's length" {
   var person = Person(1.7, Vector {})
   for _ in 0..500 { person.reach_for(:left, Vector { y: 0.17, z: 5.0 }) }
-  expect person.arm(:left).palm.z.is_near(2.142, 0.001)
+  expect person.arm(:left).palm.z.is_near(2.244, 0.001)
 }

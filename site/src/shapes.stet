@@ -7,7 +7,7 @@ import ./vector { Vector }
 pub table Kind | label: Str     | kilograms: F64 {
   surfer       | "Surfer"       | 65.0
   mattress     | "Air mattress" | 12.0
-  sofa         | "Sofa"         | 80.0
+  sofa         | "Sofa"         | 55.0
 }
 
 // The surfer's balls, in order, for someone who lies face up.
@@ -128,7 +128,7 @@ fn Shape.add_grid(edit self, rows: Int, columns: Int, spacing: F64, radius: F64)
 // Links between neighbors keep it from stretching, and longer ones let it sag but not fold.
 fn mattress() -> Shape {
   var shape = Shape {}
-  shape.add_grid(mattress_rows, mattress_columns, 0.25, 0.14)
+  shape.add_grid(mattress_rows, mattress_columns, 0.25, 0.16)
   for first in 0..shape.balls.size {
     for second in 0..first {
       gap = shape.gap(first, second)

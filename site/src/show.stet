@@ -1,6 +1,7 @@
 // The whole simulation. It knows nothing about the page.
 import ./ball { tick_seconds }
 import ./body { Body, Push }
+import ./contacts
 import ./crowd { Crowd }
 import ./hall
 import ./person { Person }
@@ -38,5 +39,10 @@ fn Show.move_things(edit self) {
 }
 
 fn Show.pushes_on(self, id: Int, body: Body) -> List<Push> {
-  @crowd.pushes_on(id, body) + hall.pushes_on(body)
+  var pushes = @crowd.pushes_on(id, body) + hall.pushes_on(body)
+  for other_id, other in @things {
+    if other_id != id { pushes.append(contacts.pushes_on(body, other.body)) }
+  }
+
+  pushes
 }

@@ -13,8 +13,11 @@ test "a full crowd carries each thing over its heads, at a walking pace, to the 
     expect 0.5 < center(show).x - before.x < 1.0
   }
 
-  run(edit show, 7.0)
-  expect center(show).x > 12.4 and center(show).z > 1.3
+  expect show.arrivals == 0
+  run(edit show, 4.0)
+  expect center(show).x > 12.4 and center(show).z > 1.3 and show.arrivals == 1
+  run(edit show, 5.0)
+  expect show.things.is_empty() and show.arrivals == 1
 }
 
 // How high the surfer is on reaching `x`.

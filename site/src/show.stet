@@ -6,11 +6,14 @@ import ./crowd { Crowd }
 import ./hall
 import ./person { Person }
 import ./shapes { Kind }
-import ./thing { Thing, Things }
+import ./thing { Thing, Things, seconds_of_fame }
+
+pub const most_things = 8
 
 pub type Show {
   pub readonly crowd: Crowd,
   pub readonly things: Things = Map(),
+  pub readonly arrivals: Int = 0,  // How many things have reached the stage.
   next_id: Int = 0,
   ticks: Int = 0,
 }
@@ -19,14 +22,23 @@ pub fn Show.new(take people: List<Person>) -> Show { Show { crowd: Crowd(people)
 
 pub fn Show.seconds(self) -> F64 { F64(@ticks) * tick_seconds }
 
+// If the hall is full, the oldest thing makes way. Returns the new one's number.
 pub fn Show.add(edit self, kind: Kind, take body: Body) -> ignorable Int {
+  if @things.size >= most_things {
+    oldest = @things.key_at(0)
+    @things.retain((id, _) => id != oldest)
+  }
+
   @things[@next_id] = Thing { kind, body }
   @next_id += 1
   @next_id - 1
 }
 
+pub fn Show.clear(edit self) { @things.clear() }
+
 pub fn Show.tick(edit self) {
   @move_things()
+  @run_stage()
   @crowd.tick(@things)
   @ticks += 1
 }
@@ -45,4 +57,23 @@ fn Show.pushes_on(self, id: Int, body: Body) -> List<Push> {
   }
 
   pushes
+}
+
+// Counts each thing as it arrives on the stage, and clears it away a little later.
+fn Show.run_stage(edit self) {
+  for _, edit thing in @things {
+    thing.age += tick_seconds
+    thing.seconds_on_stage = if thing.is_on_stage() {
+      thing.seconds_on_stage + tick_seconds
+    } else {
+      0.0
+    }
+
+    if thing.seconds_on_stage > 0.0 and not thing.has_arrived {
+      thing.has_arrived = true
+      @arrivals += 1
+    }
+  }
+
+  @things.retain((_, thing) => thing.seconds_on_stage < seconds_of_fame)
 }

@@ -1,8 +1,22 @@
 // Something that has been tossed in.
 import ./body { Body }
+import ./hall
 import ./shapes { Kind }
 
-pub data Thing { kind: Kind, body: Body }
+pub data Thing {
+  kind: Kind,
+  body: Body,
+  age: F64 = 0.0,
+  seconds_on_stage: F64 = 0.0,  // This starts again if it's taken off the stage.
+  has_arrived: Bool = false,    // This doesn't, so that nothing is counted twice.
+}
 
 // Each thing has a number of its own, and they're in the order that they were tossed.
 pub type Things = Map<Int, Thing>
+
+// A thing takes its bow for this many seconds, and then the stagehands clear it away.
+pub const seconds_of_fame = 5.0
+
+pub fn Thing.is_on_stage(self) -> Bool {
+  @body.center().x > hall.stage_edge and @body.center().z < hall.stage_height + 1.0
+}

@@ -1,33 +1,24 @@
-// The page's state: the show that's running, and how it's being watched.
+// The show that's running, and what the player can do to it.
 import ./ball { tick_seconds }
-import ./camera { Camera, Shot }
+import ./report
+import ./shapes { Kind }
 import ./show { Show }
+import ./tossing
 import ./turnout
 import ./vector { Vector }
-import ./shapes
 
-pub var show = opening_show()
+pub var show = Show(turnout.audience(1))
 
-const shot = Shot {
-  target: Vector { x: 5.0, y: 3.0, z: 1.7 },
-  turn: 0.3,
-  tilt: 0.42,
-  across: 9.0,
-  down: 5.0,
-}
+// This is only brought up to date four times a second, so that its figures can be read.
+pub var latest_report = report.of(Show([]), none)
+var reported_at = 0.0
 
 // Time that has passed on the screen and not yet in the show, which only moves in whole ticks.
 var seconds_owed = 0.0
 
-fn opening_show() -> Show {
-  var first = Show(turnout.audience(1))
-  first.add(:surfer, shapes.build(:surfer, Vector { x: 2.0, y: 3.0, z: 3.5 }))
-  first.add(:sofa, shapes.build(:sofa, Vector { x: 4.8, y: 3.0, z: 3.0 }, angle: 0.5))
-  first.add(:mattress, shapes.build(:mattress, Vector { x: 0.0, y: 2.0, z: 3.0 }, angle: 0.5))
-  first
-}
-
-pub fn camera_for(width: F64, height: F64) -> Camera { Camera(shot, width, height) }
+// The thing that the camera and the news follow.
+pub fn subject() -> Int? { @show.things.keys().last() }
+pub fn subject_place() -> Vector? { @show.things[try subject()].body.center() }
 
 pub fn advance(seconds: F64) {
   @seconds_owed += seconds
@@ -35,4 +26,23 @@ pub fn advance(seconds: F64) {
     @show.tick()
     @seconds_owed -= tick_seconds
   }
+
+  if @show.seconds() - @reported_at >= 0.25 { update_report() }
+}
+
+fn update_report() {
+  @latest_report = report.of(@show, subject())
+  @reported_at = @show.seconds()
+}
+
+fn luck() -> F64 { F64(Random.below(201) - 100) / 100.0 }
+
+pub fn toss(kind: Kind) {
+  @show.add(kind, tossing.toss(kind, @show.things, luck()))
+  update_report()
+}
+
+pub fn clear() {
+  @show.clear()
+  update_report()
 }

@@ -1,0 +1,26 @@
+import ./helpers { dropped_on, run }
+import ./shapes
+import ./turnout
+import ./vector { Vector }
+
+test "the news follows a surfer through the air, over the crowd and onto the stage" {
+  var show = dropped_on(turnout.audience(1), :surfer, 8.0)
+  expect of(show, 0)
+    == Report { hands: 0, kilograms: 0.0, arrivals: 0, news: "The surfer is in the air!" }
+  run(edit show, 3.0)
+  carried = of(show, 0)
+  expect carried.news == "The surfer is being passed along." and carried.arrivals == 0
+  expect carried.hands
+    == show.crowd.people.sum(person => person.arms.count(arm => arm.force.z > 0.0))
+  expect carried.kilograms.is_near(65.0, 10.0)
+  run(edit show, 4.5)
+  expect of(show, 0).news == "The surfer made it to the stage!" and of(show, 0).arrivals == 1
+}
+
+test "with nobody to catch them, a sofa is on the floor and its surfer is on the sofa" {
+  var show = dropped_on([], :sofa, 5.0)
+  show.add(:surfer, shapes.build(:surfer, Vector { x: 5.0, y: 3.1, z: 3.6 }, angle: 0.3))
+  run(edit show, 3.0)
+  expect of(show, 0).news == "The sofa is down on the floor."
+  expect of(show, 1).news == "The surfer is riding on the sofa."
+}

@@ -65,3 +65,21 @@ hgroup p { margin: 0.1rem 0 0; color: #ffd83d; font-size: 1rem }
 .toss-surfer { --color: #ffd83d }
 .toss-mattress { --color: #35e0e8 }
 .toss-sofa { --color: #ff8a5c }
+
+canvas { touch-action: none }
+.cursor-drop { cursor: copy }
+.cursor-grab { cursor: grab }
+.cursor-grabbing { cursor: grabbing }
+
+.hint {
+  position: absolute;
+  inset: auto 0 0;
+  margin: 0;
+  padding: 1.75rem 1rem 0.6rem;
+  background: linear-gradient(transparent, #0b0719dd);
+  color: #e4d9fa;
+  font-size: 0.875rem;
+  text-align: center;
+  pointer-events: none;
+  user-select: none;
+}

@@ -16,6 +16,9 @@ view Page() {
         </hgroup>
         <Figures/>
       </header>
+      <p class="hint">
+        "Drag anything to move or throw it. Click the crowd to drop a surfer there."
+      </p>
     </div>
     <Controls/>
   </main>

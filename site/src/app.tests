@@ -1,4 +1,4 @@
-import test_tabs { BrowserTab, becomes_true, css, open_tab, role, wait }
+import test_tabs { BrowserTab, TestColor, becomes_true, css, open_tab, role, wait }
 
 with test_tabs
 
@@ -40,4 +40,67 @@ test "clearing the hall empties every hand, and a surfer who follows a sofa ride
   tab.click("Surfer")
   wait(2s)
   expect news(tab) == "The surfer is riding on the sofa." and 100 <= figure(tab, "#weight") <= 140
+}
+
+const canvas = css("canvas")
+
+// Finds the first surfer in the picture, by their yellow shirt.
+fn find_surfer(tab: BrowserTab) -> (F64, F64)? {
+  for y in 330..410 by 16 {
+    for x in 440..620 by 16 {
+      if is_shirt_at(tab, F64(x), F64(y)) { return (F64(x), F64(y)) }
+    }
+  }
+
+  none
+}
+
+fn is_shirt_at(tab: BrowserTab, x: F64, y: F64) -> Bool {
+  tab.color_at(canvas, x, y) == TestColor { r: 255, g: 216, b: 61, a: 255 }
+}
+
+fn grab_surfer(tab: BrowserTab) {
+  wait(3s)
+  (x, y) = find_surfer(tab) else panic("the surfer isn't in the picture")
+  tab.point_at(canvas, x, y)
+  tab.pointer_down()
+}
+
+test "a surfer who is dragged high leaves the hands, and falls back onto them when let go" {
+  tab = open_show()
+  grab_surfer(tab)
+  tab.point_at(canvas, 800.0, 130.0)
+  wait(2s)
+  expect news(tab) == "The surfer is in your hand." and figure(tab, "#hands") == 0
+  expect [-30.0, 0.0, 30.0].any(
+    dx => [15.0, 30.0, 45.0].any(dy => is_shirt_at(tab, 800.0 + dx, 130.0 + dy))
+  )
+  tab.pointer_up()
+  wait(3s)
+  expect news(tab) == "The surfer is being passed along."
+}
+
+test "a second finger doesn't disturb a drag, and an interrupted touch lets go" {
+  tab = open_show()
+  wait(3s)
+  (x, y) = find_surfer(tab) else panic("the surfer isn't in the picture")
+  tab.finger_down(canvas, x, y)
+  tab.finger_down(canvas, 1000.0, 400.0, finger: 2)
+  tab.finger_up(finger: 2)
+  wait(1s)
+  expect news(tab) == "The surfer is in your hand."
+  tab.cancel_touch()
+  wait(2s)
+  expect news(tab) == "The surfer is being passed along." and figure(tab, "#weight") < 90
+}
+
+test "a click on the crowd drops a second surfer there" {
+  tab = open_show()
+  wait(2s)
+  tab.point_at(canvas, 1000.0, 430.0)
+  tab.pointer_down()
+  tab.pointer_up()
+  expect news(tab) == "The surfer is in the air!"
+  wait(3s)
+  expect 110 <= figure(tab, "#weight") <= 150
 }

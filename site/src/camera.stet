@@ -1,4 +1,5 @@
 // Turns places in the hall into points on the screen, and back.
+import ./hall
 import ./vector { Vector, up }
 
 // Where the camera looks, and from which way. At a `turn` of 0 the stage is on the right. The
@@ -37,6 +38,25 @@ pub fn Camera.project(self, place: Vector) -> Point {
     x: @width / 2.0 + offset.dot(@right) * scale,
     y: @height / 2.0 - offset.dot(@above) * scale,
     scale,
+  }
+}
+
+// The place in the hall that's under a point of the screen, at a given height. Past the far side of
+// the hall the place climbs, which is how something is lifted high.
+pub fn Camera.place_under(self, point: Point, z: F64) -> Vector {
+  ray = @ahead * @zoom + @right * (point.x - @width / 2.0) + @above * (@height / 2.0 - point.y)
+  to_far_side = if @ahead.y.abs() > @ahead.x.abs() {
+    (hall.width - 0.8 - @eye.y) / ray.y
+  } else {
+    ((if @ahead.x < 0.0 { 0.8 } else { hall.stage_back }) - @eye.x) / ray.x
+  }
+
+  to_height = if ray.z < 0.0 { (z - @eye.z) / ray.z } else { to_far_side }
+  place = @eye + ray * min(to_height, to_far_side)
+  Vector {
+    x: place.x.clamp(0.0, hall.stage_back - 1.0),
+    y: place.y.clamp(0.0, hall.width),
+    z: place.z.clamp(z, 6.5),
   }
 }
 

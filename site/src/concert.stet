@@ -1,5 +1,7 @@
 // The show that's running, and what the player can do to it.
 import ./ball { tick_seconds }
+import ./grips { Spot }
+import ./pulling { Pull }
 import ./report
 import ./shapes { Kind }
 import ./show { Show }
@@ -16,8 +18,13 @@ var reported_at = 0.0
 // Time that has passed on the screen and not yet in the show, which only moves in whole ticks.
 var seconds_owed = 0.0
 
-// The thing that the camera and the news follow.
-pub fn subject() -> Int? { @show.things.keys().last() }
+var last_touched = 0
+
+// The camera and the news follow what the player touched last, or else the newest thing.
+pub fn subject() -> Int? {
+  if @show.things.has(@last_touched) { @last_touched } else { @show.things.keys().last() }
+}
+
 pub fn subject_place() -> Vector? { @show.things[try subject()].body.center() }
 
 pub fn advance(seconds: F64) {
@@ -38,9 +45,23 @@ fn update_report() {
 fn luck() -> F64 { F64(Random.below(201) - 100) / 100.0 }
 
 pub fn toss(kind: Kind) {
-  @show.add(kind, tossing.toss(kind, @show.things, luck()))
+  @last_touched = @show.add(kind, tossing.toss(kind, @show.things, luck()))
   update_report()
 }
+
+pub fn drop_surfer(place: Vector) {
+  @last_touched = @show.add(:surfer, tossing.drop(:surfer, @show.things, place, luck()))
+  update_report()
+}
+
+// Has the player's hand draw a spot toward `target`, unless the spot's thing has gone.
+pub fn pull(spot: Spot, target: Vector) {
+  if not @show.things.has(spot.thing) { return }
+  @last_touched = spot.thing
+  @show.pull = Pull { spot, target: pulling.over_rides(target, spot.thing, @show.things) }
+}
+
+pub fn let_go() { @show.pull = none }
 
 pub fn clear() {
   @show.clear()

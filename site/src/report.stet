@@ -30,8 +30,9 @@ pub fn of(show: Show, subject: Int?) -> Report {
 fn news_of(show: Show, id: Int) -> Text {
   thing = show.things[id]
   name = "The {thing.kind.label.lower_ascii()}"
+  if show.is_pulled(id) { return "{name} is in your hand." }
   if thing.is_on_stage() { return "{name} made it to the stage!" }
-  if is_down(thing) { return "{name} is down on the floor." }
+  if is_down(thing) { return "{name} is down on the floor. Drag to lift." }
   if ride_under(show, thing) is some(ride) {
     return "{name} is riding on the {ride.kind.label.lower_ascii()}."
   }

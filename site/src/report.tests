@@ -21,6 +21,6 @@ test "with nobody to catch them, a sofa is on the floor and its surfer is on the
   var show = dropped_on([], :sofa, 5.0)
   show.add(:surfer, shapes.build(:surfer, Vector { x: 5.0, y: 3.1, z: 3.6 }, angle: 0.3))
   run(edit show, 3.0)
-  expect of(show, 0).news == "The sofa is down on the floor."
+  expect of(show, 0).news == "The sofa is down on the floor. Drag to lift."
   expect of(show, 1).news == "The surfer is riding on the sofa."
 }

@@ -4,11 +4,17 @@ import ./concert
 import ./director
 import ./picture/easel { Easel }
 import ./picture/scene
+import ./pointer
 
 pub view Screen() {
   <canvas
     role="img"
     aria-label="A concert crowd, with its arms up"
+    class="cursor-{pointer.cursor.name}"
+    on.pointerdown={pointer.press(event)}
+    on.pointermove={pointer.move(event)}
+    on.pointerup={pointer.lift(event)}
+    on.pointercancel={pointer.lift(event)}
     on.mount={await animate(element)}
   ></canvas>
 }
@@ -22,9 +28,11 @@ fn animate(canvas: HTMLCanvasElement) {
     // A hidden tab gets no frames, so a long gap counts as a short one.
     seconds = min(now - last_frame, 100.0) / 1000.0
     last_frame = now
-    concert.advance(seconds)
     (width, height) = fit_to_page(canvas, pen)
-    scene.paint(Easel { pen, camera: director.move_camera(seconds, width, height) }, concert.show)
+    director.move_camera(seconds, width, height, pointer.pressed_at())
+    pointer.act()
+    concert.advance(seconds)
+    if director.camera is some(camera) { scene.paint(Easel { pen, camera }, concert.show) }
   }
 }
 

@@ -5,6 +5,7 @@ import ./contacts
 import ./crowd { Crowd }
 import ./hall
 import ./person { Person }
+import ./pulling { Pull }
 import ./shapes { Kind }
 import ./thing { Thing, Things, seconds_of_fame }
 
@@ -14,6 +15,7 @@ pub type Show {
   pub readonly crowd: Crowd,
   pub readonly things: Things = Map(),
   pub readonly arrivals: Int = 0,  // How many things have reached the stage.
+  pub pull: Pull? = none,
   next_id: Int = 0,
   ticks: Int = 0,
 }
@@ -34,6 +36,8 @@ pub fn Show.add(edit self, kind: Kind, take body: Body) -> ignorable Int {
   @next_id - 1
 }
 
+pub fn Show.is_pulled(self, id: Int) -> Bool { @pull is some(pull) and pull.spot.thing == id }
+
 pub fn Show.clear(edit self) { @things.clear() }
 
 pub fn Show.tick(edit self) {
@@ -52,6 +56,7 @@ fn Show.move_things(edit self) {
 
 fn Show.pushes_on(self, id: Int, body: Body) -> List<Push> {
   var pushes = @crowd.pushes_on(id, body) + hall.pushes_on(body)
+  if @pull is some(pull) { pushes.append(pull.pushes_on(id, body)) }
   for other_id, other in @things {
     if other_id != id { pushes.append(contacts.pushes_on(body, other.body)) }
   }
@@ -61,15 +66,12 @@ fn Show.pushes_on(self, id: Int, body: Body) -> List<Push> {
 
 // Counts each thing as it arrives on the stage, and clears it away a little later.
 fn Show.run_stage(edit self) {
-  for _, edit thing in @things {
+  pulled = @pull?.spot.thing
+  for id, edit thing in @things {
+    has_landed = thing.is_on_stage() and pulled != id
     thing.age += tick_seconds
-    thing.seconds_on_stage = if thing.is_on_stage() {
-      thing.seconds_on_stage + tick_seconds
-    } else {
-      0.0
-    }
-
-    if thing.seconds_on_stage > 0.0 and not thing.has_arrived {
+    thing.seconds_on_stage = if has_landed { thing.seconds_on_stage + tick_seconds } else { 0.0 }
+    if has_landed and not thing.has_arrived {
       thing.has_arrived = true
       @arrivals += 1
     }

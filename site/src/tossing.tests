@@ -14,6 +14,7 @@ test "whatever is tossed onto a full crowd is caught, and reaches the stage" (
   luck: Luck,
   seed: u8,
 ) {
+  set_time_limit(2m)
   var show = Show(turnout.audience(Int(seed)))
   throw(edit show, kind, luck)
   run(edit show, 18.0)

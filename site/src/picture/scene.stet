@@ -27,6 +27,18 @@ pub fn paint(easel: Easel, show: Show) {
       :near_half_of_sofa(id) => furniture.paint_sofa(easel, show.things[id].body, :near)
     }
   }
+
+  paint_pull(easel, show)
+}
+
+// The player's hand is a bead on the spot that it holds, on a string.
+fn paint_pull(easel: Easel, show: Show) {
+  pull = show.pull else return
+  thing = show.things.get(pull.spot.thing) else return
+  held = thing.body.balls[pull.spot.ball].place()
+  easel.limb([held, pull.target], 0.025, "#ffffffb0")
+  easel.ball(held, 0.11, "#ffffff70")
+  easel.ball(held, 0.06, "#ffffff")
 }
 
 fn paint_thing(easel: Easel, show: Show, id: Int) {

@@ -1,0 +1,54 @@
+import ./helpers { center, dropped_on, run }
+import ./shapes { Kind }
+import ./show { Show }
+import ./turnout
+import ./report
+
+fn drag(edit show: Show, id: Int, target: Vector, seconds: F64) {
+  show.pull = Pull {
+    spot: Spot { thing: id, ball: 4 },
+    target: over_rides(target, id, show.things),
+  }
+
+  run(edit show, seconds)
+}
+
+test "anything can be lifted off the floor and put back on the crowd" {
+  kind = each(Kind.all)
+  var show = Show(turnout.audience(1))
+  show.add(kind, shapes.build(kind, Vector { x: 8.0, y: 3.0, z: 0.2 }))
+  run(edit show, 2.0)
+  expect center(show).z < 0.5
+  target = Vector { x: 4.0, y: 3.0, z: dragging_height }
+  drag(edit show, 0, target, 2.0)
+  expect show.things[0].body.balls[4].place().distance_to(target) < 0.35
+  show.pull = none
+  run(edit show, 3.0)
+  expect center(show).z > 1.9 and center(show).x > 5.0
+}
+
+test "a thing that's held over the stage doesn't arrive until it's let go, and arrives only once" {
+  var show = dropped_on([], :surfer, 11.0)
+  for arrivals_before in [0, 1] {
+    drag(edit show, 0, Vector { x: 14.0, y: 3.0, z: 2.0 }, 6.0)
+    expect show.arrivals == arrivals_before
+    show.pull = none
+    run(edit show, 2.0)
+    expect show.arrivals == 1
+  }
+}
+
+test "a surfer can be dragged onto a ride, and off it again" {
+  var show = dropped_on(turnout.audience(1), each(Kind.mattress, Kind.sofa), 4.0)
+  show.add(:surfer, shapes.build(:surfer, Vector { x: 1.0, y: 3.2, z: 2.6 }))
+  run(edit show, 1.0)
+  for _ in 0..20 {
+    drag(edit show, 1, (center(show) + Vector { x: 0.4, y: -0.2 }).at_height(2.4), 0.1)
+  }
+
+  show.pull = none
+  run(edit show, 1.5)
+  expect report.of(show, 1).news.contains("is riding on")
+  for _ in 0..20 { drag(edit show, 1, Vector { x: 1.0, y: 3.0, z: 2.4 }, 0.1) }
+  expect center(show).x - center(show, id: 1).x > 4.0
+}

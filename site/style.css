@@ -83,3 +83,5 @@ canvas { touch-action: none }
   pointer-events: none;
   user-select: none;
 }
+
+.controls button[aria-pressed="true"] { border-color: transparent; background: #ff5fb8; color: #1a1020 }

@@ -17,6 +17,11 @@ pub fn Microns.from(meters: Vector) -> Microns {
   Microns { x: to_microns(meters.x), y: to_microns(meters.y), z: to_microns(meters.z) }
 }
 
+// The same, without any vertical part.
+pub fn Microns.level(meters: Vector) -> Microns {
+  Microns { x: to_microns(meters.x), y: to_microns(meters.y) }
+}
+
 fn to_microns(meters: F64) -> Int {
   (meters * 1e6).round().to_int() else panic("a distance isn't a finite number")
 }

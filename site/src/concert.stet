@@ -10,10 +10,11 @@ import ./turnout
 import ./vector { Vector }
 
 pub var show = Show(turnout.audience(1))
+pub live is_bouncing = @show.crowd.is_bouncing
 
-// This is only brought up to date four times a second, so that its figures can be read.
+// This is only brought up to date once a beat, so that its figures can be read.
 pub var latest_report = report.of(Show([]), none)
-var reported_at = 0.0
+var scales = report.Scales()
 
 // Time that has passed on the screen and not yet in the show, which only moves in whole ticks.
 var seconds_owed = 0.0
@@ -32,14 +33,12 @@ pub fn advance(seconds: F64) {
   while @seconds_owed >= tick_seconds {
     @show.tick()
     @seconds_owed -= tick_seconds
+    if @scales.weigh(@show) { update_report() }
   }
-
-  if @show.seconds() - @reported_at >= 0.25 { update_report() }
 }
 
 fn update_report() {
-  @latest_report = report.of(@show, subject())
-  @reported_at = @show.seconds()
+  @latest_report = report.of(@show, subject(), scales: @scales)
 }
 
 fn luck() -> F64 { F64(Random.below(201) - 100) / 100.0 }
@@ -63,7 +62,10 @@ pub fn pull(spot: Spot, target: Vector) {
 
 pub fn let_go() { @show.pull = none }
 
+pub fn toggle_bouncing() { @show.set_bouncing(not @is_bouncing) }
+
 pub fn clear() {
   @show.clear()
+  @scales = report.Scales()
   update_report()
 }

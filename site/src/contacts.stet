@@ -1,6 +1,7 @@
 // How things push on each other, so that a surfer can lie on a mattress or a sofa.
-import ./ball { Ball, tick_seconds }
+import ./ball { Ball, Microns, tick_seconds }
 import ./body { Body, Push }
+import ./thing { Thing }
 import ./vector { Vector }
 
 pub fn are_touching(ball: Ball, other: Ball) -> Bool {
@@ -33,6 +34,24 @@ pub fn pushes_on(body: Body, other: Body) -> List<Push> {
   }
 
   pushes
+}
+
+// A surfer hangs on to what they're riding, or they'd soon be shaken off. This is the pull on
+// either one of the two, and it's level, so it holds nothing up.
+pub fn clinging(thing: Thing, other: Thing) -> List<Push> {
+  claim every push in result { push.nudge.z == 0 }
+
+  newtons = (other.body.center() - thing.body.center()) * 500.0
+  nudge = Microns.level(newtons * (tick_seconds * tick_seconds / thing.kind.kilograms))
+  List.filled_by(thing.body.balls.size, ball => Push { ball, nudge })
+}
+
+pub fn is_riding(rider: Thing, ride: Thing) -> Bool {
+  if rider.kind != :surfer or ride.kind == :surfer { return false }
+  offset = rider.body.center() - ride.body.center()
+  offset.z > 0.0
+    and offset.flat().length() < 0.8
+    and not pushes_on(rider.body, ride.body).is_empty()
 }
 
 // This is much quicker than a distance, and rules out most pairs. No two radiuses add up to more.

@@ -22,6 +22,11 @@ pub view Controls() {
         <Icon name={icons.trash_2}/>
       </button>
     </Group>
+    <Group title="Crowd">
+      <button aria-pressed={concert.is_bouncing} on.click={concert.toggle_bouncing()}>
+        <Icon name={icons.chevrons_up}/>"Bounce"
+      </button>
+    </Group>
     <Group title="Camera">
       <select aria-label="Camera" value={director.viewpoint} on.change={director.watch_from(value)}>
         for choice in Viewpoint.all { <option value={choice.name}>{choice.label}</option> }

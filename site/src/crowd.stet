@@ -12,9 +12,16 @@ import ./watching
 // People make up their minds 60 times a second.
 const ticks_per_thought = 4
 
-pub type Crowd { pub readonly people: List<Person>, pub readonly grips: Grips, ticks: Int }
+pub type Crowd {
+  pub readonly people: List<Person>,
+  pub readonly grips: Grips,
+  pub is_bouncing: Bool = false,
+  ticks: Int,
+}
 
 pub fn Crowd.new(take people: List<Person>) -> Crowd { Crowd { people, grips: Grips(), ticks: 0 } }
+
+pub fn Crowd.seconds(self) -> F64 { F64(@ticks) * tick_seconds }
 
 // Whether a hand that has chosen a spot of this body is really there, under it.
 pub fn Crowd.is_holding(self, hand: Hand, spot: Spot, body: Body) -> Bool {
@@ -47,7 +54,7 @@ pub fn Crowd.tick(edit self, things: Things) {
   @move_arms(things)
   @grips.drop_unreachable(@people, things)
   if @ticks % ticks_per_thought == 0 {
-    watching.make_up_minds(edit @people, things)
+    watching.make_up_minds(edit @people, things, @seconds(), @is_bouncing)
     @pass_on(things)
     @take_spots(things)
   }

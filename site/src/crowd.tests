@@ -72,6 +72,8 @@ test "under a sofa that stays where it is, tired arms give way to fresh ones" {
     before = crowd.grips
     crowd.tick(things)
     for hand, spot in before.spots {
+      // Someone who nods out of reach of a spot loses it, however fresh they are.
+      if not is_in_reach(hand, spot, crowd.people, things) { continue }
       if crowd.grips.holder_of(spot) is some(next) and next != hand {
         expect crowd.people[hand.person].arm(hand.side).energy < 0.36
         expect crowd.people[next.person].arm(next.side).energy > 0.64

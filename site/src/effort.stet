@@ -24,7 +24,8 @@ pub fn force_on(ball: Ball, kilograms: F64, person: Person, side: Side) -> Vecto
 
   // Without this, the arm would overshoot in one tick on a ball as light as the mattress's.
   gentleness = 1.0 / (1.0 + damping * tick_seconds / kilograms)
-  lift = ((stiffness * bend - damping * velocity.z) * gentleness).clamp(0.0, strength(person, side))
+  spring = stiffness * bend + damping * (person.rise - velocity.z)
+  lift = (spring * gentleness).clamp(0.0, strength(person, side))
   shove = (passing_velocity(spot) - velocity.flat()) * (damping * 0.5 * gentleness)
   shove.limited_to(0.6 * lift).at_height(lift)
 }

@@ -56,7 +56,7 @@ fn wall_reaction(ball: Ball) -> Microns? {
   x = rebound(place.x, velocity.x, -aisle, front)
   y = rebound(place.y, velocity.y, -aisle, width + aisle)
   if x == 0.0 and y == 0.0 { return none }
-  Microns { ..Microns.from(Vector { x, y } * tick_seconds), z: 0 }
+  Microns.level(Vector { x, y } * tick_seconds)
 }
 
 // The change of speed that keeps something from `low` to `high`, along one axis.

@@ -1,5 +1,5 @@
 // One member of the audience: their build, their stance and their two arms.
-import ./ball { tick_seconds }
+import ./ball { gravity, tick_seconds }
 import ./vector { Vector, stageward }
 
 pub table Side | sign: F64 {
@@ -22,14 +22,18 @@ pub fn Arm.is_fresh(self) -> Bool { @energy > 0.65 }
 pub data Intent {
   gaze: Vector = stageward,
   readiness: F64 = 0.0,  // From 0 with nothing coming, to 1 with free hands up and waiting.
+  sway: F64 = 0.0,       // How far raised hands lean toward the stage.
   crouch: F64 = 0.0,
+  jump: F64 = 0.0,  // The speed at which to leave the floor.
   walk: Vector = Vector {},
 }
 
 pub data Person {
   height: F64,
+  keenness: F64,  // From 0 for someone who came along with a friend, to 1 for a devoted fan.
   home: Vector,
   feet: Vector,
+  rise: F64 = 0.0,  // Upward speed, during a jump.
   facing: Vector = stageward,
   gaze: Vector = stageward,
   crouch: F64 = 0.0,     // How far the shoulders are below their standing height.
@@ -38,8 +42,8 @@ pub data Person {
   intent: Intent = Intent {},
 }
 
-pub fn Person.new(height: F64, feet: Vector) -> Person {
-  var person = Person { height, home: feet, feet }
+pub fn Person.new(height: F64, feet: Vector, keenness: F64 = 0.0) -> Person {
+  var person = Person { height, keenness, home: feet, feet }
   for side in Side.all { person.arms[Int(side)].palm = person.hanging_palm(side) }
   person
 }
@@ -69,18 +73,20 @@ pub fn Person.hanging_palm(self, side: Side) -> Vector {
 // Where a hand with no spot would like to be. It goes up and out to meet whatever is coming.
 pub fn Person.idle_palm(self, side: Side) -> Vector {
   if @intent.readiness == 0.0 or not @arm(side).is_fresh() { return @hanging_palm(side) }
-  out = @gaze.flat() * 0.35 + @leftward() * (side.sign * 0.18)
-  @hanging_palm(side).toward(@shoulder(side) + out.at_height(0.85) * @reach(), @intent.readiness)
+  out = @gaze.flat() * 0.2 + @leftward() * (side.sign * 0.15) + stageward * @intent.sway
+  @hanging_palm(side).toward(@shoulder(side) + out.at_height(0.8) * @reach(), @intent.readiness)
 }
 
-// Turns, bends and walks for one tick.
+// Turns, bends, walks and jumps for one tick.
 pub fn Person.follow_intent(edit self) {
   @gaze = @gaze.toward(@intent.gaze, 9.0 * tick_seconds)
 
   // The shoulders turn with the head, but never so far as to face away from the stage.
   @facing = @facing.toward(@gaze.flat() + stageward * 1.05, 5.0 * tick_seconds).unit()
   @crouch += (@intent.crouch - @crouch) * 7.0 * tick_seconds
-  @feet += @intent.walk * tick_seconds
+  @rise = if @feet.z > 0.0 { @rise - gravity * tick_seconds } else { @intent.jump }
+  @feet += @intent.walk.at_height(@rise) * tick_seconds
+  @feet.z = max(@feet.z, 0.0)
 }
 
 // Whether a palm has arrived at a spot, and can bear weight there.

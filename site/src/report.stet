@@ -1,22 +1,37 @@
 // What the page says about the show.
-import ./ball { gravity }
-import ./contacts { are_touching }
+import ./ball { gravity, ticks_per_second }
+import ./contacts
+import ./dancing { beats_per_second }
 import ./hall
 import ./show { Show }
 import ./thing { Thing }
 
 pub data Report { hands: Int, kilograms: F64, arrivals: Int, news: Text }
 
-// The news is about `subject`, and the figures are for the whole hall.
-pub fn of(show: Show, subject: Int?) -> Report {
-  var hands = 0, newtons = 0.0
-  for hand, spot in show.crowd.grips.spots {
-    thing = show.things.get(spot.thing) else continue
-    if show.crowd.is_holding(hand, spot, thing.body) {
-      hands += 1
-      newtons += show.crowd.people[hand.person].arm(hand.side).force.z
-    }
+// The weight on the hands swings with each bounce, so it's averaged over a beat of the music.
+pub type Scales { newtons: F64 = 0.0, readings: Int = 0, kilograms: F64 = 0.0 }
+
+const readings_per_beat = (F64(ticks_per_second) / beats_per_second).round().to_int_clamped()
+
+pub fn Scales.new() -> Scales { Scales {} }
+
+// Takes one tick's reading, and returns true if that completes a beat.
+pub fn Scales.weigh(edit self, show: Show) -> Bool {
+  for hand, _ in show.crowd.grips.spots {
+    @newtons += show.crowd.people[hand.person].arm(hand.side).force.z
   }
+
+  @readings += 1
+  if @readings < readings_per_beat { return false }
+  self = Scales { kilograms: @newtons / F64(@readings) / gravity }
+  true
+}
+
+// The news is about `subject`, and the figures are for the whole hall.
+pub fn of(show: Show, subject: Int?, scales: Scales = Scales {}) -> Report {
+  hands = show.crowd.grips.spots.count((hand, spot) => {
+    show.things.get(spot.thing) is some(thing) and show.crowd.is_holding(hand, spot, thing.body)
+  })
 
   news = if subject is some(id) {
     news_of(show, id)
@@ -24,7 +39,7 @@ pub fn of(show: Show, subject: Int?) -> Report {
     "The crowd is waiting. Toss something in!"
   }
 
-  Report { hands, kilograms: newtons / gravity, arrivals: show.arrivals, news }
+  Report { hands, kilograms: scales.kilograms, arrivals: show.arrivals, news }
 }
 
 fn news_of(show: Show, id: Int) -> Text {
@@ -32,9 +47,13 @@ fn news_of(show: Show, id: Int) -> Text {
   name = "The {thing.kind.label.lower_ascii()}"
   if show.is_pulled(id) { return "{name} is in your hand." }
   if thing.is_on_stage() { return "{name} made it to the stage!" }
+  if show.things.keys().first_where(other => show.is_clinging(id, other)) is some(ride) {
+    return "{name} is riding on the {show.things[ride].kind.label.lower_ascii()}."
+  }
+
   if is_down(thing) { return "{name} is down on the floor. Drag to lift." }
-  if ride_under(show, thing) is some(ride) {
-    return "{name} is riding on the {ride.kind.label.lower_ascii()}."
+  if show.things.any((other_id, other) => other_id != id and is_resting_on(thing, other)) {
+    return "{name} is on top of the pile."
   }
 
   if show.crowd.pushes_on(id, thing.body).is_empty() { return "{name} is in the air!" }
@@ -45,15 +64,7 @@ fn is_down(thing: Thing) -> Bool {
   thing.body.center().z < 0.8 and thing.body.balls.any(hall.touches_ground)
 }
 
-fn ride_under(show: Show, rider: Thing) -> read Thing? {
-  for _, thing in show.things {
-    offset = rider.body.center() - thing.body.center()
-    is_under = offset.z > 0.03 and offset.flat().length() < 0.8
-    if is_under
-        and thing.body.balls.any(ball => rider.body.balls.any(other => are_touching(ball, other))) {
-      return thing
-    }
-  }
-
-  none
+fn is_resting_on(thing: Thing, other: Thing) -> Bool {
+  is_above = thing.body.center().z > other.body.center().z + 0.15
+  is_above and not contacts.pushes_on(thing.body, other.body).is_empty()
 }

@@ -10,9 +10,11 @@ test "the news follows a surfer through the air, over the crowd and onto the sta
   run(edit show, 3.0)
   carried = of(show, 0)
   expect carried.news == "The surfer is being passed along." and carried.arrivals == 0
+  palms =
+    show.crowd.grips.spots.map((hand, _) => show.crowd.people[hand.person].arm(hand.side).palm)
+  balls = show.things[0].body.balls
   expect carried.hands
-    == show.crowd.people.sum(person => person.arms.count(arm => arm.force.z > 0.0))
-  expect carried.kilograms.is_near(65.0, 10.0)
+    == balls.count(ball => palms.any(palm => palm.distance_to(ball.underside()) <= 0.06))
   run(edit show, 4.5)
   expect of(show, 0).news == "The surfer made it to the stage!" and of(show, 0).arrivals == 1
 }
@@ -23,4 +25,19 @@ test "with nobody to catch them, a sofa is on the floor and its surfer is on the
   run(edit show, 3.0)
   expect of(show, 0).news == "The sofa is down on the floor. Drag to lift."
   expect of(show, 1).news == "The surfer is riding on the sofa."
+  show.add(:mattress, shapes.build(:mattress, Vector { x: 5.0, y: 3.2, z: 1.5 }))
+  run(edit show, 1.0)
+  expect of(show, 2).news == "The air mattress is on top of the pile."
+}
+
+test "the scales show a surfer's weight, even while the crowd bounces" {
+  var show = dropped_on(turnout.audience(1), :surfer, 2.0), scales = Scales()
+  show.set_bouncing(each(false, true))
+  run(edit show, 3.0)
+  for _ in 0..1200 {
+    show.tick()
+    if scales.weigh(show) {
+      expect of(show, 0, scales: scales).kilograms.is_near(65.0, 10.0)
+    }
+  }
 }

@@ -125,7 +125,8 @@ fn Shape.add_grid(edit self, rows: Int, columns: Int, spacing: F64, radius: F64)
   }
 }
 
-// Links between neighbors keep it from stretching, and longer ones let it sag but not fold.
+// Links between neighbors keep it from stretching, and links that span three balls, straight or
+// diagonally, let it sag but not curl up.
 fn mattress() -> Shape {
   var shape = Shape {}
   shape.add_grid(mattress_rows, mattress_columns, 0.25, 0.16)
@@ -133,7 +134,7 @@ fn mattress() -> Shape {
     for second in 0..first {
       gap = shape.gap(first, second)
       if gap < 0.4 { shape.link(first, second, 0.8) }
-      if gap.is_near(0.75, 0.01) { shape.link(first, second, 0.5) }
+      if gap.is_near(0.75, 0.01) or gap.is_near(1.06, 0.01) { shape.link(first, second, 0.8) }
     }
   }
 

@@ -17,12 +17,12 @@ pub type Show {
   pub readonly arrivals: Int = 0,  // How many things have reached the stage.
   pub pull: Pull? = none,
   next_id: Int = 0,
-  ticks: Int = 0,
 }
 
 pub fn Show.new(take people: List<Person>) -> Show { Show { crowd: Crowd(people) } }
 
-pub fn Show.seconds(self) -> F64 { F64(@ticks) * tick_seconds }
+pub fn Show.seconds(self) -> F64 { @crowd.seconds() }
+pub fn Show.set_bouncing(edit self, is_bouncing: Bool) { @crowd.is_bouncing = is_bouncing }
 
 // If the hall is full, the oldest thing makes way. Returns the new one's number.
 pub fn Show.add(edit self, kind: Kind, take body: Body) -> ignorable Int {
@@ -44,24 +44,33 @@ pub fn Show.tick(edit self) {
   @move_things()
   @run_stage()
   @crowd.tick(@things)
-  @ticks += 1
 }
 
 // All of the pushes are worked out before anything moves, so the order of the things doesn't
 // matter.
 fn Show.move_things(edit self) {
-  pushes = Map.of(@things.keys(), id => (id, @pushes_on(id, @things[id].body)))
+  pushes = Map.of(@things.keys(), id => (id, @pushes_on(id, @things[id])))
   for id, edit thing in @things { thing.body.advance(pushes[id]) }
 }
 
-fn Show.pushes_on(self, id: Int, body: Body) -> List<Push> {
+fn Show.pushes_on(self, id: Int, thing: Thing) -> List<Push> {
+  body = thing.body
   var pushes = @crowd.pushes_on(id, body) + hall.pushes_on(body)
   if @pull is some(pull) { pushes.append(pull.pushes_on(id, body)) }
   for other_id, other in @things {
-    if other_id != id { pushes.append(contacts.pushes_on(body, other.body)) }
+    if other_id == id { continue }
+    pushes.append(contacts.pushes_on(body, other.body))
+    if @is_clinging(id, other_id) or @is_clinging(other_id, id) {
+      pushes.append(contacts.clinging(thing, other))
+    }
   }
 
   pushes
+}
+
+// A surfer lets go of their ride when the player picks them up.
+pub fn Show.is_clinging(self, rider: Int, ride: Int) -> Bool {
+  not @is_pulled(rider) and contacts.is_riding(@things[rider], @things[ride])
 }
 
 // Counts each thing as it arrives on the stage, and clears it away a little later.

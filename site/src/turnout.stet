@@ -15,7 +15,7 @@ pub fn audience(seed: Int) -> List<Person> {
       x = (F64(row) + 0.2 + 0.4 * rng.float()) * hall.stage_edge / F64(rows)
       y = (F64(column) + 0.05 + 0.5 * F64(row % 2) + 0.4 * rng.float()) * hall.width / F64(columns)
       height = (1.71 + 0.075 * rng.normal()).clamp(1.5, 1.95)
-      people.push(Person(height, Vector { x, y }))
+      people.push(Person(height, Vector { x, y }, keenness: rng.float()))
     }
   }
 

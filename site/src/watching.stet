@@ -1,5 +1,6 @@
 // How people react to what they see: they look, get their hands up, brace, duck and make room.
 import ./body { Body }
+import ./dancing
 import ./hall
 import ./person { Intent, Person }
 import ./thing { Things }
@@ -8,14 +9,16 @@ import ./vector { Vector, stageward }
 // `heading` is where the thing will be by the time that someone has raised their arms.
 data Sight { id: Int, center: Vector, heading: Vector }
 
-pub fn make_up_minds(edit people: List<Person>, things: Things) {
+pub fn make_up_minds(edit people: List<Person>, things: Things, seconds: F64, is_bouncing: Bool) {
   sights = things.map((id, thing) => {
     center = thing.body.center()
     Sight { id, center, heading: center + thing.body.velocity().flat().limited_to(3.0) * 0.6 }
   })
 
   for edit person in people {
-    var intent = watch(person, sights)
+    var intent = dancing.dance(person, seconds, is_bouncing)
+    keep_footing(edit intent, person)
+    watch(edit intent, person, sights)
     for sight in sights {
       if distance(person, sight.center) < 1.7 {
         make_room(edit intent, person, things[sight.id].body, sight.center)
@@ -29,23 +32,27 @@ pub fn make_up_minds(edit people: List<Person>, things: Things) {
 fn distance(person: Person, place: Vector) -> F64 { (place - person.feet).flat().length() }
 
 // With nothing in the way, people drift back to where they stood. Their knees give under a load.
-fn watch(person: Person, sights: [Sight]) -> Intent {
-  walk = ((person.home - person.feet).flat() * 1.5).limited_to(0.4)
-  var intent = Intent { crouch: min(person.load() * 0.0005, 0.15), walk }
-  var nearest = 4.0
-  for sight in sights {
-    gap = distance(person, sight.heading)
-    if gap < nearest {
-      nearest = gap
-      intent.gaze = (sight.center - person.head()).unit()
-    }
+fn keep_footing(edit intent: Intent, person: Person) {
+  intent.walk = ((person.home - person.feet).flat() * 1.5).limited_to(0.4)
+  intent.crouch += min(person.load() * 0.0005, 0.15)
+}
 
-    if sight.center.z > 1.2 and sight.center.x < hall.stage_edge {
-      intent.readiness = max(intent.readiness, ((2.3 - gap) * 1.6).clamp(0.0, 1.0))
-    }
+// People look at the nearest thing. They stop waving as it comes close, and those in its path get
+// their hands up under it.
+fn watch(edit intent: Intent, person: Person, sights: [Sight]) {
+  nearest = sights.min_by(sight => distance(person, sight.heading)) else return
+  gap = distance(person, nearest.heading)
+  if gap < 4.0 { intent.gaze = (nearest.center - person.head()).unit() }
+  if gap < 2.4 {
+    intent.sway = 0.0
+    intent.readiness = readiness_for(nearest, person)
   }
+}
 
-  intent
+fn readiness_for(sight: Sight, person: Person) -> F64 {
+  if sight.center.z < 1.2 or sight.center.x > hall.stage_edge { return 0.0 }
+  offset = sight.heading - person.feet
+  ((1.9 - offset.x.hypot(offset.y * 1.5)) * 3.0).clamp(0.0, 1.0)
 }
 
 const deepest_duck = 0.3

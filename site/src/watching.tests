@@ -11,7 +11,10 @@ test "people look at what's coming and raise their hands before it arrives" {
   far = show.crowd.people.filter(person => person.feet.x > surfer.x + 5.0)
   expect ahead.size > 0 and far.size > 0
   expect ahead.all(person => person.gaze.x < -0.8 and person.arm(:left).palm.z > person.height)
-  expect far.all(person => person.gaze.x > 0.99 and person.arm(:left).palm.z < 1.2)
+  expect far.all(person => person.gaze.x > 0.99)
+
+  // Far from the surfer, only the keenest fans have their hands up, to wave.
+  expect far.all(person => person.keenness > 0.55 or person.arm(:left).palm.z < 1.2)
 }
 
 test "people step back from a sofa on the floor, and go home when it's gone" {

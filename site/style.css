@@ -70,6 +70,7 @@ canvas { touch-action: none }
 .cursor-drop { cursor: copy }
 .cursor-grab { cursor: grab }
 .cursor-grabbing { cursor: grabbing }
+.cursor-brush { cursor: crosshair }
 
 .hint {
   position: absolute;

@@ -1,6 +1,7 @@
 // Carried by the Crowd: toss something onto a concert's audience, and watch it be passed along.
 import ./concert
 import ./controls { Controls }
+import ./pointer
 import ./screen { Screen }
 
 task open_the_show { concert.toss(:surfer) }
@@ -16,9 +17,7 @@ view Page() {
         </hgroup>
         <Figures/>
       </header>
-      <p class="hint">
-        "Drag anything to move or throw it. Click the crowd to drop a surfer there."
-      </p>
+      <p class="hint">{pointer.tool.hint}</p>
     </div>
     <Controls/>
   </main>
@@ -28,6 +27,7 @@ view Figures() {
   report = concert.latest_report
 
   <dl class="figures">
+    <div><dt>"People"</dt><dd id="people">"{report.people}"</dd></div>
     <div><dt>"Hands on"</dt><dd id="hands">"{report.hands}"</dd></div>
     <div><dt>"Held up"</dt><dd id="weight">"{report.kilograms.to_fixed(0)} kg"</dd></div>
     <div><dt>"Made it"</dt><dd id="arrivals">"{report.arrivals}"</dd></div>

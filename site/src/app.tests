@@ -33,7 +33,7 @@ test "clearing the hall empties every hand, and a surfer who follows a sofa ride
   tab = open_show()
   wait(2s)
   tab.click("Clear the hall")
-  expect tab.texts(css(".figures dd")) == ["0", "0 kg", "0"]
+  expect tab.texts(css(".figures dd")) == ["325", "0", "0 kg", "0"]
   tab.click("Sofa")
   wait(3s)
   expect news(tab) == "The sofa is being passed along." and 45 <= figure(tab, "#weight") <= 65
@@ -103,4 +103,36 @@ test "a click on the crowd drops a second surfer there" {
   expect news(tab) == "The surfer is in the air!"
   wait(3s)
   expect 110 <= figure(tab, "#weight") <= 150
+}
+
+test "the brushes send people away and call them back, and never drop a surfer" {
+  tab = open_show()
+  tab.click("Clear the hall")
+  tab.click("Thin out")
+  wait(3s)
+  tab.point_at(canvas, 600.0, 420.0)
+  tab.pointer_down()
+  tab.pointer_up()
+  expect figure(tab, "#people") == 322 and tab.value("Turnout") == "own"
+
+  // A circle with a radius of a meter holds about 13 people, at four to a square meter.
+  tab.pointer_down()
+  wait(1s)
+  tab.pointer_up()
+  expect 11 <= 325 - figure(tab, "#people") <= 15
+  tab.click("Fill in")
+  tab.point_at(canvas, 600.0, 420.0)
+  tab.pointer_down()
+  wait(1s)
+  tab.pointer_up()
+  expect figure(tab, "#people") == 325 and news(tab) == "The crowd is waiting. Toss something in!"
+}
+
+test "thin patches lower the surfer to the floor, and a sell-out brings everyone back" {
+  tab = open_show()
+  tab.type("Turnout", "Thin patches")
+  expect 200 < figure(tab, "#people") < 250
+  expect becomes_true(15s, () => news(tab) == "The surfer is down on the floor. Drag to lift.")
+  tab.type("Turnout", "Sold out")
+  expect figure(tab, "#people") == 325
 }

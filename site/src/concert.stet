@@ -6,10 +6,15 @@ import ./report
 import ./shapes { Kind }
 import ./show { Show }
 import ./tossing
-import ./turnout
+import ./turnout { Turnout, audience }
 import ./vector { Vector }
 
-pub var show = Show(turnout.audience(1))
+const audience_seed = 1
+
+pub var show = Show(audience(audience_seed))
+
+// This is none once the player has changed the crowd by hand.
+pub var lineup: Turnout? = :sold_out
 pub live is_bouncing = @show.crowd.is_bouncing
 
 // This is only brought up to date once a beat, so that its figures can be read.
@@ -62,7 +67,20 @@ pub fn pull(spot: Spot, target: Vector) {
 
 pub fn let_go() { @show.pull = none }
 
-pub fn toggle_bouncing() { @show.set_bouncing(not @is_bouncing) }
+pub fn toggle_bouncing() { @show.crowd.is_bouncing = not @is_bouncing }
+
+pub fn invite(chosen: Turnout) {
+  @lineup = chosen
+  @show.crowd.recast(audience(audience_seed, turnout: chosen))
+  update_report()
+}
+
+pub fn change_one_person_near(place: Vector, is_wanted: Bool) {
+  before = @show.crowd.headcount()
+  @show.crowd.change_one_near(place, is_wanted)
+  if @show.crowd.headcount() != before { @lineup = none }
+  update_report()
+}
 
 pub fn clear() {
   @show.clear()

@@ -2,7 +2,9 @@
 import icons { Icon }
 import ./concert
 import ./director
+import ./pointer { Tool }
 import ./shapes { Kind }
+import ./turnout { Turnout }
 import ./viewpoint { Viewpoint }
 
 pub view Controls() {
@@ -26,6 +28,16 @@ pub view Controls() {
       <button aria-pressed={concert.is_bouncing} on.click={concert.toggle_bouncing()}>
         <Icon name={icons.chevrons_up}/>"Bounce"
       </button>
+      <TurnoutPicker/>
+    </Group>
+    <Group title="Pointer">
+      <div class="segmented">
+        for tool in Tool.all {
+          <button aria-pressed={pointer.tool == tool} on.click={pointer.pick_up(tool)}>
+            {tool.label}
+          </button>
+        }
+      </div>
     </Group>
     <Group title="Camera">
       <select aria-label="Camera" value={director.viewpoint} on.change={director.watch_from(value)}>
@@ -33,6 +45,17 @@ pub view Controls() {
       </select>
     </Group>
   </footer>
+}
+
+view TurnoutPicker() {
+  <select
+    aria-label="Turnout"
+    value={concert.lineup?.name else "own"}
+    on.change={if Turnout.from_name(value) is some(chosen) { concert.invite(chosen) }}
+  >
+    for choice in Turnout.all { <option value={choice.name}>{choice.label}</option> }
+    if concert.lineup is none { <option value="own">"Your own"</option> }
+  </select>
 }
 
 view Group(title: Str, children: view()) {

@@ -23,6 +23,29 @@ pub fn Crowd.new(take people: List<Person>) -> Crowd { Crowd { people, grips: Gr
 
 pub fn Crowd.seconds(self) -> F64 { F64(@ticks) * tick_seconds }
 
+pub fn Crowd.headcount(self) -> Int { @people.count(person => person.is_here) }
+
+// Gives each person the height and the presence of their match in `others`. Whoever stays keeps
+// hold of their spots, so nothing is dropped needlessly.
+pub fn Crowd.recast(edit self, others: [Person]) {
+  for i, edit person in @people {
+    person.height = others[i].height
+    person.is_here = others[i].is_here
+  }
+}
+
+pub const brush_radius = 1.0
+
+// Sends away the least keen person near a place, or calls back the keenest who has left it.
+pub fn Crowd.change_one_near(edit self, place: Vector, is_wanted: Bool) {
+  near = List.filled_by(@people.size, i => i).filter(i => {
+    @people[i].is_here != is_wanted and (@people[i].home - place).flat().length() < brush_radius
+  })
+
+  chosen = near.min_by(i => @people[i].keenness * (if is_wanted { -1.0 } else { 1.0 })) else return
+  @people[chosen].is_here = is_wanted
+}
+
 // Whether a hand that has chosen a spot of this body is really there, under it.
 pub fn Crowd.is_holding(self, hand: Hand, spot: Spot, body: Body) -> Bool {
   @people[hand.person].touches(hand.side, body.balls[spot.ball].underside())

@@ -19,7 +19,7 @@ test "a bouncing crowd heaves a thing up and down, and still gets it to the stag
   var show = dropped_on(turnout.audience(1), each(Kind.all), 1.0)
   run(edit show, 2.0)
   calm = heave(edit show)
-  show.set_bouncing(true)
+  show.crowd.is_bouncing = true
   run(edit show, 1.0)
   expect heave(edit show) > max(calm, 0.15)
   run(edit show, 12.0)
@@ -28,7 +28,7 @@ test "a bouncing crowd heaves a thing up and down, and still gets it to the stag
 
 test "people jump once to each beat, and are all back on the floor soon after they stop" {
   var show = Show(turnout.audience(1)), jumps = 0
-  show.set_bouncing(true)
+  show.crowd.is_bouncing = true
   run(edit show, 1.0)
   for _ in 0..2400 {
     was_down = show.crowd.people[0].feet.z == 0.0
@@ -37,7 +37,7 @@ test "people jump once to each beat, and are all back on the floor soon after th
   }
 
   expect jumps == 21
-  show.set_bouncing(false)
+  show.crowd.is_bouncing = false
   run(edit show, 0.5)
   expect show.crowd.people.all(person => person.feet.z == 0.0)
 }

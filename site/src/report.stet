@@ -6,7 +6,7 @@ import ./hall
 import ./show { Show }
 import ./thing { Thing }
 
-pub data Report { hands: Int, kilograms: F64, arrivals: Int, news: Text }
+pub data Report { people: Int, hands: Int, kilograms: F64, arrivals: Int, news: Text }
 
 // The weight on the hands swings with each bounce, so it's averaged over a beat of the music.
 pub type Scales { newtons: F64 = 0.0, readings: Int = 0, kilograms: F64 = 0.0 }
@@ -39,7 +39,13 @@ pub fn of(show: Show, subject: Int?, scales: Scales = Scales {}) -> Report {
     "The crowd is waiting. Toss something in!"
   }
 
-  Report { hands, kilograms: scales.kilograms, arrivals: show.arrivals, news }
+  Report {
+    people: show.crowd.headcount(),
+    hands,
+    kilograms: scales.kilograms,
+    arrivals: show.arrivals,
+    news,
+  }
 }
 
 fn news_of(show: Show, id: Int) -> Text {

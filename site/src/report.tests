@@ -5,8 +5,14 @@ import ./vector { Vector }
 
 test "the news follows a surfer through the air, over the crowd and onto the stage" {
   var show = dropped_on(turnout.audience(1), :surfer, 8.0)
-  expect of(show, 0)
-    == Report { hands: 0, kilograms: 0.0, arrivals: 0, news: "The surfer is in the air!" }
+  expect of(show, 0) == Report {
+    people: 325,
+    hands: 0,
+    kilograms: 0.0,
+    arrivals: 0,
+    news: "The surfer is in the air!",
+  }
+
   run(edit show, 3.0)
   carried = of(show, 0)
   expect carried.news == "The surfer is being passed along." and carried.arrivals == 0
@@ -32,7 +38,7 @@ test "with nobody to catch them, a sofa is on the floor and its surfer is on the
 
 test "the scales show a surfer's weight, even while the crowd bounces" {
   var show = dropped_on(turnout.audience(1), :surfer, 2.0), scales = Scales()
-  show.set_bouncing(each(false, true))
+  show.crowd.is_bouncing = each(false, true)
   run(edit show, 3.0)
   for _ in 0..1200 {
     show.tick()

@@ -15,6 +15,7 @@ pub view Screen() {
     on.pointermove={pointer.move(event)}
     on.pointerup={pointer.lift(event)}
     on.pointercancel={pointer.lift(event)}
+    on.pointerleave={pointer.leave()}
     on.mount={await animate(element)}
   ></canvas>
 }
@@ -30,9 +31,11 @@ fn animate(canvas: HTMLCanvasElement) {
     last_frame = now
     (width, height) = fit_to_page(canvas, pen)
     director.move_camera(seconds, width, height, pointer.pressed_at())
-    pointer.act()
+    pointer.act(seconds)
     concert.advance(seconds)
-    if director.camera is some(camera) { scene.paint(Easel { pen, camera }, concert.show) }
+    if director.camera is some(camera) {
+      scene.paint(Easel { pen, camera }, concert.show, pointer.brush_place())
+    }
   }
 }
 

@@ -12,7 +12,7 @@ import ./thing { Thing, Things, seconds_of_fame }
 pub const most_things = 8
 
 pub type Show {
-  pub readonly crowd: Crowd,
+  pub crowd: Crowd,
   pub readonly things: Things = Map(),
   pub readonly arrivals: Int = 0,  // How many things have reached the stage.
   pub pull: Pull? = none,
@@ -22,7 +22,6 @@ pub type Show {
 pub fn Show.new(take people: List<Person>) -> Show { Show { crowd: Crowd(people) } }
 
 pub fn Show.seconds(self) -> F64 { @crowd.seconds() }
-pub fn Show.set_bouncing(edit self, is_bouncing: Bool) { @crowd.is_bouncing = is_bouncing }
 
 // If the hall is full, the oldest thing makes way. Returns the new one's number.
 pub fn Show.add(edit self, kind: Kind, take body: Body) -> ignorable Int {

@@ -1,5 +1,6 @@
 // Paints a whole frame.
 import browser
+import math
 import ./easel { Easel }
 import ./furniture
 import ./layers
@@ -7,11 +8,12 @@ import ./looks
 import ./people
 import ./surfer
 import ./venue
+import ../crowd { brush_radius }
 import ../hall
 import ../show { Show }
 import ../vector { Vector }
 
-pub fn paint(easel: Easel, show: Show) {
+pub fn paint(easel: Easel, show: Show, brush: Vector?) {
   easel.pen.line_cap = :round
   easel.pen.line_join = :round
   venue.paint_floor(easel)
@@ -29,6 +31,14 @@ pub fn paint(easel: Easel, show: Show) {
   }
 
   paint_pull(easel, show)
+  if brush is some(place) { paint_brush(easel, place) }
+}
+
+fn paint_brush(easel: Easel, place: Vector) {
+  ring =
+    List.filled_by(41, i => place + Vector { x: brush_radius }.turned(F64(i) * math.tau / 40.0))
+  easel.panel(ring, "#ffffff22")
+  easel.limb(ring, 0.025, "#ffffff")
 }
 
 // The player's hand is a bead on the spot that it holds, on a string.

@@ -1,0 +1,33 @@
+import ./helpers { center, run }
+import ./report
+import ./show { Show }
+import ./tossing
+
+// How low a tossed surfer gets, and whether they reach the stage.
+fn outcome(turnout: Turnout, luck: F64) -> (F64, Bool) {
+  var show = Show(audience(1, turnout: turnout)), lowest = 9.0
+  show.add(:surfer, tossing.toss(:surfer, show.things, luck))
+  while show.arrivals == 0 and show.seconds() < 25.0 {
+    show.tick()
+    if center(show).x < 11.0 { lowest = min(lowest, center(show).z) }
+  }
+
+  (lowest, show.arrivals == 1)
+}
+
+test "a surfer dips over the school trip, and is let down by the thin patches" {
+  luck = each(-1.0, -0.5, 0.0, 0.5, 1.0)
+  (dip, is_past_children) = outcome(:school_trip, luck)
+  expect is_past_children and 1.2 < dip < 1.8
+  (sink, is_past_patch) = outcome(:thin_patches, luck)
+  expect not is_past_patch and sink < 0.3
+}
+
+test "when everyone under a surfer leaves, their hands go too, and the surfer falls" {
+  var show = helpers.dropped_on(audience(1), :surfer, 3.0)
+  run(edit show, 2.0)
+  show.crowd.recast(audience(1).map(person => Person { ..person, is_here: false }))
+  expect report.of(show, 0).hands == 0
+  run(edit show, 1.0)
+  expect center(show).z < 0.3
+}

@@ -136,3 +136,13 @@ test "thin patches lower the surfer to the floor, and a sell-out brings everyone
   tab.type("Turnout", "Sold out")
   expect figure(tab, "#people") == 325
 }
+
+test "from the stage, the stage's floor fills the foreground, and from the side it doesn't" {
+  tab = open_show()
+  stage_floor = TestColor { r: 90, g: 48, b: 104, a: 255 }
+  wait(1s)
+  expect tab.color_at(canvas, 430.0, 690.0) != stage_floor
+  tab.type("Camera", "From the stage")
+  wait(3s)
+  expect tab.color_at(canvas, 430.0, 690.0) == stage_floor
+}

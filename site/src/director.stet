@@ -26,6 +26,6 @@ pub fn move_camera(seconds: F64, width: F64, height: F64, pressed_at: Point?) {
 // A drag near either side of the screen moves the camera along the hall.
 fn panned(before: Shot, across_screen: F64) -> Shot {
   overshoot = across_screen.clamp(0.0, 1.0) - across_screen.clamp(0.15, 0.85)
-  x = (before.target.x + overshoot * 15.0).clamp(min(before.target.x, 2.0), 13.0)
+  x = (before.target.x + overshoot * 15.0).clamp(min(before.target.x, 2.0), 13.8)
   Shot { ..before, target: Vector { ..before.target, x } }
 }

@@ -38,11 +38,11 @@ fn middle(x: F64, z: F64) -> Vector { Vector { x, y: 3.25, z } }
 // floor.
 fn close_to(subject: Vector, is_tall: Bool) -> Shot {
   lowness = ((1.7 - subject.z) / 1.4).clamp(0.0, 1.0)
-  x = if is_tall { subject.x + 0.5 } else { max(subject.x + 1.2, 3.8) }
+  x = if is_tall { min(subject.x + 0.5, 13.8) } else { (subject.x + 1.2).clamp(3.8, 11.6) }
   Shot {
-    target: Vector { x: min(x, 13.0), y: 1.6 + subject.y / 2.0, z: 2.2 - lowness },
+    target: Vector { x, y: 1.6 + subject.y / 2.0, z: 2.2 - lowness },
     turn: if is_tall { 0.55 } else { 0.25 },
-    tilt: (if is_tall { 0.45 } else { 0.32 }) + lowness * 0.45,
+    tilt: (if is_tall { 0.45 } else { 0.36 }) + lowness * 0.45,
     across: if is_tall { 4.6 } else { 10.0 },
     down: 5.6,
   }

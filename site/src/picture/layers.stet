@@ -1,11 +1,12 @@
 // The order in which to paint things, so that the near ones cover the far ones.
+import ./band { Musician }
 import ../camera { Camera }
 import ../hall
 import ../show { Show }
 import ../thing { Things }
 import ../vector { Vector, up }
 
-pub type Piece = stage | person(Size) | thing(Int) | near_half_of_sofa(Int)
+pub type Piece = stage | musician(Musician) | person(Size) | thing(Int) | near_half_of_sofa(Int)
 
 // A higher `order` is painted later.
 data Layer { piece: Piece, order: F64 }
@@ -13,6 +14,11 @@ data Layer { piece: Piece, order: F64 }
 pub fn back_to_front(show: Show, camera: Camera) -> List<Piece> {
   var layers = layers_of_things(show.things, camera)
   layers.push(Layer { piece: :stage, order: stage_order(camera) - 500.0 })
+  for musician in Musician.all {
+    order = nearness(musician.place(), camera) + stage_order(camera)
+    layers.push(Layer { piece: :musician(musician), order })
+  }
+
   for i, person in show.crowd.people {
     if person.is_here and camera.sees(person.feet + up, 1.6) {
       layers.push(Layer { piece: :person(i), order: nearness(person.feet, camera) })

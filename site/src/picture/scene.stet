@@ -1,7 +1,9 @@
 // Paints a whole frame.
 import browser
 import math
+import ./band
 import ./easel { Easel }
+import ./effects
 import ./furniture
 import ./layers
 import ./looks
@@ -9,27 +11,33 @@ import ./people
 import ./surfer
 import ./venue
 import ../crowd { brush_radius }
+import ../dancing { beats_per_second }
 import ../hall
 import ../show { Show }
+import ../thing { Thing, seconds_of_fame }
 import ../vector { Vector }
 
 pub fn paint(easel: Easel, show: Show, brush: Vector?) {
   easel.pen.line_cap = :round
   easel.pen.line_join = :round
-  venue.paint_floor(easel)
+  beats = show.seconds() * beats_per_second
+  venue.paint_room(easel, beats)
   spotlights = show.things.map((_, thing) => thing.body.center())
+  effects.paint_beams(easel, beats, spotlights)
   for piece in layers.back_to_front(show, easel.camera) {
     match piece {
       :stage => venue.paint_stage(easel)
+      :musician(musician) => band.paint(easel, musician, beats)
       :person(i) => {
         person = show.crowd.people[i]
         people.paint(easel, person, looks.of(i), light_at(person.feet, spotlights))
       }
-      :thing(id) => paint_thing(easel, show, id)
-      :near_half_of_sofa(id) => furniture.paint_sofa(easel, show.things[id].body, :near)
+      :thing(id) => paint_thing(easel, show.things[id], id, :far)
+      :near_half_of_sofa(id) => paint_thing(easel, show.things[id], id, :near)
     }
   }
 
+  for _, thing in show.things { effects.paint_confetti(easel, thing) }
   paint_pull(easel, show)
   if brush is some(place) { paint_brush(easel, place) }
 }
@@ -51,13 +59,16 @@ fn paint_pull(easel: Easel, show: Show) {
   easel.ball(held, 0.06, "#ffffff")
 }
 
-fn paint_thing(easel: Easel, show: Show, id: Int) {
-  thing = show.things[id]
+// A thing fades out as the stagehands clear it away.
+fn paint_thing(easel: Easel, thing: Thing, id: Int, half: furniture.Half) {
+  easel.pen.global_alpha = min((seconds_of_fame - thing.seconds_on_stage) * 3.0, 1.0)
   match thing.kind {
     :surfer => surfer.paint(easel, thing.body, id)
     :mattress => furniture.paint_mattress(easel, thing.body)
-    :sofa => furniture.paint_sofa(easel, thing.body, :far)
+    :sofa => furniture.paint_sofa(easel, thing.body, half)
   }
+
+  easel.pen.global_alpha = 1
 }
 
 // The hall is dim, apart from the glow of the stage and a spotlight on each thing.

@@ -63,8 +63,8 @@ pub fn over_rides(target: Vector, held: Int, things: Things) -> Vector {
   for _, thing in things {
     center = thing.body.center()
     gap = min((center - target).flat().length(), (center - surfer).flat().length())
-    closeness = (2.6 - gap).clamp(0.0, 1.0)
-    if thing.kind != :surfer and closeness > 0.0 { z = max(z, center.z + closeness - 0.1) }
+    closeness = (3.0 - gap).clamp(0.0, 1.0)
+    if thing.kind != :surfer and closeness > 0.0 { z = max(z, center.z + closeness * 1.2) }
   }
 
   target.at_height(z)

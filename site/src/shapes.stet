@@ -35,8 +35,20 @@ pub table Joint  | along: F64 | across: F64 | radius: F64 {
 // The mattress is a grid of balls, and so is the sofa's seat. Both are listed a row at a time.
 pub const mattress_rows = 8
 pub const mattress_columns = 5
-pub const sofa_rows = 6
-pub const sofa_columns = 3
+const sofa_rows = 6
+const sofa_columns = 4
+
+// The four corner balls of a mattress, or of a sofa's seat. The first two are at the same end, and
+// the odd ones are along the sofa's back.
+pub fn corners(kind: Kind) -> [Size; 4] {
+  (rows, columns) = if kind == :sofa {
+    (sofa_rows, sofa_columns)
+  } else {
+    (mattress_rows, mattress_columns)
+  }
+
+  [0, columns - 1, (rows - 1) * columns, rows * columns - 1]
+}
 
 // Makes a body whose origin is at `place`, turned by `angle` about the vertical.
 pub fn build(kind: Kind, place: Vector, angle: F64 = 0.0, velocity: Vector = Vector {}) -> Body {
@@ -115,12 +127,12 @@ fn surfer() -> Shape {
   shape
 }
 
-fn Shape.add_grid(edit self, rows: Int, columns: Int, spacing: F64, radius: F64) {
+fn Shape.add_grid(edit self, rows: Int, columns: Int, spacing: Vector, radius: F64) {
   for row in 0..rows {
     for column in 0..columns {
       x = F64(row) - F64(rows - 1) / 2.0
       y = F64(column) - F64(columns - 1) / 2.0
-      @add_ball(Vector { x, y } * spacing, radius)
+      @add_ball(Vector { x: x * spacing.x, y: y * spacing.y }, radius)
     }
   }
 }
@@ -129,7 +141,7 @@ fn Shape.add_grid(edit self, rows: Int, columns: Int, spacing: F64, radius: F64)
 // diagonally, let it sag but not curl up.
 fn mattress() -> Shape {
   var shape = Shape {}
-  shape.add_grid(mattress_rows, mattress_columns, 0.25, 0.16)
+  shape.add_grid(mattress_rows, mattress_columns, Vector { x: 0.25, y: 0.25 }, 0.16)
   for first in 0..shape.balls.size {
     for second in 0..first {
       gap = shape.gap(first, second)
@@ -141,24 +153,23 @@ fn mattress() -> Shape {
   shape
 }
 
-// The sofa's balls that every other one is braced to: the seat's corners and the top of the back.
-pub const sofa_anchors: List<Size> = [0, 2, 15, 17, 19, 29]
-
+// The seat is wide and the back is light, or a sofa with a rider would tip over backward.
 fn sofa() -> Shape {
   var shape = Shape {}
-  shape.add_grid(sofa_rows, sofa_columns, 0.32, 0.2)
-  for row in 0..sofa_rows {
-    x = (F64(row) - 2.5) * 0.32
-    for z in [0.28, 0.52] { shape.add_ball(Vector { x, y: 0.38, z }, 0.17) }
-  }
-
+  shape.add_grid(sofa_rows, sofa_columns, Vector { x: 0.32, y: 0.27 }, 0.2)
   for x in [-0.92, 0.92] {
-    for y in [-0.28, 0.04] { shape.add_ball(Vector { x, y, z: 0.26 }, 0.15) }
+    for y in [-0.3, 0.0] { shape.add_ball(Vector { x, y, z: 0.26 }, 0.15) }
   }
 
-  for i, anchor in sofa_anchors {
+  for x in [-0.45, -0.15, 0.15, 0.45, -0.78, 0.78] {
+    shape.add_ball(Vector { x, y: 0.42, z: 0.42 }, 0.2)
+  }
+
+  // Every ball is braced to the seat's corners and to the two ends of the back.
+  anchors = corners(:sofa)[..] + [shape.balls.size - 2, shape.balls.size - 1]
+  for i, anchor in anchors {
     for other in 0..shape.balls.size {
-      if not sofa_anchors[..=i].has(other) { shape.link(anchor, other, 0.9) }
+      if not anchors[..=i].has(other) { shape.link(anchor, other, 0.9) }
     }
   }
 

@@ -11,18 +11,21 @@ import ./vector { Vector, up }
 pub fn toss(kind: Kind, things: Things, luck: F64) -> Body {
   if kind == :surfer
       and things.values().last_where(thing => is_free_ride(thing, things)) is some(ride) {
-    return throw_onto(ride.body, things)
+    return throw_onto(ride, things)
   }
 
   start = Vector { x: 0.7, y: hall.width / 2.0 + luck * 1.3, z: 3.3 }
   velocity = Vector { x: 2.2, y: -luck * 0.3, z: 2.4 }
-  shapes.build(kind, clear_of(things, start), angle: luck * 0.6, velocity: velocity)
+  shapes.build(kind, clear_of(things, start), angle: angle_for(luck), velocity: velocity)
 }
 
 // Lets go of a thing above a place in the hall.
 pub fn drop(kind: Kind, things: Things, place: Vector, luck: F64) -> Body {
-  shapes.build(kind, clear_of(things, place.at_height(3.5)), angle: luck * 0.9)
+  shapes.build(kind, clear_of(things, place.at_height(3.5)), angle: angle_for(luck))
 }
+
+// Nothing is thrown quite square to the hall, where one of its sides would hide the other.
+fn angle_for(luck: F64) -> F64 { (0.35).copysign(luck) + luck * 0.3 }
 
 fn is_free_ride(thing: Thing, things: Things) -> Bool {
   center = thing.body.center()
@@ -31,15 +34,16 @@ fn is_free_ride(thing: Thing, things: Things) -> Bool {
   thing.kind != :surfer and is_carried and neighbors == 1
 }
 
-fn throw_onto(ride: Body, things: Things) -> Body {
-  (first, last) = (ride.balls[0].place(), ride.balls[15].place())
+fn throw_onto(ride: Thing, things: Things) -> Body {
+  corners = shapes.corners(ride.kind)
+  (first, last) = (ride.body.balls[corners[0]].place(), ride.body.balls[corners[2]].place())
   angle = (last.y - first.y).atan2(last.x - first.x)
 
   // A sofa's center is toward its back, and the surfer should land on the seat.
-  seat = ride.center() + Vector { y: -0.1, z: 0.3 }.turned(angle)
+  seat = ride.body.center() + Vector { y: -0.1, z: 0.3 }.turned(angle)
   start = clear_of(things, seat + Vector { x: -0.4, z: 1.3 })
   seconds = (2.0 * (start.z - seat.z) / gravity).sqrt()
-  velocity = ride.velocity().flat() + (seat - start).flat() / seconds
+  velocity = ride.body.velocity().flat() + (seat - start).flat() / seconds
   shapes.build(:surfer, start, angle: angle, velocity: velocity)
 }
 

@@ -48,3 +48,17 @@ test "things that are tossed all at once don't start inside each other, and the 
     }
   }
 }
+
+test "a sofa with a rider stays upright all the way" {
+  var show = Show(turnout.audience(each(1, 2, 3)))
+  throw(edit show, :sofa, each(-10, 0, 7))
+  run(edit show, 2.0)
+  throw(edit show, :surfer, 0)
+  while center(show).x < 11.0 and show.seconds() < 20.0 {
+    run(edit show, 0.1)
+    heights = shapes.corners(:sofa).map(corner => show.things[0].body.balls[corner].place().z)
+    expect (heights[0] + heights[2] - heights[1] - heights[3]).abs() / 2.0 < 0.3
+  }
+
+  expect center(show).x >= 11.0
+}

@@ -38,16 +38,16 @@ fn block(x: (F64, F64), y: (F64, F64), z: (F64, F64), is_cushion: Bool = false) 
   }
 }
 
-const base = block((-1.02, 1.02), (-0.46, 0.51), (-0.16, 0.02))
-const back = block((-1.02, 1.02), (0.3, 0.51), (0.02, 0.65))
+const base = block((-1.02, 1.02), (-0.52, 0.56), (-0.16, 0.02))
+const back = block((-1.02, 1.02), (0.3, 0.56), (0.02, 0.65))
 
 const arms = [
-  block((-1.02, -0.82), (-0.46, 0.3), (0.02, 0.38)),
-  block((0.82, 1.02), (-0.46, 0.3), (0.02, 0.38)),
+  block((-1.02, -0.82), (-0.52, 0.3), (0.02, 0.38)),
+  block((0.82, 1.02), (-0.52, 0.3), (0.02, 0.38)),
 ]
 
 const seats = [-0.52, 0.0, 0.52].map(
-  x => block((x - 0.22, x + 0.22), (-0.46, 0.26), (0.05, 0.16), is_cushion: true)
+  x => block((x - 0.22, x + 0.22), (-0.52, 0.26), (0.05, 0.16), is_cushion: true)
 )
 
 const pillows = [-0.52, 0.0, 0.52].map(
@@ -58,8 +58,8 @@ const pillows = [-0.52, 0.0, 0.52].map(
 type Frame { origin: Vector, x: Vector, y: Vector, z: Vector }
 
 fn Frame.of(sofa: Body) -> Frame {
-  (a, b) = (sofa.balls[0].place(), sofa.balls[2].place())
-  (c, d) = (sofa.balls[15].place(), sofa.balls[17].place())
+  [a, b, c, d] = shapes.corners(:sofa).map(corner => sofa.balls[corner].place())
+    else panic("a seat has four corners")
   (x, y) = ((c + d - a - b).unit(), (b + d - a - c).unit())
   Frame { origin: (a + b + c + d) / 4.0, x, y, z: x.cross(y) }
 }

@@ -26,6 +26,7 @@ canvas { position: absolute; inset: 0; width: 100%; height: 100% }
   justify-content: space-between;
   gap: 0.5rem 2rem;
   padding: 1.1rem 1.5rem 2.5rem;
+  text-shadow: 0 1px 6px var(--night), 0 0 2px var(--night);
   background: linear-gradient(#0b0719cc, transparent);
   pointer-events: none;
   user-select: none;

@@ -1,11 +1,13 @@
 // Paints a member of the audience.
+import ./dye { Dye }
 import ./easel { Easel }
 import ./looks { Look }
-import ../person { Person, Side }
+import ../person { Arm, Person, Side }
 import ../vector { Vector, up }
 
 const trousers = "#17132b"
 const eyes = "#1a1020"
+const mouth = "#45142b"
 
 pub fn paint(easel: Easel, person: Person, look: Look, light: F64) {
   is_left_near = easel.camera.faces(person.feet, person.leftward())
@@ -46,6 +48,11 @@ fn paint_head(easel: Easel, person: Person, look: Look, light: F64) {
       easel.ball(face + outward * (radius * 0.7), radius * 0.13, eyes)
     }
   }
+
+  // Mouths fall open at the sight of something coming.
+  if person.intent.readiness > 0.5 and easel.camera.faces(face, gaze) {
+    easel.ball(face + (gaze - up * 0.55).unit() * (radius * 0.66), radius * 0.19, mouth)
+  }
 }
 
 fn paint_hair(easel: Easel, crown: Vector, gaze: Vector, radius: F64, look: Look, light: F64) {
@@ -67,13 +74,29 @@ fn paint_arm(easel: Easel, person: Person, side: Side, look: Look, light: F64) {
 
   // An arm that's bearing weight catches the light, so it can be told from those that are waiting.
   is_working = person.arm(side).force.z > 0.0
-  skin = look.skin(if is_working { 1.0 } else { light * 0.72 })
+  skin = look.skin(if is_working { 1.0 } else { light * 0.8 })
   easel.limb([shoulder, elbow, palm], 0.062, skin)
   easel.limb([shoulder, shoulder.toward(elbow, 0.6)], 0.1, look.shirt(light + 0.15))
-  if palm.z > shoulder.z {
-    easel.ball(palm, if is_working { 0.062 } else { 0.048 }, skin)
-  }
+  if palm.z < shoulder.z and person.arm(side).is_fresh() { return }
+
+  easel.ball(palm, if is_working { 0.062 } else { 0.05 }, skin)
+  wrist = palm + (elbow - palm).unit() * 0.095
+  easel.ball(
+    wrist,
+    0.034,
+    wristband(person.arm(side)).lit(if is_working { 1.0 } else { light * 0.85 }),
+  )
 }
+
+const wristbands = [Dye(0x5ee7ff), Dye(0xffd83d), Dye(0xff3b4e)]
+
+// Each wristband glows blue on a fresh arm, yellow as it tires, and red when it needs relief.
+fn wristband(arm: Arm) -> read Dye {
+  wristbands[if arm.is_fresh() { 0 } else if arm.is_tired() { 2 } else { 1 }]
+}
+
+expect [1.0, 0.5, 0.2].map(energy => "{wristband(Arm { energy }).lit(1.0)}")
+  == ["#5ee7ff", "#ffd83d", "#ff3b4e"]
 
 // The two halves of an arm keep their lengths, so the elbow swings out as the palm comes in.
 fn elbow_of(person: Person, side: Side) -> Vector {

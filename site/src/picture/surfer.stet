@@ -32,6 +32,7 @@ type Surfer { easel: Easel, body: read Body, outfit: read Outfit }
 
 pub fn paint(easel: Easel, body: Body, number: Int) {
   surfer = Surfer { easel, body, outfit: outfits[number % outfits.size] }
+  for (part, _) in parts { surfer.paint_outline(part) }
   for (part, _) in parts.sorted_by(
     ((_, joint)) => -surfer.at(joint).distance_to(easel.camera.eye)
   ) {
@@ -49,34 +50,53 @@ fn Surfer.rightward(self) -> Vector { (@at(:right_shoulder) - @at(:left_shoulder
 fn Surfer.headward(self) -> Vector { (@at(:head) - @at(:neck)).unit() }
 fn Surfer.forward(self) -> Vector { @headward().cross(@rightward()).unit() }
 
-fn Surfer.outlined(self, places: [Vector], thickness: F64, color: Str) {
-  @easel.limb(places, thickness + 0.04, ink)
-  @easel.limb(places, thickness, color)
+// The whole figure is inked first, so that there's a line round it and none between its parts.
+fn Surfer.paint_outline(self, part: Part) {
+  match part {
+    :head => return
+    :torso => @easel.limb(@torso(), 0.245, ink)
+    :arm(shoulder, elbow, hand) => {
+      @easel.limb([@at(shoulder), @at(elbow), @at(hand)], 0.155, ink)
+      @easel.limb(@part_of(shoulder, elbow, 0.4), 0.215, ink)
+      @easel.ball(@at(hand), 0.098, ink)
+    }
+    :leg(hip, knee, foot) => {
+      @easel.limb([@at(hip), @at(knee), @at(foot)], 0.185, ink)
+      @easel.limb(@part_of(hip, knee, 0.7), 0.255, ink)
+    }
+  }
+}
+
+fn Surfer.part_of(self, from: Joint, to: Joint, share: F64) -> [Vector; 2] {
+  [@at(from), @at(from).toward(@at(to), share)]
+}
+
+fn Surfer.torso(self) -> [Vector; 7] {
+  left = @at(:left_shoulder).toward(@at(:right_shoulder), 0.15)
+  right = @at(:left_shoulder).toward(@at(:right_shoulder), 0.85)
+  [left, right, @at(:right_ribs), @at(:right_hip), @at(:left_hip), @at(:left_ribs), left]
 }
 
 fn Surfer.paint_torso(self) {
-  (left, right) = (@at(:left_shoulder), @at(:right_shoulder))
-  (left_hip, right_hip) = (@at(:left_hip), @at(:right_hip))
-  outline = [
-    left.toward(right, 0.15), left.toward(right, 0.85), @at(:right_ribs), right_hip, left_hip,
-    @at(:left_ribs), left.toward(right, 0.15),
-  ]
-
-  @outlined(outline, 0.2, @outfit.shirt)
-  @easel.panel(outline, @outfit.shirt)
-  @easel.limb([left_hip, right_hip], 0.21, @outfit.shorts)
+  @easel.limb(@torso(), 0.2, @outfit.shirt)
+  @easel.panel(@torso(), @outfit.shirt)
+  @easel.limb([@at(:left_hip), @at(:right_hip)], 0.21, @outfit.shorts)
 }
 
 fn Surfer.paint_arm(self, shoulder: Joint, elbow: Joint, hand: Joint) {
-  @outlined([@at(shoulder), @at(elbow), @at(hand)], 0.11, @outfit.skin)
+  @easel.limb(@part_of(hand, elbow, 0.6), 0.14, ink)
+  @easel.limb([@at(shoulder), @at(elbow), @at(hand)], 0.11, @outfit.skin)
   @easel.ball(@at(hand), 0.075, @outfit.skin)
-  @easel.limb([@at(shoulder), @at(shoulder).toward(@at(elbow), 0.4)], 0.17, @outfit.shirt)
+  @easel.limb(@part_of(shoulder, elbow, 0.4), 0.17, @outfit.shirt)
 }
 
 fn Surfer.paint_leg(self, hip: Joint, knee: Joint, foot: Joint) {
-  @outlined([@at(hip), @at(knee), @at(foot)], 0.14, @outfit.skin)
-  @easel.limb([@at(hip), @at(hip).toward(@at(knee), 0.7)], 0.21, @outfit.shorts)
-  @outlined([@at(foot), @at(foot) + @forward() * 0.13], 0.14, "#ffffff")
+  @easel.limb([@at(knee), @at(foot)], 0.17, ink)
+  @easel.limb([@at(hip), @at(knee), @at(foot)], 0.14, @outfit.skin)
+  @easel.limb(@part_of(hip, knee, 0.7), 0.21, @outfit.shorts)
+  shoe = [@at(foot), @at(foot) + @forward() * 0.13]
+  @easel.limb(shoe, 0.185, ink)
+  @easel.limb(shoe, 0.14, "#ffffff")
 }
 
 const head_radius = 0.19
@@ -88,13 +108,11 @@ fn Surfer.paint_head(self) {
   @easel.ball(crown, head_radius + 0.025, ink)
   @easel.ball(head, head_radius + 0.01, ink)
   @easel.ball(crown, head_radius + 0.005, @outfit.hair)
-  if @forward().dot(toward_camera) < -0.3 { return }
-
   @easel.ball(head, head_radius - 0.01, @outfit.skin)
-  @paint_face(head, (@forward() * 0.5 + toward_camera).unit())
+  @paint_face(head, (@forward() * 0.4 + toward_camera).unit())
 }
 
-// The surfer is having the time of their life, and turns a little to show the camera.
+// The surfer is having the time of their life, and turns to show the camera, even when face down.
 fn Surfer.paint_face(self, head: Vector, gaze: Vector) {
   across = gaze.cross(@headward()).unit() * head_radius
   above = across.cross(gaze)

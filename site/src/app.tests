@@ -17,6 +17,7 @@ fn figure(tab: BrowserTab, selector: Str) -> Int {
 }
 
 test "the page opens with a surfer, who is caught and carried to the stage" {
+  set_time_limit(2m)
   tab = open_show()
   expect news(tab) == "The surfer is in the air!"
   wait(4s)
@@ -129,6 +130,7 @@ test "the brushes send people away and call them back, and never drop a surfer" 
 }
 
 test "thin patches lower the surfer to the floor, and a sell-out brings everyone back" {
+  set_time_limit(2m)
   tab = open_show()
   tab.type("Turnout", "Thin patches")
   expect 200 < figure(tab, "#people") < 250

@@ -16,9 +16,8 @@ pub fn offers(people: [Person], grips: Grips, things: Things) -> List<Offer> {
     for i, ball in thing.body.balls {
       spot = Spot { thing: id, ball: i }
       if covered.has(spot) or is_sheltered(ball, things) { continue }
-      place = ball.underside()
       for hand in hands {
-        if awkwardness(people[hand.person], hand.side, place) is some(awkwardness) {
+        if awkwardness(people[hand.person], hand.side, ball) is some(awkwardness) {
           found.push(Offer { hand, spot, awkwardness })
         }
       }
@@ -62,14 +61,19 @@ fn is_sheltered(ball: Ball, things: Things) -> Bool {
 
 // People like a spot that's still coming toward them, and use their fresher arm. It's none for one
 // that they wouldn't try for.
-fn awkwardness(person: Person, side: Side, place: Vector) -> F64? {
-  if not person.can_reach(side, place) or place.z < person.height * 0.62 { return none }
+fn awkwardness(person: Person, side: Side, ball: Ball) -> F64? {
+  place = ball.underside()
+  if not person.can_reach(side, place) { return none }
   offset = (place - person.shoulder(side)).flat() / person.reach()
-  if offset.x > 0.25 or offset.length() > 0.7 { return none }
+  is_handy = place.z > person.height * 0.62 and offset.x < 0.25 and offset.length() < 0.7
+  if not is_handy and not is_sinking(ball) { return none }
   (offset - Vector { x: -0.3 }).length() - person.arm(side).energy
 }
 
+// Anyone who can will grab at what's going down, however awkward that is, and won't pass it on.
+fn is_sinking(ball: Ball) -> Bool { ball.velocity().z < -0.3 and ball.place().z < 1.8 }
+
 // Whether a hand has pushed its spot as far as it comfortably can.
-pub fn has_passed_on(person: Person, side: Side, place: Vector) -> Bool {
-  place.x - person.shoulder(side).x > person.reach() * 0.6
+pub fn has_passed_on(person: Person, side: Side, ball: Ball) -> Bool {
+  ball.place().x - person.shoulder(side).x > person.reach() * 0.6 and not is_sinking(ball)
 }

@@ -87,8 +87,8 @@ pub fn Crowd.tick(edit self, things: Things) {
 
 fn Crowd.pass_on(edit self, things: Things) {
   for hand, spot in copy @grips.spots {
-    place = things[spot.thing].body.balls[spot.ball].underside()
-    if choosing.has_passed_on(@people[hand.person], hand.side, place) { @grips.let_go(hand) }
+    ball = things[spot.thing].body.balls[spot.ball]
+    if choosing.has_passed_on(@people[hand.person], hand.side, ball) { @grips.let_go(hand) }
   }
 }
 
@@ -106,11 +106,12 @@ fn Crowd.take_spots(edit self, things: Things) {
 }
 
 fn Crowd.move_arms(edit self, things: Things) {
+  middles = Map.of(things.keys(), id => (id, things[id].body.center().z))
   for i, edit person in @people {
     for side in Side.all {
       spot = @grips.spots.get(Hand { person: i, side })
       if spot is some(held) and things.get(held.thing) is some(thing) {
-        work(edit person, side, thing.body, held.ball)
+        work(edit person, side, thing.body, held.ball, middles[held.thing])
       } else {
         rest(edit person, side)
       }
@@ -118,11 +119,11 @@ fn Crowd.move_arms(edit self, things: Things) {
   }
 }
 
-fn work(edit person: Person, side: Side, body: Body, index: Size) {
+fn work(edit person: Person, side: Side, body: Body, index: Size, middle: F64) {
   ball = body.balls[index]
   person.reach_for(side, ball.underside())
   person.arms[Int(side)].force = if person.touches(side, ball.underside()) {
-    effort.force_on(ball, body.ball_kilograms, person, side)
+    effort.force_on(ball, body.ball_kilograms, middle, person, side)
   } else {
     Vector {}
   }

@@ -7,6 +7,8 @@ import ./vector { Vector }
 // How fast the crowd tries to pass things toward the stage, in m/s.
 pub const passing_speed = 0.8
 
+const lowering_height = 1.1
+
 const stiffness = 620.0      // Newtons for each meter that the arm is bent.
 const damping = 75.0         // Newtons for each m/s at which the spot comes down.
 const full_strength = 230.0  // The most that a fresh arm can lift, in newtons.
@@ -16,17 +18,24 @@ fn strength(person: Person, side: Side) -> F64 {
   full_strength * (person.height / 1.7) * (0.15 + 0.85 * person.arm(side).energy)
 }
 
-// The arm is a spring that tries to straighten. A short person's is straight sooner, so a body
-// dips as it crosses them.
-pub fn force_on(ball: Ball, kilograms: F64, person: Person, side: Side) -> Vector {
+// The arm is a spring that tries to straighten. A short person's is straight sooner, so a body dips
+// as it crosses them. Nobody lifts their part far above the body's `middle`, so when one end sinks,
+// the other is lowered with it and isn't tipped over.
+pub fn force_on(ball: Ball, kilograms: F64, middle: F64, person: Person, side: Side) -> Vector {
   (spot, velocity) = (ball.underside(), ball.velocity())
-  bend = straight_arm_height(person, side, spot) - spot.z
+
+  // Once a body is down among the shoulders, people stop lifting, and just ease it to the floor.
+  is_lowering = middle < lowering_height
+  aim = if is_lowering { spot.z + 0.03 } else { middle + 0.1 }
+  bend = min(straight_arm_height(person, side, spot), aim) - spot.z
 
   // Without this, the arm would overshoot in one tick on a ball as light as the mattress's.
   gentleness = 1.0 / (1.0 + damping * tick_seconds / kilograms)
-  spring = stiffness * bend + damping * (person.rise - velocity.z)
+  spring =
+    stiffness * bend + damping * (if is_lowering { 2.0 } else { 1.0 }) * (person.rise - velocity.z)
   lift = (spring * gentleness).clamp(0.0, strength(person, side))
-  shove = (passing_velocity(spot) - velocity.flat()) * (damping * 0.5 * gentleness)
+  wanted = if is_lowering { Vector {} } else { passing_velocity(spot) }
+  shove = (wanted - velocity.flat()) * (damping * 0.5 * gentleness)
   shove.limited_to(0.6 * lift).at_height(lift)
 }
 
@@ -44,6 +53,6 @@ fn passing_velocity(spot: Vector) -> Vector {
 
 // Holding tires an arm, and the more so the heavier the load. It recovers when it has no spot.
 pub fn tire(edit arm: Arm, is_holding: Bool) {
-  change = if is_holding { -(0.03 + 0.55 * arm.force.z / full_strength) } else { 0.16 }
+  change = if is_holding { -(0.04 + 0.8 * arm.force.z / full_strength) } else { 0.16 }
   arm.energy = (arm.energy + change * tick_seconds).clamp(0.0, 1.0)
 }

@@ -34,6 +34,6 @@ fn cast(turnout: Turnout, height: F64, feet: Vector, keenness: F64) -> Person {
   // This is 1 across the middle of the hall, and falls to 0 toward each end.
   middleness = (2.3 - (feet.x - 7.0).abs() * 0.9).clamp(0.0, 1.0)
   shrink = if turnout == :school_trip { 0.26 * middleness } else { 0.0 }
-  is_here = turnout != :thin_patches or keenness >= 0.93 * middleness
+  is_here = turnout != :thin_patches or keenness >= 0.8 * middleness
   Person { ..Person(height * (1.0 - shrink), feet, keenness: keenness), is_here }
 }

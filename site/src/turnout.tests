@@ -31,3 +31,17 @@ test "when everyone under a surfer leaves, their hands go too, and the surfer fa
   run(edit show, 1.0)
   expect center(show).z < 0.3
 }
+
+test "the thin patches set a surfer down at under a third of the speed of a fall" {
+  var show = Show(audience(1, turnout: :thin_patches))
+  show.add(:surfer, tossing.toss(:surfer, show.things, each(-1.0, -0.5, 0.0, 0.5, 1.0)))
+  run(edit show, 2.0)
+  while center(show).z > 0.2 and show.seconds() < 25.0 {
+    show.tick()
+
+    // A fall from the hands would land at 6.4 m/s.
+    expect show.things[0].body.velocity().z > -6.4 / 3.0
+  }
+
+  expect center(show).z <= 0.2
+}

@@ -35,6 +35,13 @@ fn distance(person: Person, place: Vector) -> F64 { (place - person.feet).flat()
 fn keep_footing(edit intent: Intent, person: Person) {
   intent.walk = ((person.home - person.feet).flat() * 1.5).limited_to(0.4)
   intent.crouch += min(person.load() * 0.0005, 0.15)
+
+  // Someone who is lowering a body squats to stay with it.
+  for arm in person.arms {
+    if arm.force.z > 0.0 {
+      intent.crouch = max(intent.crouch, min(person.height * 0.8 - arm.palm.z, 0.6))
+    }
+  }
 }
 
 // People look at the nearest thing. They stop waving as it comes close, and those in its path get

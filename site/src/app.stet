@@ -1,25 +1,34 @@
 // Carried by the Crowd: toss something onto a concert's audience, and watch it be passed along.
+import widgets/tooltips
+import ./commands
 import ./concert
 import ./controls { Controls }
+import ./help { Help }
 import ./pointer
 import ./screen { Screen }
 
-task open_the_show { concert.toss(:surfer) }
+task open_the_show {
+  concert.open(Window.matches_media("(prefers-reduced-motion: reduce)"))
+}
 
 view Page() {
-  <main class="dark">
+  <main class="dark" on.keydown={commands.press(event)}>
     <div class="picture">
       <Screen/>
       <header>
         <hgroup>
           <h1>"Carried by the Crowd"</h1>
-          <p role="status">{concert.latest_report.news}</p>
+          <p role="status">
+            if concert.is_paused { "The show is paused." } else { {concert.latest_report.news} }
+          </p>
         </hgroup>
         <Figures/>
       </header>
       <p class="hint">{pointer.tool.hint}</p>
     </div>
     <Controls/>
+    if commands.shows_help { <Help/> }
+    <tooltips.Tooltips/>
   </main>
 }
 

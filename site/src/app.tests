@@ -1,4 +1,4 @@
-import test_tabs { BrowserTab, TestColor, becomes_true, css, open_tab, role, wait }
+import test_tabs { BrowserTab, TestColor, becomes_true, css, open_blank_tab, open_tab, role, wait }
 
 with test_tabs
 
@@ -147,4 +147,66 @@ test "from the stage, the stage's floor fills the foreground, and from the side 
   tab.type("Camera", "From the stage")
   wait(3s)
   expect tab.color_at(canvas, 430.0, 690.0) == stage_floor
+}
+
+test "a pause holds a surfer in the air, and a toss ends it" {
+  tab = open_show()
+  tab.click("Pause")
+  wait(3s)
+  expect news(tab) == "The show is paused." and figure(tab, "#hands") == 0
+  tab.click("Sofa")
+  wait(3s)
+  expect figure(tab, "#hands") > 0 and tab.is_visible("Pause")
+}
+
+test "slow motion takes four times as long" {
+  tab = open_show()
+  tab.click("Slow motion")
+
+  // At full speed, the surfer is caught within a second.
+  wait(2.5s)
+  expect news(tab) == "The surfer is in the air!"
+  wait(2s)
+  expect news(tab) == "The surfer is being passed along."
+}
+
+test "someone who has asked for less motion gets a still picture until they press Play" {
+  tab = open_blank_tab()
+  tab.set_reduced_motion(true)
+  tab.visit("/")
+  expect news(tab) == "The show is paused." and figure(tab, "#hands") >= 10
+  tab.click("Play")
+  expect news(tab) == "The surfer is being passed along."
+}
+
+test "each key does what the help says, and a held one only acts once" {
+  tab = open_show()
+  for (key, name) in [("1", "surfer"), ("2", "air mattress"), ("3", "sofa")] {
+    tab.press(key)
+    expect news(tab) == "The {name} is in the air!"
+  }
+
+  tab.key_down("b")
+  tab.key_repeat("b")
+  tab.key_up("b")
+  for key in ["x", "c", "s"] { tab.press(key) }
+  expect news(tab) == "The crowd is waiting. Toss something in!" and tab.value("Camera") == "hall"
+  for button in ["Bounce", "Slow motion"] { expect tab.attribute(button, "aria-pressed") == "true" }
+  tab.press("p")
+  expect news(tab) == "The show is paused."
+  tab.press("?")
+  expect tab.is_visible("Things to try")
+  tab.click("Back to the show")
+  expect not tab.is_visible("Things to try")
+}
+
+test "on a phone, either way up, everything fits and the picture has most of the screen" {
+  tab = open_show()
+  for (width, height) in [(360, 740), (844, 390)] {
+    tab.resize(width, height)
+    wait(200ms)
+    expect not tab.overflows_horizontally(css("html"))
+      and not tab.overflows_horizontally(css("header"))
+    expect tab.bounding_box(canvas).height > F64(height) * 0.65
+  }
 }

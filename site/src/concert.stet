@@ -1,5 +1,6 @@
 // The show that's running, and what the player can do to it.
 import ./ball { tick_seconds }
+import ./body { Body }
 import ./grips { Spot }
 import ./pulling { Pull }
 import ./report
@@ -16,6 +17,9 @@ pub var show = Show(audience(audience_seed))
 // This is none once the player has changed the crowd by hand.
 pub var lineup: Turnout? = :sold_out
 pub live is_bouncing = @show.crowd.is_bouncing
+
+pub var is_paused = false
+pub var is_slow = false
 
 // This is only brought up to date once a beat, so that its figures can be read.
 pub var latest_report = report.of(Show([]), none)
@@ -34,7 +38,8 @@ pub fn subject() -> Int? {
 pub fn subject_place() -> Vector? { @show.things[try subject()].body.center() }
 
 pub fn advance(seconds: F64) {
-  @seconds_owed += seconds
+  if @is_paused { return }
+  @seconds_owed += if @is_slow { seconds / 4.0 } else { seconds }
   while @seconds_owed >= tick_seconds {
     @show.tick()
     @seconds_owed -= tick_seconds
@@ -48,19 +53,35 @@ fn update_report() {
 
 fn luck() -> F64 { F64(Random.below(201) - 100) / 100.0 }
 
-pub fn toss(kind: Kind) {
-  @last_touched = @show.add(kind, tossing.toss(kind, @show.things, luck()))
+// Someone who has asked for less motion starts with a still picture of a surfer being carried.
+pub fn open(is_still: Bool) {
+  toss(:surfer)
+  if is_still {
+    advance(3.0)
+    @is_paused = true
+  }
+}
+
+pub fn toss(kind: Kind) { add(kind, tossing.toss(kind, @show.things, luck())) }
+
+pub fn drop_surfer(place: Vector) {
+  add(:surfer, tossing.drop(:surfer, @show.things, place, luck()))
+}
+
+// Whatever sets something moving also ends a pause, or it would seem to have done nothing.
+fn add(kind: Kind, take body: Body) {
+  @last_touched = @show.add(kind, body)
+  @is_paused = false
   update_report()
 }
 
-pub fn drop_surfer(place: Vector) {
-  @last_touched = @show.add(:surfer, tossing.drop(:surfer, @show.things, place, luck()))
-  update_report()
-}
+pub fn toggle_pause() { @is_paused = not @is_paused }
+pub fn toggle_slow_motion() { @is_slow = not @is_slow }
 
 // Has the player's hand draw a spot toward `target`, unless the spot's thing has gone.
 pub fn pull(spot: Spot, target: Vector) {
   if not @show.things.has(spot.thing) { return }
+  if @show.pull is none { @is_paused = false }
   @last_touched = spot.thing
   @show.pull = Pull { spot, target: pulling.over_rides(target, spot.thing, @show.things) }
 }

@@ -1,5 +1,6 @@
 // The buttons under the picture.
 import icons { Icon }
+import ./commands { Action }
 import ./concert
 import ./director
 import ./pointer { Tool }
@@ -10,19 +11,8 @@ import ./viewpoint { Viewpoint }
 pub view Controls() {
   <footer class="controls">
     <Group title="Toss in">
-      for kind in Kind.all {
-        <button class="toss toss-{kind.name}" on.click={concert.toss(kind)}>
-          match kind {
-            :surfer => <Icon name={icons.person_standing}/>
-            :mattress => <Icon name={icons.waves}/>
-            :sofa => <Icon name={icons.sofa}/>
-          }
-          {kind.label}
-        </button>
-      }
-      <button class="icon ghost" aria-label="Clear the hall" on.click={concert.clear()}>
-        <Icon name={icons.trash_2}/>
-      </button>
+      for kind in Kind.all { <TossButton kind={kind}/> }
+      <IconButton label="Clear the hall" does={:clear}><Icon name={icons.trash_2}/></IconButton>
     </Group>
     <Group title="Crowd">
       <button aria-pressed={concert.is_bouncing} on.click={concert.toggle_bouncing()}>
@@ -30,21 +20,25 @@ pub view Controls() {
       </button>
       <TurnoutPicker/>
     </Group>
-    <Group title="Pointer">
-      <div class="segmented">
-        for tool in Tool.all {
-          <button aria-pressed={pointer.tool == tool} on.click={pointer.pick_up(tool)}>
-            {tool.label}
-          </button>
-        }
-      </div>
-    </Group>
     <Group title="Camera">
       <select aria-label="Camera" value={director.viewpoint} on.change={director.watch_from(value)}>
         for choice in Viewpoint.all { <option value={choice.name}>{choice.label}</option> }
       </select>
     </Group>
+    <Group title="Pointer"><ToolPicker/></Group>
+    <Group title="Show"><Playback/></Group>
   </footer>
+}
+
+view TossButton(kind: Kind) {
+  <button class="toss toss-{kind.name}" on.click={concert.toss(kind)}>
+    match kind {
+      :surfer => <Icon name={icons.person_standing}/>
+      :mattress => <Icon name={icons.waves}/>
+      :sofa => <Icon name={icons.sofa}/>
+    }
+    {kind.label}
+  </button>
 }
 
 view TurnoutPicker() {
@@ -56,6 +50,34 @@ view TurnoutPicker() {
     for choice in Turnout.all { <option value={choice.name}>{choice.label}</option> }
     if concert.lineup is none { <option value="own">"Your own"</option> }
   </select>
+}
+
+view ToolPicker() {
+  <div class="segmented">
+    for tool in Tool.all {
+      <button aria-pressed={pointer.tool == tool} on.click={pointer.pick_up(tool)}>
+        {tool.label}
+      </button>
+    }
+  </div>
+}
+
+view Playback() {
+  <IconButton label={if concert.is_paused { "Play" } else { "Pause" }} does={:pause}>
+    <Icon name={if concert.is_paused { icons.play } else { icons.pause }}/>
+  </IconButton>
+  <IconButton label="Slow motion" does={:slow_motion} aria-pressed={concert.is_slow}>
+    <Icon name={icons.snail}/>
+  </IconButton>
+  <IconButton label="How it works" does={:help}>
+    <Icon name={icons.circle_question_mark}/>
+  </IconButton>
+}
+
+view IconButton(label: Str, does: Action, children: view(), ...button) {
+  <button class="icon ghost" aria-label={label} data-tip={label} on.click={commands.run(does)} ...>
+    children()
+  </button>
 }
 
 view Group(title: Str, children: view()) {

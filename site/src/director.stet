@@ -12,6 +12,10 @@ var shot: Shot? = none
 
 pub fn watch_from(chosen: Viewpoint) { @viewpoint = chosen }
 
+pub fn next_viewpoint() {
+  @viewpoint = Viewpoint.all[(Int(@viewpoint) + 1) % Viewpoint.all.size]
+}
+
 pub fn move_camera(seconds: F64, width: F64, height: F64, pressed_at: Point?) {
   var wanted = @viewpoint.shot(concert.subject_place(), height > width)
   before = @shot else wanted

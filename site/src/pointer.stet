@@ -7,7 +7,7 @@ import ./pulling { dragging_height }
 import ./vector { Vector, up }
 
 pub table Tool | label: Str | hint: Str {
-  drag         | "Drag"     | "Drag anything to move or throw it. Click the crowd to drop a surfer there."
+  drag         | "Drag"     | "Drag anything around, or press the crowd to drop a surfer in."
   thin         | "Thin out" | "Press on the crowd to send people away. Hold it to clear a hole."
   fill         | "Fill in"  | "Press on a thin patch to call people back."
 }

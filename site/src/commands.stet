@@ -1,0 +1,41 @@
+// Everything that has a key, in one list that also feeds the help.
+import widgets/shortcuts { Command }
+import ./concert
+import ./director
+import ./shapes { Kind }
+
+pub type Action = toss(Kind) | clear | bounce | next_camera | pause | slow_motion | help
+
+pub const all: List<Command<Action>> = [
+  Command { id: :toss(:surfer), label: "Toss in a surfer", keys: "1" },
+  Command { id: :toss(:mattress), label: "Toss in an air mattress", keys: "2" },
+  Command { id: :toss(:sofa), label: "Toss in a sofa", keys: "3" },
+  Command { id: :clear, label: "Clear everything away", keys: "x" },
+  Command { id: :bounce, label: "Start or stop bouncing", keys: "b" },
+  Command { id: :next_camera, label: "Change the camera", keys: "c" },
+  Command { id: :pause, label: "Pause or play", keys: "p" },
+  Command { id: :slow_motion, label: "Slow down or speed up", keys: "s" },
+  Command { id: :help, label: "Show this help", keys: "?" },
+]
+
+pub var shows_help = false
+var listener = shortcuts.Listener()
+
+// A key that's held down only counts once, or it would rain sofas.
+pub fn press(event: KeyEvent) {
+  if not event.repeat and @listener.press(event, all) is some(chosen) { run(chosen) }
+}
+
+pub fn run(chosen: Action) {
+  match chosen {
+    :toss(kind) => concert.toss(kind)
+    :clear => concert.clear()
+    :bounce => concert.toggle_bouncing()
+    :next_camera => director.next_viewpoint()
+    :pause => concert.toggle_pause()
+    :slow_motion => concert.toggle_slow_motion()
+    :help => @shows_help = true
+  }
+}
+
+pub fn close_help() { @shows_help = false }

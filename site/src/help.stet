@@ -1,0 +1,32 @@
+// The dialog that explains the page.
+import widgets/dialog
+import widgets/shortcuts
+import ./commands
+
+pub view Help() {
+  <dialog.Dialog class="help" aria-label="How it works" on.close={commands.close_help()}>
+    <h2 tabindex="-1" autofocus>"How it works"</h2>
+    <p>
+      "Nothing here is on rails. Everyone watches what's coming, reaches for a free spot and "
+      "nudges it toward the stage, one spot to a hand. Take the hands away, and it falls."
+    </p>
+    <p>
+      "Wristbands glow "
+      <b class="fresh">"blue"</b>
+      " on a fresh arm, "
+      <b class="tiring">"yellow"</b>
+      " as it tires and " <b class="tired">"red"</b> " when it needs someone to take over."
+    </p>
+    <h3>"Things to try"</h3>
+    <ul>
+      <li>"Toss in a sofa, wait until it's caught, and send a surfer after it."</li>
+      <li>"Invite the school trip, and watch the dip."</li>
+      <li>"See how far you can thin the crowd before a surfer is let down."</li>
+    </ul>
+    <h3>"Keys"</h3>
+    <shortcuts.Sheet commands={commands.all}/>
+    <footer>
+      <button class="primary" on.click={commands.close_help()}>"Back to the show"</button>
+    </footer>
+  </dialog.Dialog>
+}

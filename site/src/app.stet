@@ -6,13 +6,21 @@ import ./controls { Controls }
 import ./help { Help }
 import ./pointer
 import ./screen { Screen }
+import ./steering
 
 task open_the_show {
   concert.open(Window.matches_media("(prefers-reduced-motion: reduce)"))
 }
 
 view Page() {
-  <main class="dark" on.keydown={commands.press(event)}>
+  <main
+    class="dark"
+    on.keydown={
+      commands.press(event)
+      steering.press(event)
+    }
+    on.keyup={steering.release(event)}
+  >
     <div class="picture">
       <Screen/>
       <header>

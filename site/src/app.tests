@@ -210,3 +210,26 @@ test "on a phone, either way up, everything fits and the picture has most of the
     expect tab.bounding_box(canvas).height > F64(height) * 0.65
   }
 }
+
+test "the arrow keys drag a surfer to the stage, much sooner than the crowd would" {
+  tab = open_show()
+  wait(1s)
+  tab.key_down("right")
+  tab.key_down("up")
+  tab.key_up("up")
+  wait(5s)
+  expect news(tab) == "The surfer is in your hand."
+  tab.key_up("right")
+  wait(1.5s)
+  expect news(tab) == "The surfer made it to the stage!"
+}
+
+test "clearing the hall in the middle of a drag ends the drag" {
+  tab = open_show()
+  grab_surfer(tab)
+  tab.press("x")
+  tab.press("3")
+  tab.point_at(canvas, 800.0, 130.0)
+  wait(2s)
+  expect news(tab) == "The sofa is being passed along."
+}

@@ -53,11 +53,7 @@ pub fn Camera.place_under(self, point: Point, z: F64) -> Vector {
 
   to_height = if ray.z < 0.0 { (z - @eye.z) / ray.z } else { to_far_side }
   place = @eye + ray * min(to_height, to_far_side)
-  Vector {
-    x: place.x.clamp(0.0, hall.stage_back - 1.0),
-    y: place.y.clamp(0.0, hall.width),
-    z: place.z.clamp(z, 6.5),
-  }
+  hall.nearest_inside(place.at_height(max(place.z, z)))
 }
 
 // Whether any of a ball of this radius could be on the screen.

@@ -5,6 +5,7 @@ import ./director
 import ./picture/easel { Easel }
 import ./picture/scene
 import ./pointer
+import ./steering
 
 pub view Screen() {
   <canvas
@@ -32,6 +33,7 @@ fn animate(canvas: HTMLCanvasElement) {
     (width, height) = fit_to_page(canvas, pen)
     director.move_camera(seconds, width, height, pointer.pressed_at())
     pointer.act(seconds)
+    steering.act()
     concert.advance(seconds)
     if director.camera is some(camera) {
       scene.paint(Easel { pen, camera }, concert.show, pointer.brush_place())

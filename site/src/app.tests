@@ -233,3 +233,14 @@ test "clearing the hall in the middle of a drag ends the drag" {
   wait(2s)
   expect news(tab) == "The sofa is being passed along."
 }
+
+test "the music is off until it's asked for, and the show goes on while it plays" {
+  tab = open_show()
+  expect tab.attribute("Music", "aria-pressed") == "false"
+  tab.click("Music")
+  tab.click("Bounce")
+  wait(3s)
+  expect tab.attribute("Music", "aria-pressed") == "true" and figure(tab, "#weight") > 0
+  tab.press("m")
+  expect tab.attribute("Music", "aria-pressed") == "false"
+}

@@ -3,8 +3,9 @@ import widgets/shortcuts { Command }
 import ./concert
 import ./director
 import ./shapes { Kind }
+import ./sound
 
-pub type Action = toss(Kind) | clear | bounce | next_camera | pause | slow_motion | help
+pub type Action = toss(Kind) | clear | bounce | next_camera | pause | slow_motion | music | help
 
 pub const all: List<Command<Action>> = [
   Command { id: :toss(:surfer), label: "Toss in a surfer", keys: "1" },
@@ -15,6 +16,7 @@ pub const all: List<Command<Action>> = [
   Command { id: :next_camera, label: "Change the camera", keys: "c" },
   Command { id: :pause, label: "Pause or play", keys: "p" },
   Command { id: :slow_motion, label: "Slow down or speed up", keys: "s" },
+  Command { id: :music, label: "Turn the music on or off", keys: "m" },
   Command { id: :help, label: "Show this help", keys: "?" },
 ]
 
@@ -34,6 +36,7 @@ pub fn run(chosen: Action) {
     :next_camera => director.next_viewpoint()
     :pause => concert.toggle_pause()
     :slow_motion => concert.toggle_slow_motion()
+    :music => sound.toggle()
     :help => @shows_help = true
   }
 }

@@ -5,6 +5,7 @@ import ./concert
 import ./director
 import ./pointer { Tool }
 import ./shapes { Kind }
+import ./sound
 import ./turnout { Turnout }
 import ./viewpoint { Viewpoint }
 
@@ -68,6 +69,9 @@ view Playback() {
   </IconButton>
   <IconButton label="Slow motion" does={:slow_motion} aria-pressed={concert.is_slow}>
     <Icon name={icons.snail}/>
+  </IconButton>
+  <IconButton label="Music" does={:music} aria-pressed={sound.is_on}>
+    <Icon name={if sound.is_on { icons.volume_2 } else { icons.volume_x }}/>
   </IconButton>
   <IconButton label="How it works" does={:help}>
     <Icon name={icons.circle_question_mark}/>

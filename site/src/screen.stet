@@ -5,6 +5,7 @@ import ./director
 import ./picture/easel { Easel }
 import ./picture/scene
 import ./pointer
+import ./sound
 import ./steering
 
 pub view Screen() {
@@ -35,6 +36,7 @@ fn animate(canvas: HTMLCanvasElement) {
     pointer.act(seconds)
     steering.act()
     concert.advance(seconds)
+    sound.keep_time()
     if director.camera is some(camera) {
       scene.paint(Easel { pen, camera }, concert.show, pointer.brush_place())
     }

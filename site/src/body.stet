@@ -13,6 +13,11 @@ pub fn Push.new(ball: Size, change_of_velocity: Vector) -> Push {
   Push { ball, nudge: Microns.from(change_of_velocity * tick_seconds) }
 }
 
+// Level pushes, such as a wall's, can move a body sideways but can't hold it up.
+pub spec fn are_level(pushes: [Push]) -> Bool {
+  every push in pushes { push.nudge.z == 0 }
+}
+
 pub type Body {
   pub readonly balls: List<Ball>,
   links: List<Link>,
@@ -42,6 +47,7 @@ spec fn climb(balls: [Ball]) -> Int { balls.sum(ball => ball.step.z) }
 
 // Whether a tick that took a body from `before` to `after` was exactly a tick of free fall.
 pub spec fn fell_freely(before: Body, after: Body) -> Bool {
+  opaque
   climb(after.balls) == climb(before.balls) - gravity_per_tick * before.balls.size
     and height(after.balls) == height(before.balls) + climb(after.balls)
 }
@@ -49,7 +55,7 @@ pub spec fn fell_freely(before: Body, after: Body) -> Bool {
 // Moves the body on by one tick.
 pub fn Body.advance(edit self, pushes: [Push]) {
   // However its links pull, a body can't hold itself up.
-  claim if every push in pushes { push.nudge.z == 0 } { fell_freely(old self, self) }
+  claim if are_level(pushes) { fell_freely(old self, self) }
 
   for push in pushes { @balls[push.ball].step.add(push.nudge) }
   apply_gravity(edit @balls)

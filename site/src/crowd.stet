@@ -48,7 +48,9 @@ pub fn Crowd.change_one_near(edit self, place: Vector, is_wanted: Bool) {
 
 // Whether a hand that has chosen a spot of this body is really there, under it.
 pub fn Crowd.is_holding(self, hand: Hand, spot: Spot, body: Body) -> Bool {
-  @people[hand.person].touches(hand.side, body.balls[spot.ball].underside())
+  person = @people.get(hand.person) else return false
+  ball = body.balls.get(spot.ball) else return false
+  person.touches(hand.side, ball.underside())
 }
 
 pub spec fn Crowd.has_a_hand_on(self, id: Int, body: Body) -> Bool {
@@ -70,14 +72,22 @@ pub fn Crowd.pushes_on(self, id: Int, body: Body) -> List<Push> {
   pushes
 }
 
+pub spec fn Crowd.has_all_in_reach(self, things: Things) -> Bool {
+  every hand, spot in @grips.spots { is_in_reach(hand, spot, @people, things) }
+}
+
 pub fn Crowd.tick(edit self, things: Things) {
-  claim every hand, spot in @grips.spots { is_in_reach(hand, spot, @people, things) }
+  claim @has_all_in_reach(things)
+
+  is_thinking = @ticks % ticks_per_thought == 0
+  if is_thinking {
+    watching.make_up_minds(edit @people, things, @seconds(), @is_bouncing)
+  }
 
   for edit person in @people { person.follow_intent() }
   @move_arms(things)
   @grips.drop_unreachable(@people, things)
-  if @ticks % ticks_per_thought == 0 {
-    watching.make_up_minds(edit @people, things, @seconds(), @is_bouncing)
+  if is_thinking {
     @pass_on(things)
     @take_spots(things)
   }
@@ -86,6 +96,9 @@ pub fn Crowd.tick(edit self, things: Things) {
 }
 
 fn Crowd.pass_on(edit self, things: Things) {
+  proved require @has_all_in_reach(things)
+  claim @has_all_in_reach(things)
+
   for hand, spot in copy @grips.spots {
     ball = things[spot.thing].body.balls[spot.ball]
     if choosing.has_passed_on(@people[hand.person], hand.side, ball) { @grips.let_go(hand) }
@@ -93,6 +106,9 @@ fn Crowd.pass_on(edit self, things: Things) {
 }
 
 fn Crowd.take_spots(edit self, things: Things) {
+  proved require @has_all_in_reach(things)
+  claim @has_all_in_reach(things)
+
   for offer in choosing.offers(@people, @grips, things) {
     if @grips.spots.has(offer.hand) { continue }
 

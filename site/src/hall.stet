@@ -18,7 +18,11 @@ pub fn ground_under(place: Vector) -> F64 {
 
 // The nearest place that a thing can be dragged to.
 pub fn nearest_inside(place: Vector) -> Vector {
-  Vector { x: place.x.clamp(0.0, stage_back - 1.0), y: place.y.clamp(0.0, width), z: min(place.z, 6.5) }
+  Vector {
+    x: place.x.clamp(0.0, stage_back - 1.0),
+    y: place.y.clamp(0.0, width),
+    z: min(place.z, 6.5),
+  }
 }
 
 fn is_above_stage(place: Vector) -> Bool { place.z > stage_height - 0.1 }

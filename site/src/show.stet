@@ -1,6 +1,6 @@
 // The whole simulation. It knows nothing about the page.
 import ./ball { tick_seconds }
-import ./body { Body, Push }
+import ./body { Body, Push, are_level, fell_freely }
 import ./contacts
 import ./crowd { Crowd }
 import ./hall
@@ -39,20 +39,69 @@ pub fn Show.is_pulled(self, id: Int) -> Bool { @pull is some(pull) and pull.spot
 
 pub fn Show.clear(edit self) { @things.clear() }
 
+// Whether a thing is in someone's hand or the player's, on the ground, or against another thing.
+spec fn Show.is_supported(self, id: Int, body: Body) -> Bool {
+  opaque
+  @crowd.has_a_hand_on(id, body)
+    or @is_pulled(id)
+    or body.balls.any(hall.touches_ground)
+    or (any other_id, other in @things { other_id != id and contacts.touches(body, other.body) })
+}
+
+// Whether all that had no support in `before` has had exactly one tick of free fall since.
+spec fn Show.let_the_unsupported_fall(self, before: Show) -> Bool {
+  every id, thing in @things {
+    before.things.get(id) is some(was)
+      and (before.is_supported(id, was.body) or fell_freely(was.body, thing.body))
+  }
+}
+
 pub fn Show.tick(edit self) {
+  // Nothing stays aloft without hands or other objects supporting it.
+  claim @let_the_unsupported_fall(old self)
+
+  // Nobody is left with a spot that they can't reach.
+  claim @crowd.has_all_in_reach(@things)
+
   @move_things()
   @run_stage()
+  prove @let_the_unsupported_fall(old self)
   @crowd.tick(@things)
 }
 
 // All of the pushes are worked out before anything moves, so the order of the things doesn't
 // matter.
 fn Show.move_things(edit self) {
-  pushes = Map.of(@things.keys(), id => (id, @pushes_on(id, @things[id])))
-  for id, edit thing in @things { thing.body.advance(pushes[id]) }
+  claim @let_the_unsupported_fall(old self)
+
+  var pushes = Map<Int, List<Push>>()
+  for id, thing in @things {
+    invariant every done, given in pushes {
+      @things.get(done) is some(pushed) and (@is_supported(done, pushed.body) or are_level(given))
+    }
+
+    found = @pushes_on(id, thing)
+    prove @is_supported(id, thing.body) or are_level(found)
+    prove @things.get(id) is some(pushed) and identical(pushed.body, thing.body)
+    pushes[id] = found
+  }
+
+  advance_all(edit @things, pushes)
+}
+
+fn advance_all(edit things: Things, pushes: Map<Int, List<Push>>) {
+  claim every id, thing in things {
+    (old things).get(id) is some(was)
+      and pushes.get(id) is some(given)
+      and (not are_level(given) or fell_freely(was.body, thing.body))
+  }
+
+  for id, edit thing in things { thing.body.advance(pushes[id]) }
 }
 
 fn Show.pushes_on(self, id: Int, thing: Thing) -> List<Push> {
+  claim @is_supported(id, thing.body) or are_level(result)
+
   body = thing.body
   var pushes = @crowd.pushes_on(id, body) + hall.pushes_on(body)
   if @pull is some(pull) { pushes.append(pull.pushes_on(id, body)) }
@@ -74,6 +123,10 @@ pub fn Show.is_clinging(self, rider: Int, ride: Int) -> Bool {
 
 // Counts each thing as it arrives on the stage, and clears it away a little later.
 fn Show.run_stage(edit self) {
+  claim every id, thing in @things {
+    (old @things).get(id) is some(was) and identical(thing.body, was.body)
+  }
+
   pulled = @pull?.spot.thing
   for id, edit thing in @things {
     has_landed = thing.is_on_stage() and pulled != id

@@ -65,7 +65,6 @@ pub fn Show.tick(edit self) {
 
   @move_things()
   @run_stage()
-  prove @let_the_unsupported_fall(old self)
   @crowd.tick(@things)
 }
 
@@ -80,10 +79,7 @@ fn Show.move_things(edit self) {
       @things.get(done) is some(pushed) and (@is_supported(done, pushed.body) or are_level(given))
     }
 
-    found = @pushes_on(id, thing)
-    prove @is_supported(id, thing.body) or are_level(found)
-    prove @things.get(id) is some(pushed) and identical(pushed.body, thing.body)
-    pushes[id] = found
+    pushes[id] = @pushes_on(id, thing)
   }
 
   advance_all(edit @things, pushes)

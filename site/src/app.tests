@@ -244,3 +244,9 @@ test "the music is off until it's asked for, and the show goes on while it plays
   tab.press("m")
   expect tab.attribute("Music", "aria-pressed") == "false"
 }
+
+test "nothing that's pressed at random breaks the page" {
+  set_time_limit(3m)
+  tab = open_show()
+  tab.run_random_steps(40)
+}

@@ -35,3 +35,9 @@ test "things that tangle in the air can't hold each other up" (
   total = lower.kilograms + upper.kilograms
   expect ((climbs[0] + climbs[1]) / total).is_near(-4.896 - upper.kilograms / total, 0.01)
 }
+
+test "two balls touch only when they're closer than their radiuses add up to" {
+  ball = Ball(Vector {}, Vector {}, 0.2)
+  expect are_touching(ball, Ball(Vector { z: 0.29 }, Vector {}, 0.1))
+  expect not are_touching(ball, Ball(Vector { z: 0.31 }, Vector {}, 0.1))
+}

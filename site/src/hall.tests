@@ -43,3 +43,12 @@ test "a sofa keeps its shape through a long fall" {
     }
   }
 }
+
+test "a ball touches the ground only at the floor, or at the top of the stage" {
+  for (x, z, touches) in [
+    (5.0, 0.09, true), (5.0, 0.11, false), (12.3, 1.39, false), (12.5, 1.39, true),
+    (12.5, 1.41, false),
+  ] {
+    expect touches_ground(Ball(Vector { x, z }, Vector {}, 0.1)) == touches
+  }
+}

@@ -1,0 +1,93 @@
+import ./grips { Spot }
+import ./helpers { center, dropped_on, run }
+import ./tossing
+import ./turnout { Turnout, audience }
+import ./vector { Vector }
+
+// A place in the hall, up to as high as the player can drag.
+data Place { along: u8, across: u8, high: u8 }
+
+fn Place.meters(self) -> Vector {
+  Vector { x: F64(@along) / 17.3, y: F64(@across) / 39.3, z: 2.4 + F64(@high) / 63.0 }
+}
+
+type Move =
+  | toss(Kind)
+  | drop(Place)
+  | pull(ball: u8, to: Place)
+  | let_go
+  | bounce
+  | invite(Turnout)
+  | thin(Place)
+  | clear
+
+type Moves = List<Move> where it.size <= 10
+
+fn make(edit show: Show, move: Move) {
+  match move {
+    :toss(kind) => show.add(kind, tossing.toss(kind, show.things, 0.3))
+    :drop(place) => show.add(:surfer, tossing.drop(:surfer, show.things, place.meters(), -0.5))
+    :pull(ball, to) => if show.things.keys().last() is some(thing) {
+      spot = Spot { thing, ball: Int(ball) % show.things[thing].body.balls.size }
+      show.pull = Pull { spot, target: to.meters() }
+    }
+    :let_go => show.pull = none
+    :bounce => show.crowd.is_bouncing = not show.crowd.is_bouncing
+    :invite(turnout) => show.crowd.recast(audience(1, turnout: turnout))
+    :thin(place) => for _ in 0..10 { show.crowd.change_one_near(place.meters(), false) }
+    :clear => show.clear()
+  }
+}
+
+// These limits are worked out from the people's heights, without the code that keeps them.
+fn expect_nothing_uncanny(show: Show) {
+  for person in show.crowd.people {
+    expect 0.0 <= person.feet.z < 0.25 and person.feet.x < 12.4
+    for arm in person.arms {
+      expect arm.palm.z < person.height * 1.33 + 0.25
+      expect (arm.palm - person.feet).flat().length() < person.height * 0.63
+      expect 0.0 <= arm.force.z < 270.0
+    }
+  }
+
+  for _, thing in show.things {
+    for ball in thing.body.balls {
+      place = ball.place()
+      expect place.z > -0.1 and -1.0 < place.x < 16.3 and -1.0 < place.y < 7.5
+      expect place.distance_to(thing.body.center()) < 1.5
+    }
+  }
+}
+
+test "whatever the player does, no arm stretches or pulls, and nothing bursts or leaves the hall" (
+  moves: Moves,
+) {
+  set_time_limit(2m)
+  var show = dropped_on(audience(1), :sofa, 3.0)
+  for move in moves {
+    make(edit show, move)
+    for _ in 0..5 {
+      run(edit show, 0.1)
+      expect_nothing_uncanny(show)
+    }
+  }
+}
+
+test "a full hall's worth of things, tossed in a heap, all end up on the stage or the floor" {
+  set_time_limit(2m)
+  var show = Show(audience(1))
+  first = each(0, 1, 2)
+  for i in 0..most_things { make(edit show, :toss(Kind.all[(first + i) % 3])) }
+  for _ in 0..160 {
+    run(edit show, 0.25)
+    expect_nothing_uncanny(show)
+  }
+
+  expect show.things.keys().all(id => center(show, id: id).z < 1.7)
+}
+
+test "with nobody there, nothing stays up" {
+  var show = dropped_on([], each(Kind.all), 3.0)
+  run(edit show, 0.5)
+  expect center(show).z.is_near(center(dropped_on([], show.things[0].kind, 3.0)).z - 1.225, 0.02)
+}

@@ -73,7 +73,8 @@ fn awkwardness(person: Person, side: Side, ball: Ball) -> F64? {
 // Anyone who can will grab at what's going down, however awkward that is, and won't pass it on.
 fn is_sinking(ball: Ball) -> Bool { ball.velocity().z < -0.3 and ball.place().z < 1.8 }
 
-// Whether a hand has pushed its spot as far as it comfortably can.
-pub fn has_passed_on(person: Person, side: Side, ball: Ball) -> Bool {
-  ball.place().x - person.shoulder(side).x > person.reach() * 0.6 and not is_sinking(ball)
+// Whether a hand has pushed its spot as far as it comfortably can, or has set it down.
+pub fn is_done_with(person: Person, side: Side, ball: Ball) -> Bool {
+  is_past = ball.place().x - person.shoulder(side).x > person.reach() * 0.6
+  (is_past or ball.underside().z < 0.4) and not is_sinking(ball)
 }

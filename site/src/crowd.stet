@@ -29,7 +29,7 @@ pub fn Crowd.headcount(self) -> Int { @people.count(person => person.is_here) }
 // hold of their spots, so nothing is dropped needlessly.
 pub fn Crowd.recast(edit self, others: [Person]) {
   for i, edit person in @people {
-    person.height = others[i].height
+    person.set_height(others[i].height)
     person.is_here = others[i].is_here
   }
 }
@@ -101,7 +101,7 @@ fn Crowd.pass_on(edit self, things: Things) {
 
   for hand, spot in copy @grips.spots {
     ball = things[spot.thing].body.balls[spot.ball]
-    if choosing.has_passed_on(@people[hand.person], hand.side, ball) { @grips.let_go(hand) }
+    if choosing.is_done_with(@people[hand.person], hand.side, ball) { @grips.let_go(hand) }
   }
 }
 

@@ -109,6 +109,11 @@ pub fn Person.reach_for(edit self, side: Side, spot: Vector) {
   @arms[Int(side)].velocity = Vector {}
 }
 
+pub fn Person.set_height(edit self, height: F64) {
+  @height = height
+  for side in Side.all { @put_palm(side, @arm(side).palm) }
+}
+
 // Every move of a palm goes through here, so no arm is ever stretched.
 fn Person.put_palm(edit self, side: Side, place: Vector) {
   shoulder = @shoulder(side)
@@ -126,4 +131,11 @@ test "a palm that reaches for something too far away stops at arm's length" {
   var person = Person(1.7, Vector {})
   for _ in 0..500 { person.reach_for(:left, Vector { y: 0.17, z: 5.0 }) }
   expect person.arm(:left).palm.z.is_near(2.244, 0.001)
+}
+
+test "someone who is made shorter takes their hands down with them" {
+  var person = Person(1.7, Vector {})
+  for _ in 0..500 { person.reach_for(:left, Vector { y: 0.17, z: 5.0 }) }
+  person.set_height(1.0)
+  expect person.arm(:left).palm.z.is_near(1.32, 0.001)
 }

@@ -2,7 +2,6 @@
 import ./ball { gravity, ticks_per_second }
 import ./contacts
 import ./dancing { beats_per_second }
-import ./hall
 import ./show { Show }
 import ./thing { Thing }
 
@@ -57,18 +56,17 @@ fn news_of(show: Show, id: Int) -> Text {
     return "{name} is riding on the {show.things[ride].kind.label.lower_ascii()}."
   }
 
-  if is_down(thing) { return "{name} is down on the floor. Drag to lift." }
+  has_hands = not show.crowd.pushes_on(id, thing.body).is_empty()
+  if touches_floor(thing) and not has_hands { return "{name} is down on the floor. Drag to lift." }
   if show.things.any((other_id, other) => other_id != id and is_resting_on(thing, other)) {
     return "{name} is on top of the pile."
   }
 
-  if show.crowd.pushes_on(id, thing.body).is_empty() { return "{name} is in the air!" }
+  if not has_hands { return "{name} is in the air!" }
   if thing.body.center().z < 1.5 { "{name} is sinking…" } else { "{name} is being passed along." }
 }
 
-fn is_down(thing: Thing) -> Bool {
-  thing.body.center().z < 0.8 and thing.body.balls.any(hall.touches_ground)
-}
+fn touches_floor(thing: Thing) -> Bool { thing.body.balls.any(ball => ball.underside().z < 0.03) }
 
 fn is_resting_on(thing: Thing, other: Thing) -> Bool {
   is_above = thing.body.center().z > other.body.center().z + 0.15

@@ -1,3 +1,5 @@
+import ./ball { Ball }
+import ./body { Body }
 import ./helpers { dropped_on, run }
 import ./shapes
 import ./turnout
@@ -46,4 +48,16 @@ test "the scales show a surfer's weight, even while the crowd bounces" {
       expect of(show, 0, scales: scales).kilograms.is_near(65.0, 10.0)
     }
   }
+}
+
+test "a sofa that has landed on its end is on the floor, however high its middle is" {
+  var show = Show([])
+  flat = shapes.build(:sofa, Vector {})
+  balls = flat.balls.map(ball => {
+    place = ball.place()
+    Ball(Vector { x: 5.0 + place.z, y: 3.0 + place.y, z: 1.07 - place.x }, Vector {}, ball.radius)
+  })
+
+  show.add(:sofa, Body(balls, [], 55.0))
+  expect of(show, 0).news == "The sofa is down on the floor. Drag to lift."
 }

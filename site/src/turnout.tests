@@ -44,4 +44,6 @@ test "the thin patches set a surfer down at under a third of the speed of a fall
   }
 
   expect center(show).z <= 0.2
+  run(edit show, 2.0)
+  expect show.crowd.grips.spots.is_empty()
 }

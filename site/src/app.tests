@@ -250,3 +250,19 @@ test "nothing that's pressed at random breaks the page" {
   tab = open_show()
   tab.run_random_steps(40)
 }
+
+// Whether the middle of the picture, where the camera keeps its subject, has a color that fits.
+fn shows_color(tab: BrowserTab, fits: fn(TestColor) -> Bool) -> Bool {
+  [340.0, 360.0, 380.0].any(y => [480.0, 520.0, 560.0].any(x => fits(tab.color_at(canvas, x, y))))
+}
+
+test "the mattress is painted turquoise and the sofa orange, like their buttons" {
+  tab = open_show()
+  for name in ["Air mattress", "Sofa"] {
+    tab.click("Clear the hall")
+    tab.click(name)
+    wait(3s)
+    expect shows_color(tab, color => color.r < 80 and color.g > 190) == (name == "Air mattress")
+    expect shows_color(tab, color => color.r > 200 and color.b < 100) == (name == "Sofa")
+  }
+}

@@ -24,13 +24,14 @@ pub fn paint(easel: Easel, show: Show, brush: Vector?) {
   venue.paint_room(easel, beats)
   spotlights = show.things.map((_, thing) => thing.body.center())
   effects.paint_beams(easel, beats, spotlights)
+  house_lights = if show.crowd.is_bouncing { 0.54 } else { 0.38 }
   for piece in layers.back_to_front(show, easel.camera) {
     match piece {
       :stage => venue.paint_stage(easel)
       :musician(musician) => band.paint(easel, musician, beats)
       :person(i) => {
         person = show.crowd.people[i]
-        people.paint(easel, person, looks.of(i), light_at(person.feet, spotlights))
+        people.paint(easel, person, looks.of(i), light_at(person.feet, house_lights, spotlights))
       }
       :thing(id) => paint_thing(easel, show.things[id], id, :far)
       :near_half_of_sofa(id) => paint_thing(easel, show.things[id], id, :near)
@@ -72,8 +73,8 @@ fn paint_thing(easel: Easel, thing: Thing, id: Int, half: furniture.Half) {
 }
 
 // The hall is dim, apart from the glow of the stage and a spotlight on each thing.
-fn light_at(place: Vector, spotlights: [Vector]) -> F64 {
-  var light = 0.36 + 0.4 * max(1.0 - (hall.stage_edge - place.x) / 5.0, 0.0)
+fn light_at(place: Vector, house_lights: F64, spotlights: [Vector]) -> F64 {
+  var light = house_lights + 0.4 * max(1.0 - (hall.stage_edge - place.x) / 5.0, 0.0)
   for spotlight in spotlights {
     light = max(light, min(1.15 - (spotlight - place).flat().length() * 0.25, 0.85))
   }

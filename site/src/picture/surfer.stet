@@ -10,7 +10,7 @@ data Outfit { shirt: Str, shorts: Str, skin: Str, hair: Str }
 const outfits = [
   Outfit { shirt: "#ffd83d", shorts: "#29b6f6", skin: "#ffd2b0", hair: "#e2562b" },
   Outfit { shirt: "#7dffb2", shorts: "#ff5fa2", skin: "#a96c45", hair: "#2a1a22" },
-  Outfit { shirt: "#ff8a3d", shorts: "#f4f1ff", skin: "#e8ae83", hair: "#ffe58a" },
+  Outfit { shirt: "#c6ff4a", shorts: "#f4f1ff", skin: "#e8ae83", hair: "#ffe58a" },
   Outfit { shirt: "#ffffff", shorts: "#ff4d4d", skin: "#c98d62", hair: "#45d5ff" },
 ]
 

@@ -1,0 +1,30 @@
+import ../helpers { center, dropped_on, run }
+import ../tossing
+import ../turnout
+import ../viewpoint { Viewpoint }
+
+test "from every viewpoint, a sofa covers its bearers, and its rider sits between its halves" {
+  var show = dropped_on(turnout.audience(1), :sofa, 3.0)
+  run(edit show, 2.0)
+  show.add(:surfer, tossing.toss(:surfer, show.things, 0.0))
+  run(edit show, 2.0)
+  for viewpoint in Viewpoint.all {
+    for (width, height) in [(1280.0, 720.0), (390.0, 640.0)] {
+      pieces =
+        back_to_front(show, Camera(viewpoint.shot(center(show), height > width), width, height))
+      sofa = position(pieces, :thing(0))
+      expect sofa < position(pieces, :thing(1)) < position(pieces, :near_half_of_sofa(0))
+      for hand, _ in show.crowd.grips.spots { expect position(pieces, :person(hand.person)) < sofa }
+    }
+  }
+}
+
+fn position(pieces: [Piece], piece: Piece) -> Int {
+  pieces.find(piece) else panic("it isn't painted")
+}
+
+test "people who have left aren't painted" {
+  show = Show(turnout.audience(1, turnout: :thin_patches))
+  pieces = back_to_front(show, Camera(Viewpoint.hall.shot(none, false), 1280.0, 720.0))
+  for i, person in show.crowd.people { expect pieces.has(:person(i)) == person.is_here }
+}

@@ -52,3 +52,17 @@ test "a surfer can be dragged onto a ride, and off it again" {
   for _ in 0..20 { drag(edit show, 1, Vector { x: 1.0, y: 3.0, z: 2.4 }, 0.1) }
   expect center(show).x - center(show, id: 1).x > 4.0
 }
+
+test "a thing that's let go while it's moving flies on" {
+  var show = dropped_on([], each(Kind.all), 1.0)
+  for step in 0..40 {
+    drag(edit show, 0, Vector { x: 1.0 + F64(step) * 0.12, y: 3.2, z: 4.0 }, 0.025)
+  }
+
+  show.pull = none
+  let_go_at = center(show).x
+  run(edit show, 0.5)
+
+  // The hand was moving at 4.8 m/s.
+  expect (center(show).x - let_go_at).is_near(2.4, 0.3)
+}

@@ -266,3 +266,25 @@ test "the mattress is painted turquoise and the sofa orange, like their buttons"
     expect shows_color(tab, color => color.r > 200 and color.b < 100) == (name == "Sofa")
   }
 }
+
+// Whether a strip of the picture, just under a carried surfer, has a fresh bearer's wristband in
+// it.
+fn shows_wristband(tab: BrowserTab) -> Bool {
+  for y in 390..440 by 5 {
+    for x in 480..600 by 5 {
+      color = tab.color_at(canvas, F64(x), F64(y))
+      if color == TestColor { r: 94, g: 231, b: 255, a: 255 } { return true }
+    }
+  }
+
+  false
+}
+
+test "the arms that bear a surfer are painted under them, and aren't lit before that" {
+  set_time_limit(2m)
+  tab = open_show()
+  wait(200ms)
+  expect not shows_wristband(tab)
+  wait(3s)
+  expect shows_wristband(tab)
+}

@@ -1,6 +1,9 @@
+import ./ball { Ball, Microns }
 import ./helpers { center, dropped_on, run }
+import ./person { Arm }
 import ./shapes { Kind }
 import ./show { Show }
+import ./thing { Thing }
 import ./turnout
 
 test "a full crowd carries each thing over its heads, at a walking pace, to the stage" {
@@ -89,4 +92,45 @@ fn fixed_at_hand_height(kind: Kind) -> Things {
   var show = Show([])
   show.add(kind, shapes.build(kind, Vector { x: 5.0, y: 3.0, z: 2.05 }))
   show.things
+}
+
+// One thing, whose number is 0, made of a ball of 2 kg with a radius of 10 cm.
+fn lone_ball(place: Vector) -> Things {
+  body = Body([Ball(place, Vector {}, 0.1)], [], 2.0)
+  Map.of_pairs([(0, Thing { kind: :surfer, body })])
+}
+
+test "a hand only pushes on the spot that it has chosen, and only from within 6 cm of it" {
+  var person = Person(1.7, Vector {})
+  person.arms[0] = Arm { palm: Vector { z: 1.9 }, force: Vector { z: 115.2 } }
+  var crowd = Crowd([person])
+  things = lone_ball(Vector { z: 2.059 })
+  expect crowd.pushes_on(0, things[0].body).is_empty()
+  (hand, spot) = (Hand { person: 0, side: :left }, Spot { thing: 0, ball: 0 })
+  expect crowd.grips.grab(hand, spot, crowd.people, things)
+
+  // In a 240th of a second, 115.2 N speeds 2 kg up by 0.24 m/s, which is a millimeter a tick.
+  expect crowd.pushes_on(0, things[0].body) == [Push { ball: 0, nudge: Microns { z: 1000 } }]
+  expect crowd.pushes_on(1, things[0].body).is_empty()
+  for z in [2.061, 1.939] {
+    expect crowd.pushes_on(0, lone_ball(Vector { z })[0].body).is_empty()
+  }
+}
+
+test "a hand that's still on its way to a spot bears none of the weight" {
+  var show = dropped_on(turnout.audience(1), each(Kind.all), 2.0), on_their_way = 0
+  for _ in 0..720 {
+    before = show.crowd.grips
+    show.tick()
+    for hand, spot in before.spots {
+      arm = show.crowd.people[hand.person].arm(hand.side)
+      ball = show.things[0].body.balls[spot.ball]
+      if arm.palm.distance_to(ball.place() - Vector { z: ball.radius }) > 0.061 {
+        expect arm.force == Vector {}
+        on_their_way += 1
+      }
+    }
+  }
+
+  expect on_their_way > 100
 }

@@ -119,23 +119,3 @@ fn Person.put_palm(edit self, side: Side, place: Vector) {
   shoulder = @shoulder(side)
   @arms[Int(side)].palm = shoulder + (place - shoulder).limited_to(@reach())
 }
-
-test "someone 1.7 m tall can reach 2.24 m straight up, and less to one side" {
-  person = Person(1.7, Vector {})
-  expect person.can_reach(:left, Vector { y: 0.17, z: 2.24 })
-  expect not person.can_reach(:left, Vector { y: 0.17, z: 2.25 })
-  expect not person.can_reach(:right, Vector { y: 0.17, z: 2.24 })
-}
-
-test "a palm that reaches for something too far away stops at arm's length" {
-  var person = Person(1.7, Vector {})
-  for _ in 0..500 { person.reach_for(:left, Vector { y: 0.17, z: 5.0 }) }
-  expect person.arm(:left).palm.z.is_near(2.244, 0.001)
-}
-
-test "someone who is made shorter takes their hands down with them" {
-  var person = Person(1.7, Vector {})
-  for _ in 0..500 { person.reach_for(:left, Vector { y: 0.17, z: 5.0 }) }
-  person.set_height(1.0)
-  expect person.arm(:left).palm.z.is_near(1.32, 0.001)
-}

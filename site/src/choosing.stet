@@ -1,22 +1,34 @@
 // Which spots people would like. This only makes offers, and grips.stet decides.
 import ./ball { Ball }
-import ./grips { Grips, Hand, Spot }
+import ./grips { Grips, Hand, Spot, is_in_reach }
 import ./person { Person, Side }
 import ./thing { Things }
 import ./vector { Vector }
 
 pub data Offer { hand: Hand, spot: Spot, awkwardness: F64 }
 
+spec fn is_sound(offer: Offer, people: [Person], things: Things) -> Bool {
+  is_fresh(offer.hand, people) and is_in_reach(offer.hand, offer.spot, people, things)
+}
+
 // Each pairing of a rested, empty hand with a spot that needs one, with the easiest first.
 pub fn offers(people: [Person], grips: Grips, things: Things) -> List<Offer> {
+  claim every offer in result { is_sound(offer, people, things) }
+
   covered = Set.of(covered_spots(people, grips))
   var found = List<Offer>()
   for id, thing in things {
+    invariant every offer in found { is_sound(offer, people, things) }
+
     hands = hands_near(thing.body.center(), people, grips)
     for i, ball in thing.body.balls {
+      invariant every offer in found { is_sound(offer, people, things) }
+
       spot = Spot { thing: id, ball: i }
       if covered.has(spot) or is_sheltered(ball, things) { continue }
       for hand in hands {
+        invariant every offer in found { is_sound(offer, people, things) }
+
         if awkwardness(people[hand.person], hand.side, ball) is some(awkwardness) {
           found.push(Offer { hand, spot, awkwardness })
         }
@@ -34,10 +46,16 @@ fn covered_spots(people: [Person], grips: Grips) -> List<Spot> {
 }
 
 pub fn is_tired(hand: Hand, people: [Person]) -> Bool {
-  people[hand.person].arm(hand.side).is_tired()
+  people.get(hand.person) is some(person) and person.arm(hand.side).is_tired()
+}
+
+pub spec fn is_fresh(hand: Hand, people: [Person]) -> Bool {
+  people.get(hand.person) is some(person) and person.arm(hand.side).is_fresh()
 }
 
 fn hands_near(center: Vector, people: [Person], grips: Grips) -> List<Hand> {
+  claim every hand in result { is_fresh(hand, people) }
+
   var hands = List<Hand>()
   for i, person in people {
     if (person.feet - center).flat().length() > 1.8 { continue }

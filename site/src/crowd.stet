@@ -76,8 +76,40 @@ pub spec fn Crowd.has_all_in_reach(self, things: Things) -> Bool {
   every hand, spot in @grips.spots { is_in_reach(hand, spot, @people, things) }
 }
 
+// Whether a hand is tired, and a fresh one has the spot that was its own.
+spec fn Crowd.has_relieved(self, hand: Hand, spot: Spot) -> Bool {
+  choosing.is_tired(hand, @people)
+    and any next, taken in @grips.spots { taken == spot and choosing.is_fresh(next, @people) }
+}
+
+// Whether a hand has passed a spot on or set it down. Tiredness has no part in that.
+spec fn Crowd.has_finished(self, hand: Hand, spot: Spot, things: Things) -> Bool {
+  @people.get(hand.person) is some(person)
+    and things.get(spot.thing) is some(thing)
+    and thing.body.balls.get(spot.ball) is some(ball)
+    and choosing.is_done_with(person, hand.side, ball)
+}
+
+// Whether each hand still has the spot that it had `before`, or else had a reason to let it go.
+pub spec fn Crowd.has_held_on(self, before: Grips, things: Things) -> Bool {
+  every hand, spot in before.spots {
+    @grips.spots.get(hand) == spot
+      or not is_in_reach(hand, spot, @people, things)
+      or @has_finished(hand, spot, things)
+      or @has_relieved(hand, spot)
+  }
+}
+
+// Whether each spot that has been taken since `before` was taken by a fresh arm.
+pub spec fn Crowd.has_spared_the_tired(self, before: Grips) -> Bool {
+  every hand, spot in @grips.spots {
+    before.spots.get(hand) == spot or choosing.is_fresh(hand, @people)
+  }
+}
+
 pub fn Crowd.tick(edit self, things: Things) {
   claim @has_all_in_reach(things)
+  claim @has_held_on(old @grips, things) and @has_spared_the_tired(old @grips)
 
   is_thinking = @ticks % ticks_per_thought == 0
   if is_thinking {
@@ -97,7 +129,11 @@ pub fn Crowd.tick(edit self, things: Things) {
 
 fn Crowd.pass_on(edit self, things: Things) {
   proved require @has_all_in_reach(things)
-  claim @has_all_in_reach(things)
+  claim @has_all_in_reach(things) and identical(@people, old @people)
+  claim every hand, spot in @grips.spots { (old @grips).spots.get(hand) == spot }
+  claim every hand, spot in (old @grips).spots {
+    @grips.spots.get(hand) == spot or @has_finished(hand, spot, things)
+  }
 
   for hand, spot in copy @grips.spots {
     ball = things[spot.thing].body.balls[spot.ball]
@@ -107,12 +143,22 @@ fn Crowd.pass_on(edit self, things: Things) {
 
 fn Crowd.take_spots(edit self, things: Things) {
   proved require @has_all_in_reach(things)
-  claim @has_all_in_reach(things)
+  claim @has_all_in_reach(things) and identical(@people, old @people)
+  claim @has_spared_the_tired(old @grips)
+
+  // A tired arm only lets go once a fresh one is there to take its place.
+  claim every hand, spot in (old @grips).spots {
+    @grips.spots.get(hand) == spot or @has_relieved(hand, spot)
+  }
 
   for offer in choosing.offers(@people, @grips, things) {
-    if @grips.spots.has(offer.hand) { continue }
+    invariant @has_all_in_reach(things) and identical(@people, old @people)
+    invariant @has_spared_the_tired(old @grips)
+    invariant every hand, spot in (old @grips).spots {
+      @grips.spots.get(hand) == spot or @has_relieved(hand, spot)
+    }
 
-    // A tired arm only lets go once a fresh one is there to take its place.
+    if @grips.spots.has(offer.hand) { continue }
     if @grips.holder_of(offer.spot) is some(holder) and choosing.is_tired(holder, @people) {
       @grips.let_go(holder)
     }

@@ -77,6 +77,7 @@ test "under a sofa that stays where it is, tired arms give way to fresh ones" {
     for hand, spot in before.spots {
       // Someone who nods out of reach of a spot loses it, however fresh they are.
       if not is_in_reach(hand, spot, crowd.people, things) { continue }
+      expect crowd.grips.holder_of(spot) is not none
       if crowd.grips.holder_of(spot) is some(next) and next != hand {
         expect crowd.people[hand.person].arm(hand.side).energy < 0.36
         expect crowd.people[next.person].arm(next.side).energy > 0.64
@@ -95,8 +96,8 @@ fn fixed_at_hand_height(kind: Kind) -> Things {
 }
 
 // One thing, whose number is 0, made of a ball of 2 kg with a radius of 10 cm.
-fn lone_ball(place: Vector) -> Things {
-  body = Body([Ball(place, Vector {}, 0.1)], [], 2.0)
+fn lone_ball(place: Vector, rise: F64 = 0.0) -> Things {
+  body = Body([Ball(place, Vector { z: rise }, 0.1)], [], 2.0)
   Map.of_pairs([(0, Thing { kind: :surfer, body })])
 }
 
@@ -133,4 +134,66 @@ test "a hand that's still on its way to a spot bears none of the weight" {
   }
 
   expect on_their_way > 100
+}
+
+const bearer = Hand { person: 0, side: :left }
+const helper = Hand { person: 1, side: :left }
+const lone_spot = Spot { thing: 0, ball: 0 }
+
+// Someone 1.7 m tall, whose left shoulder is at x and y = 0, and whose right arm is spent.
+fn one_armed(x: F64, energy: F64) -> Person {
+  var person = Person(1.7, Vector { x, y: -0.17 })
+  person.arms[0].energy = energy
+  person.arms[1].energy = 0.0
+  person
+}
+
+// Who has a ball at (x, 0, z), a tick after it was in the first person's left hand.
+fn next_holder(take people: List<Person>, x: F64, z: F64 = 2.0, rise: F64 = 0.0) -> Hand? {
+  things = lone_ball(Vector { x, z }, rise: rise)
+  var crowd = Crowd(people)
+  expect crowd.grips.grab(bearer, lone_spot, crowd.people, things)
+  crowd.tick(things)
+  crowd.grips.holder_of(lone_spot)
+}
+
+test "an arm gives way just when it's tired, and a fresh one can reach its spot" {
+  for (energy, other_energy, other_x, holder) in [
+    (0.34, 0.66, 0.2, helper),
+    (0.0, 1.0, 0.2, helper),
+    (0.36, 1.0, 0.2, bearer),  // It isn't tired yet.
+    (0.0, 0.64, 0.2, bearer),  // The other hasn't had enough rest.
+    (0.0, 1.0, 0.8, bearer),   // The other is too far away.
+  ] {
+    expect next_holder([one_armed(0.0, energy), one_armed(other_x, other_energy)], 0.0) == holder
+  }
+}
+
+test "a spent arm with nobody to take over holds on, and doesn't recover until it's free" {
+  things = lone_ball(Vector { z: 2.0 })
+  var crowd = Crowd([one_armed(0.0, 0.0)])
+  expect crowd.grips.grab(bearer, lone_spot, crowd.people, things)
+  for _ in 0..720 {
+    crowd.tick(things)
+    expect crowd.grips.holder_of(lone_spot) == bearer
+  }
+
+  expect crowd.people[0].arm(:left).energy == 0.0 and crowd.people[0].load() > 0.0
+  for _ in 0..240 { crowd.tick(Map()) }
+  expect crowd.people[0].arm(:left).energy.is_near(0.16, 0.001)
+}
+
+test "a hand is done with a spot that's well ahead or by the floor, unless it's sinking" {
+  // An arm of 88.4 cm pushes a spot 53 cm toward the stage.
+  energy = each(0.0, 0.5)
+  expect next_holder([one_armed(0.0, energy)], 0.52) == bearer
+  expect next_holder([one_armed(0.0, energy)], 0.54) is none
+  expect next_holder([one_armed(0.0, energy)], -0.54) == bearer
+  expect next_holder([one_armed(0.0, energy)], 0.54, z: 1.7, rise: -0.2) is none
+  expect next_holder([one_armed(0.0, energy)], 0.54, z: 1.7, rise: -0.4) == bearer
+
+  squatting = Person { ..one_armed(0.0, energy), crouch: 0.6 }
+  expect next_holder([squatting], 0.0, z: 0.51) == bearer
+  expect next_holder([squatting], 0.0, z: 0.49) is none
+  expect next_holder([squatting], 0.0, z: 0.49, rise: -0.4) == bearer
 }

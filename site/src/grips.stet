@@ -26,6 +26,12 @@ pub fn is_in_reach(hand: Hand, spot: Spot, people: [Person], things: Things) -> 
 }
 
 pub fn Grips.holder_of(self, spot: Spot) -> Hand? {
+  claim if result is some(hand) {
+    @spots.get(hand) == spot
+  } else {
+    every _, taken in @spots { taken != spot }
+  }
+
   for hand, taken in @spots {
     if taken == spot { return hand }
   }
@@ -59,7 +65,13 @@ pub fn Grips.let_go(edit self, hand: Hand) {
 
 // Lets go of each spot that has moved out of reach or gone, or whose holder has left.
 pub fn Grips.drop_unreachable(edit self, people: [Person], things: Things) {
-  claim every hand, spot in @spots { is_in_reach(hand, spot, people, things) }
+  claim every hand, spot in @spots {
+    is_in_reach(hand, spot, people, things) and (old @spots).get(hand) == spot
+  }
+
+  claim every hand, spot in old @spots {
+    @spots.get(hand) == spot or not is_in_reach(hand, spot, people, things)
+  }
 
   @spots.retain((hand, spot) => is_in_reach(hand, spot, people, things))
 }

@@ -63,6 +63,10 @@ pub fn Show.tick(edit self) {
   // Nobody is left with a spot that they can't reach.
   claim @crowd.has_all_in_reach(@things)
 
+  // Nobody drops a spot just for being tired, and only a fresh arm takes one.
+  claim @crowd.has_held_on(old @crowd.grips, @things)
+  claim @crowd.has_spared_the_tired(old @crowd.grips)
+
   @move_things()
   @run_stage()
   @crowd.tick(@things)

@@ -1,4 +1,5 @@
 import ./helpers { center, dropped_on, run }
+import ./person { Person }
 import ./shapes { Kind }
 import ./show { Show }
 import ./turnout
@@ -34,6 +35,81 @@ test "things that tangle in the air can't hold each other up" (
   climbs = [0, 1].map(id => show.things[id].body.velocity().z * show.things[id].kind.kilograms)
   total = lower.kilograms + upper.kilograms
   expect ((climbs[0] + climbs[1]) / total).is_near(-4.896 - upper.kilograms / total, 0.01)
+}
+
+data Layer { kind: Kind, shift: u8, turn: u8, speed: u8 }
+type Layers = List<Layer> where 3 <= it.size <= 8
+
+// Each layer is pressed into the one below it, far above the floor.
+fn heaped(heap: [Layer]) -> Show {
+  var show = Show([])
+  for i, layer in heap {
+    place = Vector { x: 6.0 + F64(layer.shift) / 400.0, y: 3.0, z: 20.0 + F64(i) * 0.18 }
+    velocity = Vector { z: -F64(layer.speed) / 50.0 }
+    body = shapes.build(layer.kind, place, angle: F64(layer.turn) / 40.0, velocity: velocity)
+    show.add(layer.kind, body)
+  }
+
+  show
+}
+
+// The height and the upward speed of the center of mass of all that's in the hall.
+fn altogether(show: Show) -> (F64, F64) {
+  var kilograms = 0.0, height = 0.0, climb = 0.0
+  for _, thing in show.things {
+    kilograms += thing.kind.kilograms
+    height += thing.body.center().z * thing.kind.kilograms
+    climb += thing.body.velocity().z * thing.kind.kilograms
+  }
+
+  (height / kilograms, climb / kilograms)
+}
+
+fn expect_free_fall(edit show: Show) {
+  (height, climb) = altogether(show)
+  for tick in 1..=120 {
+    show.tick()
+    expect altogether(show).1.is_near(climb - 9.792 * F64(tick) / 240.0, 0.01)
+  }
+
+  // In steps of a 240th of a second, half a second's fall is 1.234 m.
+  expect altogether(show).0.is_near(height + climb * 0.5 - 1.234, 0.005)
+}
+
+test "a heap of three to eight things in the air falls as one body would" (heap: Layers) {
+  var show = heaped(heap)
+  expect_free_fall(edit show)
+}
+
+test "a heap in which every thing is pushed by its neighbors still falls as one body would" {
+  first = each(0, 1, 2)
+  var show = heaped(List.filled_by(each(3, 8), i => {
+    Layer { kind: Kind.all[(first + i) % 3], shift: 0, turn: 0, speed: 0 }
+  }))
+
+  var next = copy show
+  next.tick()
+  for _, thing in next.things {
+    expect not thing.body.velocity().z.is_near(-9.792 / 240.0, 0.001)
+  }
+
+  expect_free_fall(edit show)
+}
+
+test "a sofa, its rider and a mattress on top fall together when the crowd under them leaves" {
+  var show = dropped_on(turnout.audience(1), :sofa, 2.0)
+  for kind in [Kind.surfer, Kind.mattress] {
+    run(edit show, 1.0)
+    show.add(
+      kind,
+      shapes.build(kind, center(show) + Vector { x: 0.3, y: -0.1, z: 1.0 }, angle: 0.3),
+    )
+  }
+
+  run(edit show, 1.0)
+  expect show.is_clinging(1, 0) and center(show).z > 1.8 and center(show, id: 2).z > center(show).z
+  show.crowd.recast(turnout.audience(1).map(person => Person { ..person, is_here: false }))
+  expect_free_fall(edit show)
 }
 
 test "two balls touch only when they're closer than their radiuses add up to" {

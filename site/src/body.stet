@@ -18,16 +18,17 @@ pub spec fn are_level(pushes: [Push]) -> Bool {
   every push in pushes { push.nudge.z == 0 }
 }
 
-pub type Body {
-  pub readonly balls: List<Ball>,
-  links: List<Link>,
-  pub readonly ball_kilograms: F64,
-}
+// A ball's weight is a whole number too, so that two bodies' momentums can be added up exactly.
+type Grams = Int where it > 0
+
+pub type Body { pub readonly balls: List<Ball>, links: List<Link>, pub readonly ball_grams: Grams }
 
 pub fn Body.new(take balls: List<Ball>, take links: List<Link>, kilograms: F64) -> Body {
-  ball_kilograms = kilograms / F64(balls.size)
-  Body { balls, links, ball_kilograms }
+  ball_grams = (kilograms * 1000.0 / F64(balls.size)).round().to_int_clamped()
+  Body { balls, links, ball_grams }
 }
+
+pub fn Body.ball_kilograms(self) -> F64 { F64(@ball_grams) / 1000.0 }
 
 pub fn Body.center(self) -> Vector {
   var total = Vector {}

@@ -117,3 +117,17 @@ test "two balls touch only when they're closer than their radiuses add up to" {
   expect are_touching(ball, Ball(Vector { z: 0.29 }, Vector {}, 0.1))
   expect not are_touching(ball, Ball(Vector { z: 0.31 }, Vector {}, 0.1))
 }
+
+test "a light ball and a heavy one bounce apart with opposite momentums, whichever came first" {
+  heavy = Body([Ball(Vector { z: 5.0 }, Vector {}, 0.2)], [], 3.0)
+  light = Body([Ball(Vector { z: 5.39 }, Vector {}, 0.2)], [], 1.0)
+  (heavy_id, light_id) = each((0, 1), (1, 0))
+  found = bumps(Map.of_pairs([
+    (heavy_id, Thing { kind: :sofa, body: heavy }),
+    (light_id, Thing { kind: :sofa, body: light }),
+  ]))
+
+  // A bump undoes three tenths of their overlap of a centimeter.
+  expect pushes_on(heavy_id, found) == [Push { ball: 0, nudge: Microns { z: -750 } }]
+  expect pushes_on(light_id, found) == [Push { ball: 0, nudge: Microns { z: 2250 } }]
+}

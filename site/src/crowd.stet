@@ -65,7 +65,7 @@ pub fn Crowd.pushes_on(self, id: Int, body: Body) -> List<Push> {
   for hand, spot in @grips.spots {
     if spot.thing == id and @is_holding(hand, spot, body) {
       force = @people[hand.person].arm(hand.side).force
-      pushes.push(Push(spot.ball, force * (tick_seconds / body.ball_kilograms)))
+      pushes.push(Push(spot.ball, force * (tick_seconds / body.ball_kilograms())))
     }
   }
 
@@ -185,7 +185,7 @@ fn work(edit person: Person, side: Side, body: Body, index: Size, middle: F64) {
   ball = body.balls[index]
   person.reach_for(side, ball.underside())
   person.arms[Int(side)].force = if person.touches(side, ball.underside()) {
-    effort.force_on(ball, body.ball_kilograms, middle, person, side)
+    effort.force_on(ball, body.ball_kilograms(), middle, person, side)
   } else {
     Vector {}
   }

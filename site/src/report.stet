@@ -70,5 +70,5 @@ fn touches_floor(thing: Thing) -> Bool { thing.body.balls.any(ball => ball.under
 
 fn is_resting_on(thing: Thing, other: Thing) -> Bool {
   is_above = thing.body.center().z > other.body.center().z + 0.15
-  is_above and not contacts.pushes_on(thing.body, other.body).is_empty()
+  is_above and contacts.are_in_contact(thing.body, other.body)
 }

@@ -77,13 +77,14 @@ pub fn Show.tick(edit self) {
 fn Show.move_things(edit self) {
   claim @let_the_unsupported_fall(old self)
 
+  bumps = contacts.bumps(@things)
   var pushes = Map<Int, List<Push>>()
   for id, thing in @things {
     invariant every done, given in pushes {
       @things.get(done) is some(pushed) and (@is_supported(done, pushed.body) or are_level(given))
     }
 
-    pushes[id] = @pushes_on(id, thing)
+    pushes[id] = @pushes_on(id, thing) + contacts.pushes_on(id, bumps)
   }
 
   advance_all(edit @things, pushes)
@@ -107,7 +108,6 @@ fn Show.pushes_on(self, id: Int, thing: Thing) -> List<Push> {
   if @pull is some(pull) { pushes.append(pull.pushes_on(id, body)) }
   for other_id, other in @things {
     if other_id == id { continue }
-    pushes.append(contacts.pushes_on(body, other.body))
     if @is_clinging(id, other_id) or @is_clinging(other_id, id) {
       pushes.append(contacts.clinging(thing, other))
     }

@@ -18,6 +18,8 @@ pub spec fn are_level(pushes: [Push]) -> Bool {
   every push in pushes { push.nudge.z == 0 }
 }
 
+pub spec fn lift(pushes: [Push]) -> Int { pushes.sum(push => push.nudge.z) }
+
 // A ball's weight is a whole number too, so that two bodies' momentums can be added up exactly.
 type Grams = Int where it > 0
 
@@ -53,10 +55,25 @@ pub spec fn fell_freely(before: Body, after: Body) -> Bool {
     and height(after.balls) == height(before.balls) + climb(after.balls)
 }
 
+// How much more a body is climbing after a tick than free fall would have left it.
+pub spec fn lift_between(before: Body, after: Body) -> Int {
+  opaque
+  climb(after.balls) - (climb(before.balls) - gravity_per_tick * before.balls.size)
+}
+
+// Whether a tick moved a body up or down by just its speed, and left its weight as it was.
+pub spec fn has_coasted(before: Body, after: Body) -> Bool {
+  opaque
+  height(after.balls) == height(before.balls) + climb(after.balls)
+    and after.balls.size == before.balls.size
+    and after.ball_grams == before.ball_grams
+}
+
 // Moves the body on by one tick.
 pub fn Body.advance(edit self, pushes: [Push]) {
   // However its links pull, a body can't hold itself up.
   claim if are_level(pushes) { fell_freely(old self, self) }
+  claim lift_between(old self, self) == lift(pushes) and has_coasted(old self, self)
 
   for push in pushes { @balls[push.ball].step.add(push.nudge) }
   apply_gravity(edit @balls)
@@ -69,13 +86,14 @@ pub fn Body.advance(edit self, pushes: [Push]) {
 
 fn apply_gravity(edit balls: List<Ball>) {
   claim climb(balls) == climb(old balls) - gravity_per_tick * (old balls).size
-  claim height(balls) == height(old balls)
+  claim height(balls) == height(old balls) and balls.size == (old balls).size
 
   for edit ball in balls { ball.step.z -= gravity_per_tick }
 }
 
 fn Link.tighten(self, edit balls: List<Ball>) {
   claim climb(balls) == climb(old balls) and height(balls) == height(old balls)
+  claim balls.size == (old balls).size
 
   nudge = @pull(balls[@first], balls[@second])
   balls[@first].step.add(nudge)
@@ -84,6 +102,7 @@ fn Link.tighten(self, edit balls: List<Ball>) {
 
 fn move(edit balls: List<Ball>) {
   claim climb(balls) == climb(old balls) and height(balls) == height(old balls) + climb(balls)
+  claim balls.size == (old balls).size
 
   for edit ball in balls { ball.at.add(ball.step) }
 }

@@ -1,6 +1,6 @@
 // How things push on each other, so that a surfer can lie on a mattress or a sofa.
 import ./ball { Ball, Microns, tick_seconds }
-import ./body { Body, Push }
+import ./body { Body, Push, lift }
 import ./thing { Thing, Things }
 import ./vector { Vector }
 
@@ -32,6 +32,11 @@ pub spec fn Bump.is_fair(self, things: Things) -> Bool {
     and one.body.ball_grams * @on_first.nudge.z + other.body.ball_grams * @on_second.nudge.z <= 0
 }
 
+pub spec fn Bump.lift_for(self, id: Int) -> Int {
+  (if @first == id { @on_first.nudge.z } else { 0 })
+    + (if @second == id { @on_second.nudge.z } else { 0 })
+}
+
 // All of the bumps in one tick.
 pub fn bumps(things: Things) -> List<Bump> {
   claim every bump in result { bump.is_fair(things) }
@@ -59,6 +64,7 @@ pub fn bumps(things: Things) -> List<Bump> {
 // The pushes that some bumps give one thing.
 pub fn pushes_on(id: Int, all: [Bump]) -> List<Push> {
   claim result.is_empty() or any bump in all { bump.first == id or bump.second == id }
+  claim lift(result) == all.sum(bump => bump.lift_for(id))
 
   var pushes = List<Push>()
   for bump in all {

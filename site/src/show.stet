@@ -1,9 +1,10 @@
 // The whole simulation. It knows nothing about the page.
 import ./ball { tick_seconds }
-import ./body { Body, Push, are_level, fell_freely }
+import ./body { Body, Push, are_level, fell_freely, has_coasted, lift, lift_between }
 import ./contacts
 import ./crowd { Crowd }
 import ./hall
+import ./heap { fell_together, stands_alone, was_only_bumped }
 import ./person { Person }
 import ./pulling { Pull }
 import ./shapes { Kind }
@@ -39,12 +40,16 @@ pub fn Show.is_pulled(self, id: Int) -> Bool { @pull is some(pull) and pull.spot
 
 pub fn Show.clear(edit self) { @things.clear() }
 
-// Whether a thing is in someone's hand or the player's, on the ground, or against another thing.
+// Whether a thing is in someone's hand or the player's, or on the ground.
+spec fn Show.is_held_up(self, id: Int, body: Body) -> Bool {
+  opaque
+  @crowd.has_a_hand_on(id, body) or @is_pulled(id) or body.balls.any(hall.touches_ground)
+}
+
+// Whether a thing is held up, or against another thing.
 spec fn Show.is_supported(self, id: Int, body: Body) -> Bool {
   opaque
-  @crowd.has_a_hand_on(id, body)
-    or @is_pulled(id)
-    or body.balls.any(hall.touches_ground)
+  @is_held_up(id, body)
     or (any other_id, other in @things { other_id != id and contacts.touches(body, other.body) })
 }
 
@@ -56,9 +61,26 @@ spec fn Show.let_the_unsupported_fall(self, before: Show) -> Bool {
   }
 }
 
+// Whether none of some things is held up, or touches a thing that isn't one of them.
+spec fn Show.is_adrift(self, ids: [Int]) -> Bool {
+  stands_alone(ids, @things) and every id in ids {
+    @things.get(id) is some(thing) and not @is_held_up(id, thing.body)
+  }
+}
+
+// Whether each heap that was adrift in `before`, and is still in the hall, has fallen for a tick.
+spec fn Show.let_heaps_fall(self, before: Show) -> Bool {
+  every ids: List<Int> {
+    if before.is_adrift(ids) and (every id in ids { @things.has(id) }) {
+      fell_together(ids, before.things, @things)
+    }
+  }
+}
+
 pub fn Show.tick(edit self) {
   // Nothing stays aloft without hands or other objects supporting it.
   claim @let_the_unsupported_fall(old self)
+  claim @let_heaps_fall(old self)
 
   // Nobody is left with a spot that they can't reach.
   claim @crowd.has_all_in_reach(@things)
@@ -76,6 +98,7 @@ pub fn Show.tick(edit self) {
 // matter.
 fn Show.move_things(edit self) {
   claim @let_the_unsupported_fall(old self)
+  claim @let_heaps_fall(old self)
 
   bumps = contacts.bumps(@things)
   var pushes = Map<Int, List<Push>>()
@@ -84,10 +107,28 @@ fn Show.move_things(edit self) {
       @things.get(done) is some(pushed) and (@is_supported(done, pushed.body) or are_level(given))
     }
 
+    invariant every done, given in pushes {
+      @things.get(done) is some(pushed)
+        and (@is_held_up(done, pushed.body)
+          or lift(given) == bumps.sum(bump => bump.lift_for(done)))
+    }
+
     pushes[id] = @pushes_on(id, thing) + contacts.pushes_on(id, bumps)
   }
 
   advance_all(edit @things, pushes)
+  prove every id, _ in @things {
+    (old @things).get(id) is some(was)
+      and ((old self).is_held_up(id, was.body) or was_only_bumped(id, old @things, @things, bumps))
+  }
+
+  prove every ids: List<Int> {
+    if (old self).is_adrift(ids) and (every id in ids { @things.has(id) }) {
+      fell_together(ids, old @things, @things)
+    }
+  } by {
+    heap.bumps_cannot_lift(ids, old @things, @things, bumps)
+  }
 }
 
 fn advance_all(edit things: Things, pushes: Map<Int, List<Push>>) {
@@ -95,13 +136,15 @@ fn advance_all(edit things: Things, pushes: Map<Int, List<Push>>) {
     (old things).get(id) is some(was)
       and pushes.get(id) is some(given)
       and (not are_level(given) or fell_freely(was.body, thing.body))
+      and lift_between(was.body, thing.body) == lift(given)
+      and has_coasted(was.body, thing.body)
   }
 
   for id, edit thing in things { thing.body.advance(pushes[id]) }
 }
 
 fn Show.pushes_on(self, id: Int, thing: Thing) -> List<Push> {
-  claim @is_supported(id, thing.body) or are_level(result)
+  claim @is_held_up(id, thing.body) or are_level(result)
 
   body = thing.body
   var pushes = @crowd.pushes_on(id, body) + hall.pushes_on(body)

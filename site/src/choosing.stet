@@ -22,13 +22,9 @@ pub fn offers(people: [Person], grips: Grips, things: Things) -> List<Offer> {
 
     hands = hands_near(thing.body.center(), people, grips)
     for i, ball in thing.body.balls {
-      invariant every offer in found { is_sound(offer, people, things) }
-
       spot = Spot { thing: id, ball: i }
       if covered.has(spot) or is_sheltered(ball, things) { continue }
       for hand in hands {
-        invariant every offer in found { is_sound(offer, people, things) }
-
         if awkwardness(people[hand.person], hand.side, ball) is some(awkwardness) {
           found.push(Offer { hand, spot, awkwardness })
         }

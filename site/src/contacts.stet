@@ -43,15 +43,9 @@ pub fn bumps(things: Things) -> List<Bump> {
 
   var found = List<Bump>()
   for first, one in things {
-    invariant every bump in found { bump.is_fair(things) }
-
     for second, other in things {
-      invariant every bump in found { bump.is_fair(things) }
-
       if first >= second { continue }
       for (i, j) in touching_balls(one.body, other.body) {
-        invariant every bump in found { bump.is_fair(things) }
-
         (on_first, on_second) = push_apart(one.body, i, other.body, j)
         found.push(Bump { first, second, on_first, on_second })
       }

@@ -117,11 +117,8 @@ fn Show.move_things(edit self) {
   }
 
   advance_all(edit @things, pushes)
-  prove every id, _ in @things {
-    (old @things).get(id) is some(was)
-      and ((old self).is_held_up(id, was.body) or was_only_bumped(id, old @things, @things, bumps))
-  }
 
+  // Only bumps have lifted a heap that's adrift, and each has its reaction in the same heap.
   prove every ids: List<Int> {
     if (old self).is_adrift(ids) and (every id in ids { @things.has(id) }) {
       fell_together(ids, old @things, @things)

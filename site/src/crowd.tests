@@ -1,6 +1,7 @@
 import ./ball { Ball, Microns }
-import ./helpers { center, dropped_on, run }
+import ./helpers { center, dropped_on, is_on_floor, run, run_aloft }
 import ./person { Arm }
+import ./pulling { Pull }
 import ./shapes { Kind }
 import ./show { Show }
 import ./thing { Thing }
@@ -21,6 +22,46 @@ test "a full crowd carries each thing over its heads, at a walking pace, to the 
   expect center(show).x > 12.4 and center(show).z > 1.3 and show.arrivals == 1
   run(edit show, 5.0)
   expect show.things.is_empty() and show.arrivals == 1
+}
+
+// README.md gives these heights. No drag goes above 6.5 m.
+table highest_catch(kind: Kind) -> F64 {
+  :surfer   => 4.0
+  :sofa     => 5.0
+  :mattress => 6.5
+}
+
+test "a full crowd catches a surfer from 4 m, a sofa from 5 m and a mattress from 6.5 m" {
+  set_time_limit(2m)
+  kind = each(Kind.all)
+  place = Vector { x: each(0.0, 4.0, 8.3, 12.0), y: each(0.0, 3.0, 6.5), z: highest_catch(kind) }
+  var show = Show(turnout.audience(1))
+  show.add(kind, shapes.build(kind, place, angle: each(0.0, 2.0)))
+  while show.arrivals == 0 and show.seconds() < 22.0 { run_aloft(edit show, 0.5) }
+  expect show.arrivals == 1
+}
+
+test "it catches them from those heights when they hang from a drag, too" {
+  set_time_limit(2m)
+  kind = each(Kind.all)
+  var show = dropped_on(turnout.audience(1), kind, 3.0)
+  target = Vector { x: 6.0, y: each(1.0, 3.0), z: highest_catch(kind) }
+  show.pull = Pull { spot: Spot { thing: 0, ball: each(0, 6, 17) }, target }
+  run(edit show, 2.0)
+  expect center(show).z.is_near(target.z, 0.5)
+  show.pull = none
+  while show.arrivals == 0 and show.seconds() < 22.0 { run_aloft(edit show, 0.5) }
+  expect show.arrivals == 1
+}
+
+// If the crowd gets stronger, change README.md along with this test.
+test "a surfer or a sofa that's let go from as high as a drag goes can break through to the floor" {
+  // Fewer people can reach a sofa at the side of the hall. In the middle, they just manage it.
+  (kind, y) = each((Kind.surfer, 3.0), (Kind.sofa, 0.0))
+  var show = Show(turnout.audience(1))
+  show.add(kind, shapes.build(kind, Vector { x: 4.0, y, z: 6.5 }))
+  run(edit show, 10.0)
+  expect is_on_floor(show.things[0]) and show.arrivals == 0
 }
 
 // How high the surfer is on reaching `x`.

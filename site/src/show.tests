@@ -1,5 +1,5 @@
 import ./grips { Spot }
-import ./helpers { center, dropped_on, run }
+import ./helpers { center, dropped_on, is_on_floor, run }
 import ./tossing
 import ./turnout { Turnout, audience }
 import ./vector { Vector }
@@ -84,6 +84,16 @@ test "a full hall's worth of things, tossed in a heap, all end up on the stage o
   }
 
   expect show.things.keys().all(id => center(show, id: id).z < 1.7)
+
+  // So many at once can be too much for the crowd. tossing.tests has the loads that it does bear.
+  expect show.arrivals + show.things.size == most_things
+  for _, thing in show.things {
+    is_on_pile = show.things.any((_, under) => {
+      is_on_floor(under) and contacts.are_in_contact(thing.body, under.body)
+    })
+
+    expect not thing.has_arrived and (is_on_floor(thing) or is_on_pile)
+  }
 }
 
 test "with nobody there, nothing stays up" {

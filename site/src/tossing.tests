@@ -1,5 +1,5 @@
 import ./contacts { are_touching }
-import ./helpers { center, run }
+import ./helpers { center, is_on_floor, run, run_aloft }
 import ./show { Show }
 import ./turnout
 
@@ -17,8 +17,56 @@ test "whatever is tossed onto a full crowd is caught, and reaches the stage" (
   set_time_limit(2m)
   var show = Show(turnout.audience(Int(seed)))
   throw(edit show, kind, luck)
-  run(edit show, 18.0)
+  run_aloft(edit show, 18.0)
   expect show.arrivals == 1
+}
+
+const eight_lucks: List<Luck> = [3, -10, 0, 0, 10, -4, 7, -1]
+
+// The kinds take turns, until there are eight things.
+fn expect_eight_to_arrive(kinds: [Kind], seconds_apart: F64) {
+  var show = Show(turnout.audience(1))
+  for i, luck in eight_lucks {
+    throw(edit show, kinds[i % kinds.size], luck)
+    run_aloft(edit show, seconds_apart)
+  }
+
+  while show.arrivals < 8 and show.seconds() < 45.0 { run_aloft(edit show, 0.5) }
+  expect show.arrivals == 8
+}
+
+test "a full crowd gets eight things of any kinds to the stage, if they come 3 s apart" {
+  set_time_limit(2m)
+  mixes: List<List<Kind>> = [
+    [:surfer],
+    [:mattress],
+    [:sofa],
+    [:sofa, :surfer],
+    [:mattress, :surfer, :sofa],
+  ]
+
+  expect_eight_to_arrive(mixes[each(0..5)], 3.0)
+}
+
+test "a full crowd gets eight mattresses or eight sofas to the stage, even 0.3 s apart" {
+  set_time_limit(2m)
+  expect_eight_to_arrive([each(Kind.mattress, Kind.sofa)], 0.3)
+}
+
+// If the crowd gets stronger, change README.md along with this test.
+test "eight surfers a second apart or less are too many, and those who don't arrive are on the floor" {
+  set_time_limit(2m)
+  seconds_apart = each(0.3, 1.0)
+  var show = Show(turnout.audience(1))
+  for luck in eight_lucks {
+    throw(edit show, :surfer, luck)
+    run(edit show, seconds_apart)
+  }
+
+  run(edit show, 25.0)
+  expect not show.things.is_empty() and show.arrivals + show.things.size == 8
+  expect show.things.any((_, thing) => is_on_floor(thing))
+  expect show.things.keys().all(id => center(show, id: id).z < 0.8)
 }
 
 test "a surfer lands on an empty ride, and the next one goes in at the back" {

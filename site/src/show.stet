@@ -19,6 +19,8 @@ pub type Show {
   pub pull: Pull? = none,
   next_id: Int = 0,
 }
+  claim @things.size <= most_things
+  claim every id, _ in @things { id < @next_id }
 
 pub fn Show.new(take people: List<Person>) -> Show { Show { crowd: Crowd(people) } }
 
@@ -26,6 +28,12 @@ pub fn Show.seconds(self) -> F64 { @crowd.seconds() }
 
 // If the hall is full, the oldest thing makes way. Returns the new one's number.
 pub fn Show.add(edit self, kind: Kind, take body: Body) -> ignorable Int {
+  claim not (old @things).has(result) and @things.has(result)
+  claim every id, was in old @things {
+    (@things.get(id) is some(thing) and identical(thing, was))
+      or ((old @things).size == most_things and id == (old @things).key_at(0))
+  }
+
   if @things.size >= most_things {
     oldest = @things.key_at(0)
     @things.retain((id, _) => id != oldest)
@@ -77,10 +85,25 @@ spec fn Show.let_heaps_fall(self, before: Show) -> Bool {
   }
 }
 
+// Whether all that has gone since `before` had had its time on the stage, and that time only counts
+// for what's there.
+spec fn Show.has_lost_nothing(self, before: Show) -> Bool {
+  every id, was in before.things {
+    if @things.get(id) is some(thing) {
+      thing.seconds_on_stage == 0.0 or thing.is_on_stage()
+    } else {
+      not (was.seconds_on_stage + tick_seconds < seconds_of_fame)
+    }
+  }
+}
+
 pub fn Show.tick(edit self) {
   // Nothing stays aloft without hands or other objects supporting it.
   claim @let_the_unsupported_fall(old self)
   claim @let_heaps_fall(old self)
+
+  // Those are about the things that are left, so a tick mustn't get around them by losing one.
+  claim @has_lost_nothing(old self)
 
   // Nobody is left with a spot that they can't reach.
   claim @crowd.has_all_in_reach(@things)
@@ -99,6 +122,9 @@ pub fn Show.tick(edit self) {
 fn Show.move_things(edit self) {
   claim @let_the_unsupported_fall(old self)
   claim @let_heaps_fall(old self)
+  claim every id, was in old @things {
+    @things.get(id) is some(thing) and identical(thing.seconds_on_stage, was.seconds_on_stage)
+  }
 
   bumps = contacts.bumps(@things)
   var pushes = Map<Int, List<Push>>()
@@ -137,6 +163,11 @@ fn advance_all(edit things: Things, pushes: Map<Int, List<Push>>) {
       and has_coasted(was.body, thing.body)
   }
 
+  claim things.size == (old things).size
+  claim every id, was in old things {
+    things.get(id) is some(thing) and identical(thing.seconds_on_stage, was.seconds_on_stage)
+  }
+
   for id, edit thing in things { thing.body.advance(pushes[id]) }
 }
 
@@ -166,6 +197,8 @@ fn Show.run_stage(edit self) {
   claim every id, thing in @things {
     (old @things).get(id) is some(was) and identical(thing.body, was.body)
   }
+
+  claim @has_lost_nothing(old self)
 
   pulled = @pull?.spot.thing
   for id, edit thing in @things {

@@ -44,7 +44,8 @@ pub fn bumps(things: Things) -> List<Bump> {
   var found = List<Bump>()
   for first, one in things {
     for second, other in things {
-      if first >= second { continue }
+      // Each pair is taken once. The lighter ball goes second, where rounding loses the least.
+      if (one.body.ball_grams, first) <= (other.body.ball_grams, second) { continue }
       for (i, j) in touching_balls(one.body, other.body) {
         (on_first, on_second) = push_apart(one.body, i, other.body, j)
         found.push(Bump { first, second, on_first, on_second })

@@ -81,6 +81,14 @@ test "a heap of three to eight things in the air falls as one body would" (heap:
   expect_free_fall(edit show)
 }
 
+test "a surfer who stays pressed into a mattress isn't dragged down by rounding" {
+  var show = heaped([(Kind.sofa, 0), (Kind.mattress, 0), (Kind.surfer, 37)].map(((kind, turn)) => {
+    Layer { kind, shift: 0, turn: u8(turn), speed: 0 }
+  }))
+
+  expect_free_fall(edit show)
+}
+
 test "a heap in which every thing is pushed by its neighbors still falls as one body would" {
   first = each(0, 1, 2)
   var show = heaped(List.filled_by(each(3, 8), i => {

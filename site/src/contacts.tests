@@ -122,8 +122,10 @@ test "a sofa, its rider and a mattress on top fall together when the crowd under
 
 test "two balls touch only when they're closer than their radiuses add up to" {
   ball = Ball(Vector {}, Vector {}, 0.2)
-  expect are_touching(ball, Ball(Vector { z: 0.29 }, Vector {}, 0.1))
-  expect not are_touching(ball, Ball(Vector { z: 0.31 }, Vector {}, 0.1))
+  for way in [Vector { z: 1.0 }, Vector { x: -1.0 }, Vector { x: 0.48, y: -0.6, z: -0.64 }] {
+    expect are_touching(ball, Ball(way * 0.299, Vector {}, 0.1))
+    expect not are_touching(ball, Ball(way * 0.301, Vector {}, 0.1))
+  }
 }
 
 test "a light ball and a heavy one bounce apart with opposite momentums, whichever came first" {
@@ -138,4 +140,34 @@ test "a light ball and a heavy one bounce apart with opposite momentums, whichev
   // A bump undoes three tenths of their overlap of a centimeter.
   expect pushes_on(heavy_id, found) == [Push { ball: 0, nudge: Microns { z: -750 } }]
   expect pushes_on(light_id, found) == [Push { ball: 0, nudge: Microns { z: 2250 } }]
+}
+
+test "the quick search finds just the balls that touch, as trying every pair does" (
+  kind: Kind,
+  other_kind: Kind,
+  offset: (i8, i8, i8),
+  turn: u8,
+) {
+  body = shapes.build(kind, Vector {})
+  place = Vector { x: F64(offset.0) / 60.0, y: F64(offset.1) / 90.0, z: F64(offset.2) / 300.0 }
+  expect_every_touch_found(body, shapes.build(other_kind, place, angle: F64(turn) / 40.0))
+}
+
+test "the quick search finds things that only touch at their ends" {
+  (kind, other_kind) = (each(Kind.all), each(Kind.all))
+  for step in -22..=22 {
+    other = shapes.build(other_kind, Vector { x: F64(step) / 10.0, y: 0.1 })
+    expect_every_touch_found(shapes.build(kind, Vector {}), other)
+  }
+}
+
+fn expect_every_touch_found(body: Body, other: Body) {
+  var pairs = List<(Size, Size)>()
+  for i, ball in body.balls {
+    for j, other_ball in other.balls {
+      if are_touching(ball, other_ball) { pairs.push((i, j)) }
+    }
+  }
+
+  expect touching_balls(body, other) == pairs
 }

@@ -52,3 +52,9 @@ test "a ball touches the ground only at the floor, or at the top of the stage" {
     expect touches_ground(Ball(Vector { x, z }, Vector {}, 0.1)) == touches
   }
 }
+
+test "the front of the stage is a wall, which a ball can't rest on" {
+  for z in [0.3, 0.8, 1.19] {
+    expect not touches_ground(Ball(Vector { x: 12.41, z }, Vector {}, 0.1))
+  }
+}

@@ -44,7 +44,12 @@ pub fn Show.add(edit self, kind: Kind, take body: Body) -> ignorable Int {
   @next_id - 1
 }
 
-pub fn Show.is_pulled(self, id: Int) -> Bool { @pull is some(pull) and pull.spot.thing == id }
+pub fn Show.is_pulled(self, id: Int) -> Bool {
+  // The claims on falling excuse what's pulled, so that has to be the one thing and no other.
+  claim result == (@pull?.spot.thing == id)
+
+  @pull is some(pull) and pull.spot.thing == id
+}
 
 pub fn Show.clear(edit self) { @things.clear() }
 

@@ -101,3 +101,35 @@ test "with nobody there, nothing stays up" {
   run(edit show, 0.5)
   expect center(show).z.is_near(center(dropped_on([], show.things[0].kind, 3.0)).z - 1.225, 0.02)
 }
+
+test "the player's hand holds up one thing, and the others fall" {
+  var show = Show([])
+  for x in [2.0, 6.0, 10.0] {
+    show.add(:sofa, shapes.build(:sofa, Vector { x, y: 3.0, z: 5.0 }))
+  }
+
+  show.pull = Pull {
+    spot: Spot { thing: 1, ball: 0 },
+    target: show.things[1].body.balls[0].place(),
+  }
+
+  run(edit show, 0.5)
+  expect [0, 1, 2].map(id => show.is_pulled(id)) == [false, true, false]
+  expect [0, 1, 2].map(id => center(show, id: id).z < 4.0) == [true, false, true]
+}
+
+test "a thing arrives once it's low over the stage, and is cleared away five seconds later" {
+  for (x, z, arrivals) in [(12.41, 2.29, 1), (12.39, 2.29, 0), (12.41, 2.31, 0)] {
+    var show = Show([])
+    show.add(:mattress, shapes.build(:mattress, Vector { x, y: 3.0, z }))
+    show.tick()
+    expect show.arrivals == arrivals
+  }
+
+  var show = Show([])
+  show.add(:sofa, shapes.build(:sofa, Vector { x: 14.0, y: 3.0, z: 1.5 }))
+  run(edit show, 4.99)
+  expect show.things.size == 1 and show.arrivals == 1
+  run(edit show, 0.03)
+  expect show.things.is_empty() and show.arrivals == 1
+}

@@ -159,11 +159,17 @@ test "a hand only pushes on the spot that it has chosen, and only from within 6 
   }
 }
 
-test "a hand that's still on its way to a spot bears none of the weight" {
+test "a hand that has no spot, or is still on its way to one, bears none of the weight" {
   var show = dropped_on(turnout.audience(1), each(Kind.all), 2.0), on_their_way = 0
   for _ in 0..720 {
     before = show.crowd.grips
     show.tick()
+    for i, person in show.crowd.people {
+      for side in Side.all {
+        expect person.arm(side).force == Vector {} or before.spots.has(Hand { person: i, side })
+      }
+    }
+
     for hand, spot in before.spots {
       arm = show.crowd.people[hand.person].arm(hand.side)
       ball = show.things[0].body.balls[spot.ball]

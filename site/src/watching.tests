@@ -28,3 +28,34 @@ test "people step back from a sofa on the floor, and go home when it's gone" {
   for _ in 0..2000 { crowd.tick(Map()) }
   expect crowd.people.all(person => distance(person, person.home) < 0.01)
 }
+
+// What someone means to do about sofas at these places.
+fn intent_of(take person: Person, places: [Vector]) -> Intent {
+  var show = Show([]), people: List<Person> = [person]
+  for place in places { show.add(:sofa, shapes.build(:sofa, place)) }
+  make_up_minds(edit people, show.things, 0.0, false)
+  people[0].intent
+}
+
+const onlooker = Person(1.7, Vector { x: 5.0, y: 3.0 })
+
+test "of two things, people watch the nearer" {
+  (left, right) = (Vector { x: 5.0, y: 5.0, z: 2.3 }, Vector { x: 5.0, y: 0.0, z: 2.3 })
+  expect intent_of(onlooker, [left, right]).gaze.y > 0.9
+  expect intent_of(onlooker, [right, left]).gaze.y > 0.9
+  expect intent_of(onlooker, [right]).gaze.y < -0.9
+}
+
+test "people brace their knees under a load" {
+  var bearer = onlooker
+  bearer.arms[0].palm.z = 2.1
+  bearer.arms[0].force.z = 200.0
+  expect (intent_of(bearer, []).crouch - intent_of(onlooker, []).crouch).is_near(0.1, 0.001)
+}
+
+test "people duck under what comes down to their heads, by up to 30 cm" {
+  // A sofa's underside is 20 cm below its place.
+  for (z, crouch) in [(1.7, 0.2), (1.5, 0.3), (2.3, intent_of(onlooker, []).crouch)] {
+    expect intent_of(onlooker, [Vector { x: 5.0, y: 3.0, z }]).crouch.is_near(crouch, 0.001)
+  }
+}

@@ -30,7 +30,7 @@ pub fn Microns.meters(self) -> Vector { Vector { x: F64(@x), y: F64(@y), z: F64(
 
 // This is in meters, and is exactly the same from either end.
 pub fn Microns.distance_to(self, other: Microns) -> F64 {
-  Vector { x: gap(@x, other.x), y: gap(@y, other.y), z: gap(@z, other.z) }.length() * 1e-6
+  Vector { x: gap(@x, other.x), y: gap(@y, other.y), z: gap(@z, other.z) }.length() / 1e6
 }
 
 fn gap(one: Int, other: Int) -> F64 { F64(max(one, other)) - F64(min(one, other)) }

@@ -161,6 +161,11 @@ test "the quick search finds things that only touch at their ends" {
   }
 }
 
+test "two of the largest balls don't touch when they're exactly their radiuses apart" {
+  expect not are_touching(Ball(Vector {}, Vector {}, 0.2), Ball(Vector { x: 0.4 }, Vector {}, 0.2))
+  expect_every_touch_found(shapes.build(:sofa, Vector {}), shapes.build(:sofa, Vector { x: 0.1 }))
+}
+
 fn expect_every_touch_found(body: Body, other: Body) {
   var pairs = List<(Size, Size)>()
   for i, ball in body.balls {

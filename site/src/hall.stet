@@ -70,7 +70,14 @@ fn wall_reaction(ball: Ball) -> Microns? {
 
 // The change of speed that keeps something from `low` to `high`, along one axis.
 fn rebound(at: F64, speed: F64, low: F64, high: F64) -> F64 {
-  if at < low { return max(min((low - at) * firmness, 1.0) - speed, 0.0) }
-  if at > high { return min(max((high - at) * firmness, -1.0) - speed, 0.0) }
+  if at < low { return push_out_of_wall(low - at, -speed) }
+  if at > high { return -push_out_of_wall(at - high, speed) }
   0.0
+}
+
+// A ball that's deep in a wall and still going in has its whole body behind it, so it's turned
+// back, and not just stopped.
+fn push_out_of_wall(depth: F64, inward: F64) -> F64 {
+  bounce = if depth > 0.1 { max(inward, 0.0) } else { 0.0 }
+  max(min(depth * firmness, 1.0) + inward + bounce, 0.0)
 }

@@ -73,6 +73,31 @@ test "whatever the player does, no arm stretches or pulls, and nothing bursts or
   }
 }
 
+test "a surfer who is tossed onto a sofa that's held in a corner doesn't start outside the hall" {
+  var show = dropped_on(audience(1), :sofa, 3.0)
+  corner = Place { along: 0, across: 0, high: 0 }
+  for move in [Move.pull(26, corner), :thin(corner), :toss(:surfer)] {
+    make(edit show, move)
+    for _ in 0..120 {
+      show.tick()
+      expect_nothing_uncanny(show)
+    }
+  }
+}
+
+test "nothing is forced through the wall by a drag down the whole hall, by any of its balls" {
+  set_time_limit(2m)
+  kind = each(Kind.all)
+  for ball in 0..shapes.build(kind, Vector {}).balls.size {
+    var show = dropped_on([], kind, 14.0)
+    make(edit show, :pull(u8(ball), Place { along: 0, across: 0, high: 0 }))
+    for _ in 0..600 {
+      show.tick()
+      expect_nothing_uncanny(show)
+    }
+  }
+}
+
 test "a full hall's worth of things, tossed in a heap, all end up on the stage or the floor" {
   set_time_limit(2m)
   var show = Show(audience(1))

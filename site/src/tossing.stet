@@ -47,9 +47,18 @@ fn throw_onto(ride: Thing, things: Things) -> Body {
   shapes.build(:surfer, start, angle: angle, velocity: velocity)
 }
 
-// Raises a starting place until it's above whatever is in the way.
+// No ball of a new thing is further than this from its starting place, to either side.
+const room_to_start = 1.1
+
+// Moves a starting place in from the walls, and up until it's above whatever is in the way.
 fn clear_of(things: Things, place: Vector) -> Vector {
-  var start = place
+  margin = room_to_start - hall.aisle
+  var start = Vector {
+    x: place.x.clamp(margin, hall.stage_back - room_to_start),
+    y: place.y.clamp(margin, hall.width - margin),
+    z: place.z,
+  }
+
   while things.any((_, thing) => is_in_the_way(thing.body.center() - start)) { start += up * 0.3 }
   start
 }

@@ -97,6 +97,13 @@ test "things that are tossed all at once don't start inside each other, and the 
   }
 }
 
+test "a surfer who is dropped at the edge of the hall starts inside its walls" {
+  place = Vector { x: each(0.0, 14.8), y: each(0.0, 6.5) }
+  for ball in drop(:surfer, Map(), place, each(-1.0, 0.0, 1.0)).balls {
+    expect -0.5 < ball.place().x < 15.8 and -0.5 < ball.place().y < 7.0
+  }
+}
+
 test "a sofa with a rider stays upright all the way" {
   var show = Show(turnout.audience(each(1, 2, 3)))
   throw(edit show, :sofa, each(-10, 0, 7))

@@ -244,3 +244,11 @@ test "a hand is done with a spot that's well ahead or by the floor, unless it's 
   expect next_holder([squatting], 0.0, z: 0.49) is none
   expect next_holder([squatting], 0.0, z: 0.49, rise: -0.4) == bearer
 }
+
+test "a surfer is passed over a mattress or a sofa that's lying on the floor" {
+  kind = each(Kind.mattress, Kind.sofa)
+  var show = dropped_on(turnout.audience(1), :surfer, 2.0)
+  show.add(kind, shapes.build(kind, Vector { x: 6.0, y: 3.2, z: 0.2 }))
+  while show.arrivals == 0 and show.seconds() < 18.0 { run(edit show, 0.5) }
+  expect show.arrivals == 1
+}

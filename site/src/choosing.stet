@@ -64,11 +64,14 @@ fn hands_near(center: Vector, people: [Person], grips: Grips) -> List<Hand> {
   hands
 }
 
+// An arm can get in between two balls if one is this many microns above the other.
+const room_for_an_arm = 800_000
+
 // Whether another ball is in the way, as a mattress is for whoever lies on it.
 fn is_sheltered(ball: Ball, things: Things) -> Bool {
   place = ball.place()
   things.any((_, thing) => thing.body.balls.any(other => {
-    other.at.z < ball.at.z - 150_000
+    150_000 < ball.at.z - other.at.z < room_for_an_arm
       and (other.place() - place).flat().length() < other.radius + 0.06
   }))
 }

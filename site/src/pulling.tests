@@ -66,3 +66,15 @@ test "a thing that's let go while it's moving flies on" {
   // The hand was moving at 4.8 m/s.
   expect (center(show).x - let_go_at).is_near(2.4, 0.3)
 }
+
+test "a surfer who is held still under a mattress or a sofa isn't hoisted into the roof" {
+  var show = dropped_on(turnout.audience(1), :surfer, 3.0)
+  kind = each(Kind.mattress, Kind.sofa)
+  show.add(kind, shapes.build(kind, center(show) + Vector { z: 0.7 }, angle: 0.3))
+  run(edit show, 1.0)
+  target = show.things[0].body.balls[4].place().at_height(dragging_height)
+  for _ in 0..180 {
+    drag(edit show, 0, target, 1.0 / 60.0)
+    expect center(show).z < 4.0
+  }
+}

@@ -57,6 +57,9 @@ pub fn spot_at(point: Point, camera: Camera, things: Things) -> Spot? {
 // Raises a dragged surfer over any mattress or sofa that's near, so that they can be put on it,
 // or taken off it without sweeping it along.
 pub fn over_rides(target: Vector, held: Int, things: Things) -> Vector {
+  // Only the player takes anything above the 4 m from which the crowd catches a surfer.
+  claim if result.z > 4.0 { result.z == target.z }
+
   if things[held].kind != :surfer { return target }
   surfer = things[held].body.center()
   var z = target.z

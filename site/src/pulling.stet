@@ -67,7 +67,10 @@ pub fn over_rides(target: Vector, held: Int, things: Things) -> Vector {
     center = thing.body.center()
     gap = min((center - target).flat().length(), (center - surfer).flat().length())
     closeness = (3.0 - gap).clamp(0.0, 1.0)
-    if thing.kind != :surfer and closeness > 0.0 { z = max(z, center.z + closeness * 1.2) }
+
+    // A ride that's any higher may be lying on the surfer, who could never get above it.
+    ride = min(center.z, dragging_height)
+    if thing.kind != :surfer and closeness > 0.0 { z = max(z, ride + closeness * 1.2) }
   }
 
   target.at_height(z)

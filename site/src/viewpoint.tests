@@ -31,3 +31,9 @@ test "a pointer that's far off the screen still gives a place in the hall" (
   place = camera.place_under(Point { x: F64(x), y: F64(y) }, 2.4)
   expect 0.0 <= place.x <= 15.0 and 0.0 <= place.y <= 6.5 and 2.4 <= place.z <= 6.5
 }
+
+test "a thing that's so high that it's behind the camera is off the top of the screen" {
+  camera = Camera(Viewpoint.hall.shot(none, true), 390.0, 660.0)
+  point = camera.project(Vector { x: 1.0, y: 3.0, z: 40.0 })
+  expect point.scale > 0.0 and point.y < -0.2 * point.scale
+}

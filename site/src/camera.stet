@@ -32,6 +32,9 @@ pub fn Camera.new(shot: Shot, width: F64, height: F64) -> Camera {
 }
 
 pub fn Camera.project(self, place: Vector) -> Point {
+  // A canvas throws an error at a negative radius, which would stop the show.
+  claim if @zoom > 0.0 { not (result.scale < 0.0) }
+
   offset = place - @eye
   scale = @zoom / offset.dot(@ahead)
   Point {

@@ -7,7 +7,7 @@ import ./vector { Vector, up }
 pub data Shot { target: Vector, turn: F64, tilt: F64, across: F64, down: F64 }
 pub Shot is vector
 
-// The camera is always this far from its target, which keeps all of the hall in front of it.
+// The camera is always this far from its target, which keeps the whole floor in front of it.
 const distance = 21.0
 
 // A point on the screen. `scale` is the pixels that a meter takes up there.
@@ -35,8 +35,9 @@ pub fn Camera.project(self, place: Vector) -> Point {
   // A canvas throws an error at a negative radius, which would stop the show.
   claim if @zoom > 0.0 { not (result.scale < 0.0) }
 
+  // The hall has no ceiling, so what's thrown high enough can get behind a camera that looks down.
   offset = place - @eye
-  scale = @zoom / offset.dot(@ahead)
+  scale = @zoom / max(offset.dot(@ahead), 1.0)
   Point {
     x: @width / 2.0 + offset.dot(@right) * scale,
     y: @height / 2.0 - offset.dot(@above) * scale,

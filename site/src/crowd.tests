@@ -252,3 +252,11 @@ test "a surfer is passed over a mattress or a sofa that's lying on the floor" {
   while show.arrivals == 0 and show.seconds() < 18.0 { run(edit show, 0.5) }
   expect show.arrivals == 1
 }
+
+test "people let go of a mattress that has got down between them, and don't prop it up for good" {
+  var show = Show(turnout.audience(1))
+  place = Vector { x: 6.0, y: each(0.6, 3.0), z: 1.0 }
+  show.add(:mattress, shapes.build(:mattress, place, velocity: Vector { z: -6.0 }))
+  run(edit show, 20.0)
+  expect show.crowd.grips.spots.is_empty() and is_on_floor(show.things[0])
+}

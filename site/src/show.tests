@@ -1,5 +1,6 @@
 import ./grips { Spot }
 import ./helpers { center, dropped_on, is_on_floor, run }
+import ./report
 import ./tossing
 import ./turnout { Turnout, audience }
 import ./vector { Vector }
@@ -157,4 +158,32 @@ test "a thing arrives once it's low over the stage, and is cleared away five sec
   expect show.things.size == 1 and show.arrivals == 1
   run(edit show, 0.03)
   expect show.things.is_empty() and show.arrivals == 1
+}
+
+// A thing that's thrown in among people's shoulders, anywhere in the crowd.
+data Tumble { kind: Kind, turnout: Turnout, place: Place, speed: (i8, i8) }
+
+test "what gets in among the crowd is either lifted out again, or set down and let go" (
+  tumble: Tumble,
+) {
+  set_time_limit(2m)
+  Tumble { kind, turnout, place, speed } = tumble
+  start = place.meters()
+  var show = Show(audience(1, turnout: turnout))
+  show.add(
+    kind,
+    shapes.build(
+      kind,
+      Vector { x: 0.6 + start.x * 0.7, y: 0.6 + start.y * 0.8, z: start.z * 0.3 },
+      velocity: Vector { x: F64(speed.0), y: F64(speed.1) } / 16.0,
+    ),
+  )
+
+  for _ in 0..8 {
+    run(edit show, 1.0)
+    if center(show).z > 1.3 { return }
+  }
+
+  expect is_on_floor(show.things[0]) and show.crowd.grips.spots.is_empty()
+  expect report.of(show, 0).news.ends_with("is down on the floor. Drag to lift.")
 }

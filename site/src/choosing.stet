@@ -1,5 +1,6 @@
 // Which spots people would like. This only makes offers, and grips.stet decides.
 import ./ball { Ball }
+import ./effort
 import ./grips { Grips, Hand, Spot, is_in_reach }
 import ./person { Person, Side }
 import ./thing { Things }
@@ -20,12 +21,13 @@ pub fn offers(people: [Person], grips: Grips, things: Things) -> List<Offer> {
   for id, thing in things {
     invariant every offer in found { is_sound(offer, people, things) }
 
-    hands = hands_near(thing.body.center(), people, grips)
+    center = thing.body.center()
+    hands = hands_near(center, people, grips)
     for i, ball in thing.body.balls {
       spot = Spot { thing: id, ball: i }
       if covered.has(spot) or is_sheltered(ball, things) { continue }
       for hand in hands {
-        if awkwardness(people[hand.person], hand.side, ball) is some(awkwardness) {
+        if awkwardness(people[hand.person], hand.side, ball, center.z) is some(awkwardness) {
           found.push(Offer { hand, spot, awkwardness })
         }
       }
@@ -78,20 +80,22 @@ fn is_sheltered(ball: Ball, things: Things) -> Bool {
 
 // People like a spot that's still coming toward them, and use their fresher arm. It's none for one
 // that they wouldn't try for.
-fn awkwardness(person: Person, side: Side, ball: Ball) -> F64? {
+fn awkwardness(person: Person, side: Side, ball: Ball, middle: F64) -> F64? {
   place = ball.underside()
   if not person.can_reach(side, place) { return none }
   offset = (place - person.shoulder(side)).flat() / person.reach()
   is_handy = place.z > person.height * 0.62 and offset.x < 0.25 and offset.length() < 0.7
-  if not is_handy and not is_sinking(ball) { return none }
+  if (not is_handy or effort.is_lowering(middle)) and not is_sinking(ball) { return none }
   (offset - Vector { x: -0.3 }).length() - person.arm(side).energy
 }
 
 // Anyone who can will grab at what's going down, however awkward that is, and won't pass it on.
 fn is_sinking(ball: Ball) -> Bool { ball.velocity().z < -0.3 and ball.place().z < 1.8 }
 
-// Whether a hand has pushed its spot as far as it comfortably can, or has set it down.
-pub fn is_done_with(person: Person, side: Side, ball: Ball) -> Bool {
+// Whether a hand has pushed its spot as far as it comfortably can, or has set it down. A body
+// whose `middle` is down among the shoulders is only held while it sinks, however it lies.
+pub fn is_done_with(person: Person, side: Side, ball: Ball, middle: F64) -> Bool {
   is_past = ball.place().x - person.shoulder(side).x > person.reach() * 0.6
-  (is_past or ball.underside().z < 0.4) and not is_sinking(ball)
+  is_down = ball.underside().z < 0.4 or effort.is_lowering(middle)
+  (is_past or is_down) and not is_sinking(ball)
 }

@@ -87,7 +87,7 @@ spec fn Crowd.has_finished(self, hand: Hand, spot: Spot, things: Things) -> Bool
   @people.get(hand.person) is some(person)
     and things.get(spot.thing) is some(thing)
     and thing.body.balls.get(spot.ball) is some(ball)
-    and choosing.is_done_with(person, hand.side, ball)
+    and choosing.is_done_with(person, hand.side, ball, thing.body.center().z)
 }
 
 // Whether each hand still has the spot that it had `before`, or else had a reason to let it go.
@@ -136,8 +136,11 @@ fn Crowd.pass_on(edit self, things: Things) {
   }
 
   for hand, spot in copy @grips.spots {
-    ball = things[spot.thing].body.balls[spot.ball]
-    if choosing.is_done_with(@people[hand.person], hand.side, ball) { @grips.let_go(hand) }
+    body = things[spot.thing].body
+    ball = body.balls[spot.ball]
+    if choosing.is_done_with(@people[hand.person], hand.side, ball, body.center().z) {
+      @grips.let_go(hand)
+    }
   }
 }
 

@@ -195,9 +195,21 @@ fn one_armed(x: F64, energy: F64) -> Person {
   person
 }
 
-// Who has a ball at (x, 0, z), a tick after it was in the first person's left hand.
-fn next_holder(take people: List<Person>, x: F64, z: F64 = 2.0, rise: F64 = 0.0) -> Hand? {
-  things = lone_ball(Vector { x, z }, rise: rise)
+// Who has a ball at (x, 0, z), a tick after it was in the first person's left hand. With `top`, its
+// body has a second ball at that height.
+fn next_holder(
+  take people: List<Person>,
+  x: F64,
+  z: F64 = 2.0,
+  rise: F64 = 0.0,
+  top: F64? = none,
+) -> Hand? {
+  var things = lone_ball(Vector { x, z }, rise: rise)
+  if top is some(height) {
+    things[0].body =
+      Body(things[0].body.balls + [Ball(Vector { x, z: height }, Vector {}, 0.1)], [], 4.0)
+  }
+
   var crowd = Crowd(people)
   expect crowd.grips.grab(bearer, lone_spot, crowd.people, things)
   crowd.tick(things)
@@ -240,9 +252,17 @@ test "a hand is done with a spot that's well ahead or by the floor, unless it's 
   expect next_holder([one_armed(0.0, energy)], 0.54, z: 1.7, rise: -0.4) == bearer
 
   squatting = Person { ..one_armed(0.0, energy), crouch: 0.6 }
-  expect next_holder([squatting], 0.0, z: 0.51) == bearer
-  expect next_holder([squatting], 0.0, z: 0.49) is none
-  expect next_holder([squatting], 0.0, z: 0.49, rise: -0.4) == bearer
+  expect next_holder([squatting], 0.0, z: 0.51, top: 2.0) == bearer
+  expect next_holder([squatting], 0.0, z: 0.49, top: 2.0) is none
+  expect next_holder([squatting], 0.0, z: 0.49, rise: -0.4, top: 2.0) == bearer
+}
+
+test "a hand is done with a body whose middle is under 1.1 m, unless its spot is sinking" {
+  person = one_armed(0.0, each(0.0, 1.0))
+  expect next_holder([person], 0.0, z: 1.11) == bearer
+  expect next_holder([person], 0.0, z: 1.09) is none
+  expect next_holder([person], 0.0, z: 1.09, rise: -0.4) == bearer
+  expect next_holder([person], 0.0, z: 1.6, top: 0.5) is none
 }
 
 test "a surfer is passed over a mattress or a sofa that's lying on the floor" {

@@ -7,7 +7,8 @@ import ./vector { Vector }
 // How fast the crowd tries to pass things toward the stage, in m/s.
 pub const passing_speed = 0.8
 
-const lowering_height = 1.1
+// Once a body's middle is down among the shoulders, people stop lifting, and just ease it down.
+pub fn is_lowering(middle: F64) -> Bool { middle < 1.1 }
 
 const stiffness = 620.0      // Newtons for each meter that the arm is bent.
 const damping = 75.0         // Newtons for each m/s at which the spot comes down.
@@ -23,18 +24,16 @@ fn strength(person: Person, side: Side) -> F64 {
 // the other is lowered with it and isn't tipped over.
 pub fn force_on(ball: Ball, kilograms: F64, middle: F64, person: Person, side: Side) -> Vector {
   (spot, velocity) = (ball.underside(), ball.velocity())
-
-  // Once a body is down among the shoulders, people stop lifting, and just ease it to the floor.
-  is_lowering = middle < lowering_height
-  aim = if is_lowering { spot.z + 0.03 } else { middle + 0.1 }
+  is_low = is_lowering(middle)
+  aim = if is_low { spot.z + 0.03 } else { middle + 0.1 }
   bend = min(straight_arm_height(person, side, spot), aim) - spot.z
 
   // Without this, the arm would overshoot in one tick on a ball as light as the mattress's.
   gentleness = 1.0 / (1.0 + damping * tick_seconds / kilograms)
   spring =
-    stiffness * bend + damping * (if is_lowering { 2.0 } else { 1.0 }) * (person.rise - velocity.z)
+    stiffness * bend + damping * (if is_low { 2.0 } else { 1.0 }) * (person.rise - velocity.z)
   lift = (spring * gentleness).clamp(0.0, strength(person, side))
-  wanted = if is_lowering { Vector {} } else { passing_velocity(spot) }
+  wanted = if is_low { Vector {} } else { passing_velocity(spot) }
   shove = (wanted - velocity.flat()) * (damping * 0.5 * gentleness)
   shove.limited_to(0.6 * lift).at_height(lift)
 }

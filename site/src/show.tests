@@ -187,3 +187,11 @@ test "what gets in among the crowd is either lifted out again, or set down and l
   expect is_on_floor(show.things[0]) and show.crowd.grips.spots.is_empty()
   expect report.of(show, 0).news.ends_with("is down on the floor. Drag to lift.")
 }
+
+test "a surfer who is flung from over the stage back onto the floor isn't left in the count" {
+  var show = Show([])
+  place = Vector { x: 12.8, y: 3.0, z: 2.2 }
+  show.add(:surfer, shapes.build(:surfer, place, velocity: Vector { x: -8.0 }))
+  run(edit show, 2.0)
+  expect is_on_floor(show.things[0]) and show.arrivals == 0
+}

@@ -195,3 +195,21 @@ test "a surfer who is flung from over the stage back onto the floor isn't left i
   run(edit show, 2.0)
   expect is_on_floor(show.things[0]) and show.arrivals == 0
 }
+
+test "of things that are thrown about by the stage, just those that stay on it are counted" (
+  kinds: (Kind, Kind),
+  along: (i8, i8),
+  speed: (i8, i8),
+) {
+  set_time_limit(2m)
+  var show = Show([])
+  for (kind, x, dx) in [(kinds.0, along.0, speed.0), (kinds.1, along.1, speed.1)] {
+    place = Vector { x: 12.6 + F64(x) / 100.0, y: 3.0, z: 2.2 + F64(show.things.size) }
+    show.add(kind, shapes.build(kind, place, velocity: Vector { x: F64(dx) / 12.0 }))
+  }
+
+  run(edit show, 4.0)
+  on_stage = show.things.count((_, thing) => thing.body.center().x > 12.4)
+  below = show.things.count((_, thing) => thing.body.center().z < 1.0)
+  expect on_stage <= show.arrivals <= 2 - below
+}

@@ -15,7 +15,7 @@ pub const most_things = 8
 pub type Show {
   pub crowd: Crowd,
   pub readonly things: Things = Map(),
-  pub readonly arrivals: Int = 0,  // How many things have reached the stage.
+  pub readonly arrivals: Int = 0,  // How many things have reached the stage, and not fallen off.
   pub pull: Pull? = none,
   next_id: Int = 0,
 }
@@ -197,7 +197,8 @@ pub fn Show.is_clinging(self, rider: Int, ride: Int) -> Bool {
   not @is_pulled(rider) and contacts.is_riding(@things[rider], @things[ride])
 }
 
-// Counts each thing as it arrives on the stage, and clears it away a little later.
+// Counts each thing as it arrives on the stage, unless it falls off again, and clears it away a
+// little later.
 fn Show.run_stage(edit self) {
   claim every id, thing in @things {
     (old @things).get(id) is some(was) and identical(thing.body, was.body)
@@ -213,6 +214,9 @@ fn Show.run_stage(edit self) {
     if has_landed and not thing.has_arrived {
       thing.has_arrived = true
       @arrivals += 1
+    } else if thing.has_arrived and thing.is_below_stage() {
+      thing.has_arrived = false
+      @arrivals -= 1
     }
   }
 

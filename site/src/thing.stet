@@ -8,7 +8,7 @@ pub data Thing {
   body: Body,
   age: F64 = 0.0,
   seconds_on_stage: F64 = 0.0,  // This starts again if it's taken off the stage.
-  has_arrived: Bool = false,    // This doesn't, so that nothing is counted twice.
+  has_arrived: Bool = false,    // Whether it's in the count, so that it isn't counted twice.
 }
 
 // Each thing has a number of its own, and they're in the order that they were tossed.
@@ -19,4 +19,8 @@ pub const seconds_of_fame = 5.0
 
 pub fn Thing.is_on_stage(self) -> Bool {
   @body.center().x > hall.stage_edge and @body.center().z < hall.stage_height + 1.0
+}
+
+pub fn Thing.is_below_stage(self) -> Bool {
+  not @is_on_stage() and @body.center().z < hall.stage_height
 }

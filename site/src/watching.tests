@@ -59,3 +59,11 @@ test "people duck under what comes down to their heads, by up to 30 cm" {
     expect intent_of(onlooker, [Vector { x: 5.0, y: 3.0, z }]).crouch.is_near(crouch, 0.001)
   }
 }
+
+test "nobody backs through a wall to make room for a sofa" {
+  var show = Show(turnout.audience(1))
+  place = Vector { x: each(0.6, 6.0), y: each(0.3, 6.2), z: 0.2 }
+  show.add(:sofa, shapes.build(:sofa, place, angle: 0.5))
+  run(edit show, 3.0)
+  expect show.crowd.people.all(person => person.feet.x > -0.5 and -0.5 < person.feet.y < 7.0)
+}

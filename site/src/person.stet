@@ -1,5 +1,6 @@
 // One member of the audience: their build, their stance and their two arms.
 import ./ball { gravity, tick_seconds }
+import ./hall { aisle, stage_edge, width }
 import ./vector { Vector, stageward }
 
 pub table Side | sign: F64 {
@@ -79,6 +80,10 @@ pub fn Person.idle_palm(self, side: Side) -> Vector {
 
 // Turns, bends, walks and jumps for one tick.
 pub fn Person.follow_intent(edit self) {
+  // Whatever someone means to do, they don't end up in a wall or in the stage.
+  claim not (@feet.x <= -aisle or @feet.x >= stage_edge)
+  claim not (@feet.y <= -aisle or @feet.y >= width + aisle)
+
   @gaze = @gaze.toward(@intent.gaze, 9.0 * tick_seconds)
 
   // The shoulders turn with the head, but never so far as to face away from the stage.

@@ -43,7 +43,8 @@ fn make(edit show: Show, move: Move) {
 // These limits are worked out from the people's heights, without the code that keeps them.
 fn expect_nothing_uncanny(show: Show) {
   for person in show.crowd.people {
-    expect 0.0 <= person.feet.z < 0.25 and person.feet.x < 12.4
+    expect 0.0 <= person.feet.z < 0.25
+    expect -0.5 < person.feet.x < 12.4 and -0.5 < person.feet.y < 7.0
     for arm in person.arms {
       expect arm.palm.z < person.height * 1.33 + 0.25
       expect (arm.palm - person.feet).flat().length() < person.height * 0.63

@@ -78,6 +78,9 @@ pub fn Person.idle_palm(self, side: Side) -> Vector {
   @hanging_palm(side).toward(@shoulder(side) + out.at_height(0.8) * @reach(), @intent.readiness)
 }
 
+// Nobody stands closer than this to a wall or the stage.
+const elbow_room = 0.2
+
 // Turns, bends, walks and jumps for one tick.
 pub fn Person.follow_intent(edit self) {
   // Whatever someone means to do, they don't end up in a wall or in the stage.
@@ -91,6 +94,8 @@ pub fn Person.follow_intent(edit self) {
   @crouch += (@intent.crouch - @crouch) * 7.0 * tick_seconds
   @rise = if @feet.z > 0.0 { @rise - gravity * tick_seconds } else { @intent.jump }
   @feet += @intent.walk.at_height(@rise) * tick_seconds
+  @feet.x = @feet.x.clamp(elbow_room - aisle, stage_edge - elbow_room)
+  @feet.y = @feet.y.clamp(elbow_room - aisle, width + aisle - elbow_room)
   @feet.z = max(@feet.z, 0.0)
 }
 

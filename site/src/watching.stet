@@ -4,7 +4,7 @@ import ./dancing
 import ./hall
 import ./person { Intent, Person }
 import ./thing { Things }
-import ./vector { Vector, stageward }
+import ./vector { Vector }
 
 // `heading` is where the thing will be by the time that someone has raised their arms.
 data Sight { id: Int, center: Vector, heading: Vector }
@@ -75,13 +75,8 @@ fn make_room(edit intent: Intent, person: Person, body: Body, center: Vector) {
     intent.crouch = max(intent.crouch, if spot.z < 0.6 { 0.0 } else { min(overlap, deepest_duck) })
     if overlap > deepest_duck + 0.15 {
       away = (person.feet - center).flat().unit()
-      if clearance < 0.0 { intent.walk = within_hall(person.feet, away * 1.4) }
+      if clearance < 0.0 { intent.walk = away * 1.4 }
       if intent.walk.dot(away) < 0.0 { intent.walk = Vector {} }
     }
   }
-}
-
-// Nobody backs into the stage.
-fn within_hall(feet: Vector, walk: Vector) -> Vector {
-  if feet.x > hall.stage_edge - 0.2 and walk.x > 0.0 { walk - stageward * walk.x } else { walk }
 }

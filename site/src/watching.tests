@@ -2,6 +2,7 @@ import ./helpers { center, dropped_on, run }
 import ./show { Show }
 import ./turnout
 import ./shapes
+import ./vector { stageward }
 
 test "people look at what's coming and raise their hands before it arrives" {
   var show = dropped_on(turnout.audience(1), :surfer, 2.0)

@@ -214,3 +214,15 @@ test "of things that are thrown about by the stage, just those that stay on it a
   below = show.things.count((_, thing) => thing.body.center().z < 1.0)
   expect on_stage <= show.arrivals <= 2 - below
 }
+
+test "no part of a mattress that's dragged fast into a corner comes out through the wall" {
+  var show = Show([])
+  show.add(:mattress, shapes.build(:mattress, Vector { x: 14.7, y: 5.9, z: 2.4 }, angle: 0.3))
+  show.pull = Pull { spot: Spot { thing: 0, ball: 34 }, target: Vector { z: 2.4 } }
+  for _ in 0..400 {
+    show.tick()
+    for ball in show.things[0].body.balls {
+      expect min(ball.place().x, ball.place().y) + ball.radius > -0.5
+    }
+  }
+}

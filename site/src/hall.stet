@@ -11,6 +11,13 @@ pub const stage_height = 1.3
 // The walls are this far outside the crowd, so that there's room for a limb to hang over its edge.
 pub const aisle = 0.5
 
+// Whether no ball's center is more than 10 cm into an outer wall. These are microns.
+pub spec fn contains(body: Body) -> Bool {
+  every ball in body.balls {
+    -600_000 <= ball.at.x <= 15_900_000 and -600_000 <= ball.at.y <= 7_100_000
+  }
+}
+
 // The height of whatever solid ground is under a place.
 pub fn ground_under(place: Vector) -> F64 {
   if place.x >= stage_edge and is_above_stage(place) { stage_height } else { 0.0 }

@@ -102,6 +102,14 @@ spec fn Show.has_lost_nothing(self, before: Show) -> Bool {
   }
 }
 
+// Whether all that was inside the walls in `before` still is.
+spec fn Show.has_let_nothing_out(self, before: Show) -> Bool {
+  every id, thing in @things {
+    before.things.get(id) is some(was)
+      and (hall.contains(thing.body) or not hall.contains(was.body))
+  }
+}
+
 pub fn Show.tick(edit self) {
   // Nothing stays aloft without hands or other objects supporting it.
   claim @let_the_unsupported_fall(old self)
@@ -109,6 +117,9 @@ pub fn Show.tick(edit self) {
 
   // Those are about the things that are left, so a tick mustn't get around them by losing one.
   claim @has_lost_nothing(old self)
+
+  // However hard a thing is dragged or hit, it doesn't go through a wall.
+  claim @has_let_nothing_out(old self)
 
   // Nobody is left with a spot that they can't reach.
   claim @crowd.has_all_in_reach(@things)

@@ -55,7 +55,7 @@ fn expect_nothing_uncanny(show: Show) {
   for _, thing in show.things {
     for ball in thing.body.balls {
       place = ball.place()
-      expect place.z > -0.1 and -1.0 < place.x < 16.3 and -1.0 < place.y < 7.5
+      expect place.z > -0.1 and -0.601 < place.x < 15.901 and -0.601 < place.y < 7.101
       expect place.distance_to(thing.body.center()) < 1.5
     }
   }

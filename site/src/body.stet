@@ -69,11 +69,21 @@ pub spec fn has_coasted(before: Body, after: Body) -> Bool {
     and after.ball_grams == before.ball_grams
 }
 
+// How far a ball's center can go along the hall and across it. There's no limit up or down.
+pub data Bounds { low: Microns, high: Microns }
+
+pub spec fn are_within(balls: [Ball], bounds: Bounds) -> Bool {
+  every ball in balls {
+    bounds.low.x <= ball.at.x <= bounds.high.x and bounds.low.y <= ball.at.y <= bounds.high.y
+  }
+}
+
 // Moves the body on by one tick.
-pub fn Body.advance(edit self, pushes: [Push]) {
+pub fn Body.advance(edit self, pushes: [Push], bounds: Bounds) {
   // However its links pull, a body can't hold itself up.
   claim if are_level(pushes) { fell_freely(old self, self) }
   claim lift_between(old self, self) == lift(pushes) and has_coasted(old self, self)
+  claim if are_within(old @balls, bounds) { are_within(@balls, bounds) }
 
   for push in pushes { @balls[push.ball].step.add(push.nudge) }
   apply_gravity(edit @balls)
@@ -81,7 +91,7 @@ pub fn Body.advance(edit self, pushes: [Push]) {
   // A pass in one direction alone feeds energy into a stiff body, until it shakes itself apart.
   for link in @links { link.tighten(edit @balls) }
   for link in reverse @links { link.tighten(edit @balls) }
-  move(edit @balls)
+  move(edit @balls, bounds)
 }
 
 fn apply_gravity(edit balls: List<Ball>) {
@@ -100,11 +110,21 @@ fn Link.tighten(self, edit balls: List<Ball>) {
   balls[@second].step.subtract(nudge)
 }
 
-fn move(edit balls: List<Ball>) {
+fn move(edit balls: List<Ball>, bounds: Bounds) {
+  claim if are_within(old balls, bounds) { are_within(balls, bounds) }
   claim climb(balls) == climb(old balls) and height(balls) == height(old balls) + climb(balls)
   claim balls.size == (old balls).size
 
-  for edit ball in balls { ball.at.add(ball.step) }
+  for edit ball in balls {
+    ball.step.x = cut_short(ball.step.x, ball.at.x, bounds.low.x, bounds.high.x)
+    ball.step.y = cut_short(ball.step.y, ball.at.y, bounds.low.y, bounds.high.y)
+    ball.at.add(ball.step)
+  }
+}
+
+// As much of a step from `at` as goes no further past `low` or `high`.
+fn cut_short(step: Int, at: Int, low: Int, high: Int) -> Int {
+  step.clamp(min(low - at, 0), max(high - at, 0))
 }
 
 // The share of their difference in speed that two linked balls lose at each pull, so that a

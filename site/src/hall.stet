@@ -1,6 +1,6 @@
 // The hall's floor, stage and walls, and how they push on a body.
 import ./ball { Ball, Microns, gravity, tick_seconds }
-import ./body { Body, Push }
+import ./body { Body, Bounds, Push }
 import ./vector { Vector }
 
 pub const width = 6.5
@@ -10,6 +10,14 @@ pub const stage_height = 1.3
 
 // The walls are this far outside the crowd, so that there's room for a limb to hang over its edge.
 pub const aisle = 0.5
+
+// An outer wall is springy for this many meters, and then solid.
+const give = 0.1
+
+pub const bounds = Bounds {
+  low: Microns.level(Vector { x: -aisle - give, y: -aisle - give }),
+  high: Microns.level(Vector { x: stage_back + give, y: width + aisle + give }),
+}
 
 // Whether no ball's center is more than 10 cm into an outer wall. These are microns.
 pub spec fn contains(body: Body) -> Bool {
@@ -82,9 +90,6 @@ fn rebound(at: F64, speed: F64, low: F64, high: F64) -> F64 {
   0.0
 }
 
-// A ball that's deep in a wall and still going in has its whole body behind it, so it's turned
-// back, and not just stopped.
 fn push_out_of_wall(depth: F64, inward: F64) -> F64 {
-  bounce = if depth > 0.1 { max(inward, 0.0) } else { 0.0 }
-  max(min(depth * firmness, 1.0) + inward + bounce, 0.0)
+  max(min(depth * firmness, 1.0) + inward, 0.0)
 }

@@ -2,7 +2,7 @@ import ./ball { ticks_per_second }
 import ./shapes { Kind }
 
 fn after_five_seconds(take body: Body) -> Body {
-  for _ in 0..5 * ticks_per_second { body.advance(pushes_on(body)) }
+  for _ in 0..5 * ticks_per_second { body.advance(pushes_on(body), bounds) }
   body
 }
 

@@ -138,6 +138,7 @@ pub fn Show.tick(edit self) {
 fn Show.move_things(edit self) {
   claim @let_the_unsupported_fall(old self)
   claim @let_heaps_fall(old self)
+  claim @has_let_nothing_out(old self)
   claim every id, was in old @things {
     @things.get(id) is some(thing) and identical(thing.seconds_on_stage, was.seconds_on_stage)
   }
@@ -177,6 +178,7 @@ fn advance_all(edit things: Things, pushes: Map<Int, List<Push>>) {
       and (not are_level(given) or fell_freely(was.body, thing.body))
       and lift_between(was.body, thing.body) == lift(given)
       and has_coasted(was.body, thing.body)
+      and (hall.contains(thing.body) or not hall.contains(was.body))
   }
 
   claim things.size == (old things).size
@@ -184,7 +186,7 @@ fn advance_all(edit things: Things, pushes: Map<Int, List<Push>>) {
     things.get(id) is some(thing) and identical(thing.seconds_on_stage, was.seconds_on_stage)
   }
 
-  for id, edit thing in things { thing.body.advance(pushes[id]) }
+  for id, edit thing in things { thing.body.advance(pushes[id], hall.bounds) }
 }
 
 fn Show.pushes_on(self, id: Int, thing: Thing) -> List<Push> {

@@ -54,6 +54,13 @@ test "it catches them from those heights when they hang from a drag, too" {
   expect show.arrivals == 1
 }
 
+test "the middle of a full crowd catches a surfer from as high as a drag goes" {
+  var show = Show(turnout.audience(1))
+  show.add(:surfer, shapes.build(:surfer, Vector { x: 4.0, y: 3.0, z: 6.5 }))
+  run_aloft(edit show, 15.0)
+  expect show.arrivals == 1
+}
+
 // If the crowd gets stronger, change README.md along with this test.
 test "a surfer or a sofa that's let go from as high as a drag goes can break through to the floor" {
   // Fewer people can reach a sofa at the side of the hall. In the middle, they just manage it.

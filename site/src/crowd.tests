@@ -1,4 +1,5 @@
 import ./ball { Ball, Microns }
+import ./hall
 import ./helpers { center, dropped_on, is_on_floor, run, run_aloft }
 import ./person { Arm }
 import ./pulling { Pull }
@@ -286,4 +287,19 @@ test "people let go of a mattress that has got down between them, and don't prop
   show.add(:mattress, shapes.build(:mattress, place, velocity: Vector { z: -6.0 }))
   run(edit show, 20.0)
   expect show.crowd.grips.spots.is_empty() and is_on_floor(show.things[0])
+}
+
+test "a palm stays on its spot for as long as that's in reach, however fast it moves" (
+  speed: (i8, i8, i8),
+) {
+  // This is up to 32 m/s each way, which is faster than any throw.
+  velocity = Vector { x: F64(speed.0), y: F64(speed.1), z: F64(speed.2) } / 4.0
+  var body = Body([Ball(Vector { z: 1.7 }, velocity, 0.1)], [], 2.0)
+  var person = one_armed(0.0, 1.0)
+  person.arms[0].palm = body.balls[0].underside()
+  while person.can_reach(:left, body.balls[0].underside()) {
+    work(edit person, :left, body, 0, 1.7)
+    expect person.arm(:left).palm.distance_to(body.balls[0].underside()) < 0.01
+    body.advance([], hall.bounds)
+  }
 }

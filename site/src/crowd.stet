@@ -186,7 +186,7 @@ fn Crowd.move_arms(edit self, things: Things) {
 
 fn work(edit person: Person, side: Side, body: Body, index: Size, middle: F64) {
   ball = body.balls[index]
-  person.reach_for(side, ball.underside())
+  person.reach_for(side, ball.underside(), ball.velocity().length())
   person.arms[Int(side)].force = if person.touches(side, ball.underside()) {
     effort.force_on(ball, body.ball_kilograms(), middle, person, side)
   } else {

@@ -63,11 +63,11 @@ test "the middle of a full crowd catches a surfer from as high as a drag goes" {
 }
 
 // If the crowd gets stronger, change README.md along with this test.
-test "a surfer or a sofa that's let go from as high as a drag goes can break through to the floor" {
-  // Fewer people can reach a sofa at the side of the hall. In the middle, they just manage it.
-  (kind, y) = each((Kind.surfer, 3.0), (Kind.sofa, 0.0))
-  var show = Show(turnout.audience(1))
-  show.add(kind, shapes.build(kind, Vector { x: 4.0, y, z: 6.5 }))
+test "a surfer who is let go from high up, half over an empty aisle, can fall to the floor" {
+  var show = dropped_on(turnout.audience(1), :surfer, 3.0)
+  show.pull = Pull { spot: Spot { thing: 0, ball: 0 }, target: Vector { z: each(4.0, 6.5) } }
+  run(edit show, 2.0)
+  show.pull = none
   run(edit show, 10.0)
   expect is_on_floor(show.things[0]) and show.arrivals == 0
 }

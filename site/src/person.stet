@@ -112,10 +112,10 @@ pub fn Person.swing(edit self, side: Side, aim: Vector) {
   @arms[Int(side)].velocity = next
 }
 
-// Moves a palm straight at a spot, fast enough to catch one that's falling.
-pub fn Person.reach_for(edit self, side: Side, spot: Vector) {
+// Moves a palm straight at a spot that's moving at `speed`, and gains on it by at least 9 m/s.
+pub fn Person.reach_for(edit self, side: Side, spot: Vector, speed: F64) {
   palm = @arm(side).palm
-  @put_palm(side, palm + (spot - palm).limited_to(9.0 * tick_seconds))
+  @put_palm(side, palm + (spot - palm).limited_to((speed + 9.0) * tick_seconds))
   @arms[Int(side)].velocity = Vector {}
 }
 

@@ -43,13 +43,13 @@ test "a palm at arm's length doesn't touch a spot just past it" {
 
 test "a palm that reaches for something too far away stops at arm's length" {
   var person = Person(1.7, Vector {})
-  for _ in 0..500 { person.reach_for(:left, Vector { y: 0.17, z: 5.0 }) }
+  for _ in 0..500 { person.reach_for(:left, Vector { y: 0.17, z: 5.0 }, 0.0) }
   expect person.arm(:left).palm.z.is_near(2.244, 0.001)
 }
 
 test "someone who is made shorter takes their hands down with them" {
   var person = Person(1.7, Vector {})
-  for _ in 0..500 { person.reach_for(:left, Vector { y: 0.17, z: 5.0 }) }
+  for _ in 0..500 { person.reach_for(:left, Vector { y: 0.17, z: 5.0 }, 0.0) }
   person.set_height(1.0)
   expect person.arm(:left).palm.z.is_near(1.32, 0.001)
 }

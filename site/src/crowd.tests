@@ -25,7 +25,7 @@ test "a full crowd carries each thing over its heads, at a walking pace, to the 
   expect show.things.is_empty() and show.arrivals == 1
 }
 
-// README.md gives these heights. No drag goes above 6.5 m.
+// At these heights, the crowd makes most catches even at its edge.
 table highest_catch(kind: Kind) -> F64 {
   :surfer   => 4.0
   :sofa     => 5.0
@@ -53,6 +53,34 @@ test "it catches them from those heights when they hang from a drag, too" {
   show.pull = none
   while show.arrivals == 0 and show.seconds() < 22.0 { run_aloft(edit show, 0.5) }
   expect show.arrivals == 1
+}
+
+// A way to let go of a thing at least a meter from the back and the sides: flat, or from a drag.
+data Release { kind: Kind, along: u8, across: u8, below_top: u8, turn: u8, held_by: u8? }
+
+// README.md gives these heights. No drag goes above 6.5 m.
+test "away from its edge, a full crowd catches a surfer from 5.5 m, and the rest from 6.5 m" (
+  release: Release,
+) {
+  set_time_limit(2m)
+  Release { kind, along, across, below_top, turn, held_by } = release
+  place = Vector {
+    x: 1.0 + F64(along) / 25.5,
+    y: 1.0 + F64(across) / 56.7,
+    z: (if kind == :surfer { 5.5 } else { 6.5 }) - F64(below_top) / 128.0,
+  }
+
+  var show = Show(turnout.audience(1))
+  show.add(kind, shapes.build(kind, place, angle: F64(turn) / 40.0))
+  if held_by is some(ball) {
+    spot = Spot { thing: 0, ball: Int(ball) % show.things[0].body.balls.size }
+    show.pull = Pull { spot, target: place }
+    run(edit show, 1.5)
+    show.pull = none
+  }
+
+  run_aloft(edit show, 3.0)
+  expect center(show).z > 1.9 or show.arrivals == 1
 }
 
 test "the middle of a full crowd catches a surfer from as high as a drag goes" {

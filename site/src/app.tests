@@ -288,3 +288,32 @@ test "the arms that bear a surfer are painted under them, and aren't lit before 
   wait(3s)
   expect shows_wristband(tab)
 }
+
+test "the keys can drag a thing that isn't the newest" {
+  tab = open_show()
+  wait(3s)
+  tab.press("3")
+  wait(1s)
+  tab.press("n")
+  tab.key_down("right")
+  wait(1s)
+  expect news(tab) == "The surfer is in your hand."
+}
+
+test "Shift and the up arrow lift a surfer out of reach, and the next drag starts low again" {
+  tab = open_show()
+  wait(2s)
+  tab.key_down("shift")
+  tab.key_down("up")
+  wait(1.5s)
+  expect news(tab) == "The surfer is in your hand." and figure(tab, "#hands") == 0
+  tab.key_up("up")
+  tab.key_up("shift")
+  wait(3s)
+  expect news(tab) == "The surfer is being passed along."
+  tab.key_down("left")
+  tab.key_down("right")
+  expect becomes_true(3s, () => news(tab) == "The surfer is in your hand.")
+  wait(1s)
+  expect figure(tab, "#hands") > 0
+}

@@ -1,4 +1,5 @@
 import test_tabs { BrowserTab, TestColor, becomes_true, css, open_blank_tab, open_tab, role, wait }
+import ./pointer { Tool }
 
 with test_tabs
 
@@ -316,4 +317,26 @@ test "Shift and the up arrow lift a surfer out of reach, and the next drag start
   expect becomes_true(3s, () => news(tab) == "The surfer is in your hand.")
   wait(1s)
   expect figure(tab, "#hands") > 0
+}
+
+// A new tool needs a row here, and so a way to use it without a pointer.
+test "each of the pointer's tools works by the keys alone" {
+  tool = each(Tool.all)
+  tab = open_show()
+  tab.type("Turnout", "Thin patches")
+  wait(4s)
+  before = figure(tab, "#people")
+  tab.press_in(tool.label, "enter")
+
+  // A brush only moves until Shift is held.
+  tab.key_down("right")
+  wait(300ms)
+  expect figure(tab, "#people") == before
+  tab.key_down("shift")
+  wait(1s)
+  match tool {
+    :drag => expect news(tab) == "The surfer is in your hand." and figure(tab, "#people") == before
+    :thin => expect figure(tab, "#people") < before and news(tab) != "The surfer is in your hand."
+    :fill => expect figure(tab, "#people") > before and news(tab) != "The surfer is in your hand."
+  }
 }

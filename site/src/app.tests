@@ -187,6 +187,11 @@ test "each key does what the help says, and a held one only acts once" {
     expect news(tab) == "The {name} is in the air!"
   }
 
+  for name in ["surfer", "surfer", "air mattress", "sofa"] {
+    tab.press("n")
+    expect news(tab) == "The {name} is in the air!"
+  }
+
   tab.key_down("b")
   tab.key_repeat("b")
   tab.key_up("b")

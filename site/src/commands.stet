@@ -5,13 +5,14 @@ import ./director
 import ./shapes { Kind }
 import ./sound
 
-pub type Action = toss(Kind) | clear | bounce | next_camera | pause | slow_motion | music | help
+pub type Action = toss(Kind) | clear | next_thing | bounce | next_camera | pause | slow_motion | music | help
 
 pub const all: List<Command<Action>> = [
   Command { id: :toss(:surfer), label: "Toss in a surfer", keys: "1" },
   Command { id: :toss(:mattress), label: "Toss in an air mattress", keys: "2" },
   Command { id: :toss(:sofa), label: "Toss in a sofa", keys: "3" },
   Command { id: :clear, label: "Clear everything away", keys: "x" },
+  Command { id: :next_thing, label: "Follow the next thing", keys: "n" },
   Command { id: :bounce, label: "Start or stop bouncing", keys: "b" },
   Command { id: :next_camera, label: "Change the camera", keys: "c" },
   Command { id: :pause, label: "Pause or play", keys: "p" },
@@ -32,6 +33,7 @@ pub fn run(chosen: Action) {
   match chosen {
     :toss(kind) => concert.toss(kind)
     :clear => concert.clear()
+    :next_thing => concert.follow_next()
     :bounce => concert.toggle_bouncing()
     :next_camera => director.next_viewpoint()
     :pause => concert.toggle_pause()

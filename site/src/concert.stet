@@ -35,6 +35,14 @@ pub fn subject() -> Int? {
   if @show.things.has(@last_touched) { @last_touched } else { @show.things.keys().last() }
 }
 
+// Makes the next thing the subject, and after the newest, the oldest.
+pub fn follow_next() {
+  current = subject() else return
+  ids = @show.things.keys()
+  @last_touched = ids.first_where(id => id > current) else ids[0]
+  update_report()
+}
+
 pub fn subject_place() -> Vector? { @show.things[try subject()].body.center() }
 
 pub fn advance(seconds: F64) {

@@ -24,7 +24,7 @@ pub view Help() {
       <li>"See how far you can thin the crowd before a surfer is let down."</li>
     </ul>
     <h3>"Keys"</h3>
-    <p>"Hold the arrow keys to drag whatever you touched last."</p>
+    <p>"Hold the arrow keys to drag the thing that the news is about."</p>
     <shortcuts.Sheet commands={commands.all}/>
     <footer>
       <button class="primary" on.click={commands.close_help()}>"Back to the show"</button>

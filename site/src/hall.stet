@@ -31,12 +31,14 @@ pub fn ground_under(place: Vector) -> F64 {
   if place.x >= stage_edge and is_above_stage(place) { stage_height } else { 0.0 }
 }
 
+pub const highest_drag = 6.5
+
 // The nearest place that a thing can be dragged to.
 pub fn nearest_inside(place: Vector) -> Vector {
   Vector {
     x: place.x.clamp(0.0, stage_back - 1.0),
     y: place.y.clamp(0.0, width),
-    z: min(place.z, 6.5),
+    z: min(place.z, highest_drag),
   }
 }
 

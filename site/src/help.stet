@@ -24,7 +24,10 @@ pub view Help() {
       <li>"See how far you can thin the crowd before a surfer is let down."</li>
     </ul>
     <h3>"Keys"</h3>
-    <p>"Hold the arrow keys to drag the thing that the news is about."</p>
+    <p>
+      "Hold the arrow keys to drag the thing that the news is about. With Shift, up and down lift "
+      "it and lower it."
+    </p>
     <shortcuts.Sheet commands={commands.all}/>
     <footer>
       <button class="primary" on.click={commands.close_help()}>"Back to the show"</button>

@@ -34,7 +34,7 @@ fn animate(canvas: HTMLCanvasElement) {
     (width, height) = fit_to_page(canvas, pen)
     director.move_camera(seconds, width, height, pointer.pressed_at())
     pointer.act(seconds)
-    steering.act()
+    steering.act(seconds)
     concert.advance(seconds)
     sound.keep_time()
     if director.camera is some(camera) {

@@ -11,21 +11,28 @@ const arrows = ["ArrowLeft", "ArrowRight", "ArrowUp", "ArrowDown"]
 // How far ahead of a thing its target is kept, which sets its speed.
 const lead = 0.7
 
+const lifting_speed = 3.0
+
 var held_keys = Set<Text>()
+var is_shifted = false
+var height = dragging_height
 
 pub fn press(event: KeyEvent) {
+  @is_shifted = event.shift
   if event.in_text_field or event.alt or event.meta or not arrows.has(event.key) { return }
   event.prevent_default()
   @held_keys.add(event.key)
 }
 
 pub fn release(event: KeyEvent) {
+  @is_shifted = event.shift
   if @held_keys.has(event.key) and @held_keys.size == 1 { stop() }
   @held_keys.swap_remove(event.key)
 }
 
 fn stop() {
   @held_keys = Set()
+  @height = dragging_height
   if pointer.pressed_at() is none { concert.let_go() }
 }
 
@@ -42,13 +49,19 @@ fn axis(backward: Str, forward: Str) -> F64 {
     - (if @held_keys.has(backward) { 1.0 } else { 0.0 })
 }
 
-// This runs in every frame. It holds the subject by its first ball, and gives way to the pointer.
-pub fn act() {
+// This runs in every frame, and gives way to the pointer.
+pub fn act(seconds: F64) {
   if @held_keys.is_empty() or pointer.pressed_at() is not none { return }
+  drag(axis("ArrowLeft", "ArrowRight"), axis("ArrowDown", "ArrowUp"), seconds)
+}
+
+// This holds the subject by its first ball. With Shift, up and down lift it and lower it.
+fn drag(right: F64, up: F64, seconds: F64) {
   id = concert.subject() else return
   camera = director.camera else return
-  heading = camera.right * axis("ArrowLeft", "ArrowRight")
-    + camera.ahead.flat().unit() * axis("ArrowDown", "ArrowUp")
+  (away, lift) = if @is_shifted { (0.0, up) } else { (up, 0.0) }
+  @height = (@height + lift * lifting_speed * seconds).clamp(dragging_height, hall.highest_drag)
+  heading = camera.right * right + camera.ahead.flat().unit() * away
   target = concert.show.things[id].body.balls[0].place() + heading.unit() * lead
-  concert.pull(Spot { thing: id, ball: 0 }, hall.nearest_inside(target.at_height(dragging_height)))
+  concert.pull(Spot { thing: id, ball: 0 }, hall.nearest_inside(target.at_height(@height)))
 }

@@ -26,7 +26,7 @@ pub view Help() {
     <h3>"Keys"</h3>
     <p>
       "Hold the arrow keys to drag the thing that the news is about. With Shift, up and down lift "
-      "it and lower it."
+      "it and lower it. With Thin out or Fill in, the arrows move the brush, and Shift presses it."
     </p>
     <shortcuts.Sheet commands={commands.all}/>
     <footer>

@@ -77,6 +77,16 @@ pub fn move(event: PointerEvent) {
   @is_over_thing = spot_at(point) is not none
 }
 
+// Moves the brush by some pixels, as the pointer would. It starts in the middle of the picture.
+pub fn nudge_brush(right: F64, down: F64) {
+  camera = director.camera else return
+  from = @hovered else Point { x: camera.width / 2.0, y: camera.height / 2.0 }
+  @hovered = Point {
+    x: (from.x + right).clamp(0.0, camera.width),
+    y: (from.y + down).clamp(0.0, camera.height),
+  }
+}
+
 pub fn leave() { @hovered = none }
 
 pub fn lift(event: PointerEvent) {
@@ -101,11 +111,7 @@ pub fn act(seconds: F64) {
   held = @pressed else return
   match held.gesture {
     :pulling(spot, rise) => pull(held.point, spot, rise)
-    :brushing(owed) => {
-      due = owed + seconds * people_brushed_per_second
-      brush(due.floor().to_int_clamped())
-      @pressed = Press { ..held, gesture: :brushing(due - due.floor()) }
-    }
+    :brushing(owed) => @pressed = Press { ..held, gesture: :brushing(brush(owed, seconds)) }
   }
 }
 
@@ -117,7 +123,10 @@ fn pull(point: Point, spot: Spot, rise: F64) {
 
 const people_brushed_per_second = 30.0
 
-fn brush(count: Int) {
-  place = brush_place() else return
-  for _ in 0..count { concert.change_one_person_near(place, @tool == :fill) }
+// Changes the people who are `owed`, and more for the time. Returns the part of one that's left.
+pub fn brush(owed: F64, seconds: F64) -> F64 {
+  place = brush_place() else return 0.0
+  due = owed + seconds * people_brushed_per_second
+  for _ in 0..due.floor().to_int_clamped() { concert.change_one_person_near(place, @tool == :fill) }
+  due - due.floor()
 }

@@ -1,4 +1,4 @@
-// Dragging by the arrow keys, for someone who has no pointer.
+// Dragging and brushing by the arrow keys, for someone who has no pointer.
 import ./concert
 import ./director
 import ./grips { Spot }
@@ -11,11 +11,13 @@ const arrows = ["ArrowLeft", "ArrowRight", "ArrowUp", "ArrowDown"]
 // How far ahead of a thing its target is kept, which sets its speed.
 const lead = 0.7
 
-const lifting_speed = 3.0
+const lifting_speed = 3.0  // In m/s.
+const brush_speed = 200.0  // In pixels a second.
 
 var held_keys = Set<Text>()
 var is_shifted = false
 var height = dragging_height
+var people_owed = 0.0
 
 pub fn press(event: KeyEvent) {
   @is_shifted = event.shift
@@ -52,7 +54,14 @@ fn axis(backward: Str, forward: Str) -> F64 {
 // This runs in every frame, and gives way to the pointer.
 pub fn act(seconds: F64) {
   if @held_keys.is_empty() or pointer.pressed_at() is not none { return }
-  drag(axis("ArrowLeft", "ArrowRight"), axis("ArrowDown", "ArrowUp"), seconds)
+  (right, up) = (axis("ArrowLeft", "ArrowRight"), axis("ArrowDown", "ArrowUp"))
+  if pointer.tool == :drag { drag(right, up, seconds) } else { sweep(right, up, seconds) }
+}
+
+// Shift presses the brush, as the pointer's button would.
+fn sweep(right: F64, up: F64, seconds: F64) {
+  pointer.nudge_brush(right * brush_speed * seconds, -up * brush_speed * seconds)
+  if @is_shifted { @people_owed = pointer.brush(@people_owed, seconds) }
 }
 
 // This holds the subject by its first ball. With Shift, up and down lift it and lower it.

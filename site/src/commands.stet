@@ -5,7 +5,16 @@ import ./director
 import ./shapes { Kind }
 import ./sound
 
-pub type Action = toss(Kind) | clear | next_thing | bounce | next_camera | pause | slow_motion | music | help
+pub type Action =
+  | toss(Kind)
+  | clear
+  | next_thing
+  | bounce
+  | next_camera
+  | pause
+  | slow_motion
+  | music
+  | help
 
 pub const all: List<Command<Action>> = [
   Command { id: :toss(:surfer), label: "Toss in a surfer", keys: "1" },

@@ -32,7 +32,7 @@ table highest_catch(kind: Kind) -> F64 {
   :mattress => 6.5
 }
 
-test "a full crowd catches a surfer from 4 m, a sofa from 5 m and a mattress from 6.5 m" {
+test "at its middle and edges, a full crowd catches a surfer from 4 m, and the rest from higher" {
   set_time_limit(2m)
   kind = each(Kind.all)
   place = Vector { x: each(0.0, 4.0, 8.3, 12.0), y: each(0.0, 3.0, 6.5), z: highest_catch(kind) }

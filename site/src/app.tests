@@ -345,3 +345,32 @@ test "each of the pointer's tools works by the keys alone" {
     :fill => expect figure(tab, "#people") > before and news(tab) != "The surfer is in your hand."
   }
 }
+
+// Goes once around a full hall with N, and returns the news of each thing.
+fn news_of_eight(tab: BrowserTab) -> List<Text> {
+  List.filled_by(8, _ => {
+    tab.press("n")
+    news(tab)
+  })
+}
+
+fn expect_eight_mattresses_to_leave_the_surfer_in_hand(tab: BrowserTab) {
+  for _ in 0..8 {
+    tab.press("2")
+    wait(500ms)
+  }
+
+  expect news(tab) == "The surfer is in your hand."
+  lines = news_of_eight(tab)
+  expect lines[..7].all(line => line.starts_with("The air mattress"))
+  expect lines[7] == "The surfer is in your hand."
+}
+
+test "a surfer who is held by the pointer is still in the player's hand after eight mattresses" {
+  set_time_limit(2m)
+  tab = open_show()
+  grab_surfer(tab)
+  tab.point_at(canvas, 800.0, 130.0)
+  wait(1s)
+  expect_eight_mattresses_to_leave_the_surfer_in_hand(tab)
+}

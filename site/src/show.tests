@@ -226,3 +226,57 @@ test "no part of a mattress that's dragged fast into a corner comes out through 
     }
   }
 }
+
+type Whereabouts = aloft | floor | stage
+
+// A sold-out hall, a second after a surfer was put in each of these places, well apart.
+fn hall_with(places: [Whereabouts]) -> Show {
+  var show = Show(audience(1))
+  for i, whereabouts in places {
+    (x, y) = (1.5 + F64(i / 2) * 2.6, 1.7 + F64(i % 2) * 3.1)
+    place = match whereabouts {
+      :aloft => Vector { x, y, z: 2.4 }
+      :floor => Vector { x, y, z: 0.2 }
+      :stage => Vector { x: 14.0, y, z: 1.5 }
+    }
+
+    show.add(:surfer, shapes.build(:surfer, place))
+  }
+
+  run(edit show, 1.0)
+  show
+}
+
+// Tosses one more in, and returns the things that made way. The first to come in is 0.
+fn displaced_by_toss(edit show: Show) -> List<Int> {
+  before = show.things.keys()
+  make(edit show, :toss(:mattress))
+  before.filter(id => not show.things.has(id))
+}
+
+test "things on the floor make way before those aloft, and the oldest of each goes first" {
+  var show = hall_with([:aloft, :aloft, :floor, :aloft, :floor, :aloft, :aloft, :aloft])
+  for id in [2, 4, 0] { expect displaced_by_toss(edit show) == [id] }
+}
+
+test "a thing on the stage makes way before one on the floor, and stays in the count" {
+  var show = hall_with([:aloft, :floor, :aloft, :aloft, :aloft, :stage, :aloft, :aloft])
+  expect show.arrivals == 1
+  expect displaced_by_toss(edit show) == [5]
+  run(edit show, 0.5)
+  expect show.arrivals == 1
+}
+
+test "a thing that the player has just grabbed doesn't make way, and the drag goes on" {
+  var show = hall_with(List.filled(8, Whereabouts.floor))
+  show.pull = Pull { spot: Spot { thing: 0, ball: 4 }, target: center(show).at_height(4.0) }
+  expect is_on_floor(show.things[0])
+  expect displaced_by_toss(edit show) == [1]
+  run(edit show, 2.0)
+  expect show.is_pulled(0) and center(show).z > 3.0
+}
+
+test "an eighth thing removes nothing, even from the floor or the stage" {
+  var show = hall_with([:aloft, :floor, :aloft, :stage, :aloft, :aloft, :aloft])
+  expect displaced_by_toss(edit show).is_empty() and show.things.size == 8
+}

@@ -57,7 +57,7 @@ fn news_of(show: Show, id: Int) -> Text {
   }
 
   has_hands = not show.crowd.pushes_on(id, thing.body).is_empty()
-  if touches_floor(thing) and not has_hands { return "{name} is down on the floor. Drag to lift." }
+  if thing.touches_floor() and not has_hands { return "{name} is down on the floor. Drag to lift." }
   if show.things.any((other_id, other) => other_id != id and is_resting_on(thing, other)) {
     return "{name} is on top of the pile."
   }
@@ -65,8 +65,6 @@ fn news_of(show: Show, id: Int) -> Text {
   if not has_hands { return "{name} is in the air!" }
   if thing.body.center().z < 1.5 { "{name} is sinking…" } else { "{name} is being passed along." }
 }
-
-fn touches_floor(thing: Thing) -> Bool { thing.body.balls.any(ball => ball.underside().z < 0.03) }
 
 fn is_resting_on(thing: Thing, other: Thing) -> Bool {
   is_above = thing.body.center().z > other.body.center().z + 0.15

@@ -24,3 +24,5 @@ pub fn Thing.is_on_stage(self) -> Bool {
 pub fn Thing.is_below_stage(self) -> Bool {
   not @is_on_stage() and @body.center().z < hall.stage_height
 }
+
+pub fn Thing.touches_floor(self) -> Bool { @body.balls.any(ball => ball.underside().z < 0.03) }

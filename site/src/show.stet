@@ -26,12 +26,39 @@ pub fn Show.new(take people: List<Person>) -> Show { Show { crowd: Crowd(people)
 
 pub fn Show.seconds(self) -> F64 { @crowd.seconds() }
 
+// Whether a thing has to make way before each of the others that the player isn't holding.
+spec fn Show.is_first_in_line(self, id: Int) -> Bool {
+  @things.get(id) is some(thing) and every other_id, other in @things {
+    is_oldest = id <= other_id
+    if @is_pulled(other_id) {
+      id != other_id
+    } else if thing.has_made_it() or other.has_made_it() {
+      thing.has_made_it() and (is_oldest or not other.has_made_it())
+    } else if thing.touches_floor() or other.touches_floor() {
+      thing.touches_floor() and (is_oldest or not other.touches_floor())
+    } else {
+      is_oldest
+    }
+  }
+}
+
 // If the hall is full, the oldest thing makes way. Returns the new one's number.
 pub fn Show.add(edit self, kind: Kind, take body: Body) -> ignorable Int {
-  claim not (old @things).has(result) and @things.has(result)
+  // The new thing has the highest number, so the lower a thing's number, the older it is.
+  claim @things.has(result) and every id, _ in old @things { id < result }
+
+  // Tossing something in never takes away what the player is holding, or changes the count.
+  claim every id, _ in old @things { if (old self).is_pulled(id) { @things.has(id) } }
+  claim identical(@pull, old @pull) and @arrivals == old @arrivals
+
+  // A toss removes one thing from a full hall, and nothing from any other.
+  claim @things.size == min((old @things).size + 1, most_things)
   claim every id, was in old @things {
-    (@things.get(id) is some(thing) and identical(thing, was))
-      or ((old @things).size == most_things and id == (old @things).key_at(0))
+    if @things.get(id) is some(thing) {
+      identical(thing, was)
+    } else {
+      (old @things).size == most_things and (old self).is_first_in_line(id)
+    }
   }
 
   if @things.size >= most_things {

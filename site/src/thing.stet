@@ -21,6 +21,8 @@ pub fn Thing.is_on_stage(self) -> Bool {
   @body.center().x > hall.stage_edge and @body.center().z < hall.stage_height + 1.0
 }
 
+pub fn Thing.has_made_it(self) -> Bool { @has_arrived and @is_on_stage() }
+
 pub fn Thing.is_below_stage(self) -> Bool {
   not @is_on_stage() and @body.center().z < hall.stage_height
 }

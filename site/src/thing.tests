@@ -12,3 +12,10 @@ test "a thing touches the floor if any part is within 3 cm of it, and the stage 
   expect not upright(Vector { x: 5.0, z: 0.131 }).touches_floor()
   expect not upright(Vector { x: 14.0, z: 1.39 }).touches_floor()
 }
+
+test "a thing has made it only while it's both on the stage and counted" {
+  (on_stage, over_crowd) = (upright(Vector { x: 14.0, z: 1.4 }), upright(Vector { x: 5.0, z: 1.4 }))
+  expect Thing { ..on_stage, has_arrived: true }.has_made_it()
+  expect not on_stage.has_made_it()
+  expect not Thing { ..over_crowd, has_arrived: true }.has_made_it()
+}

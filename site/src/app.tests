@@ -346,24 +346,13 @@ test "each of the pointer's tools works by the keys alone" {
   }
 }
 
-// Goes once around a full hall with N, and returns the news of each thing.
-fn news_of_eight(tab: BrowserTab) -> List<Text> {
-  List.filled_by(8, _ => {
+// Goes once around the hall with N, and expects these things, in this order. N can only do that
+// when the pointer is holding nothing.
+fn expect_next_things(tab: BrowserTab, names: [Text]) {
+  for name in names {
     tab.press("n")
-    news(tab)
-  })
-}
-
-fn expect_eight_mattresses_to_leave_the_surfer_in_hand(tab: BrowserTab) {
-  for _ in 0..8 {
-    tab.press("2")
-    wait(500ms)
+    expect news(tab).starts_with("The {name} ")
   }
-
-  expect news(tab) == "The surfer is in your hand."
-  lines = news_of_eight(tab)
-  expect lines[..7].all(line => line.starts_with("The air mattress"))
-  expect lines[7] == "The surfer is in your hand."
 }
 
 test "a surfer who is held by the pointer is still in the player's hand after eight mattresses" {
@@ -372,5 +361,12 @@ test "a surfer who is held by the pointer is still in the player's hand after ei
   grab_surfer(tab)
   tab.point_at(canvas, 800.0, 130.0)
   wait(1s)
-  expect_eight_mattresses_to_leave_the_surfer_in_hand(tab)
+  for _ in 0..8 {
+    tab.press("2")
+    wait(500ms)
+  }
+
+  expect news(tab) == "The surfer is in your hand."
+  tab.pointer_up()
+  expect_next_things(tab, List.filled(7, "air mattress") + ["surfer"])
 }

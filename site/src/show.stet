@@ -42,13 +42,16 @@ spec fn Show.is_first_in_line(self, id: Int) -> Bool {
   }
 }
 
-// If the hall is full, the oldest thing makes way. Returns the new one's number.
+// If the hall is full, one thing makes way. Returns the new one's number.
 pub fn Show.add(edit self, kind: Kind, take body: Body) -> ignorable Int {
   // The new thing has the highest number, so the lower a thing's number, the older it is.
   claim @things.has(result) and every id, _ in old @things { id < result }
 
   // Tossing something in never takes away what the player is holding, or changes the count.
-  claim every id, _ in old @things { if (old self).is_pulled(id) { @things.has(id) } }
+  claim every id, _ in old @things {
+    if (old self).is_pulled(id) { @things.has(id) }
+  }
+
   claim identical(@pull, old @pull) and @arrivals == old @arrivals
 
   // A toss removes one thing from a full hall, and nothing from any other.
@@ -62,13 +65,29 @@ pub fn Show.add(edit self, kind: Kind, take body: Body) -> ignorable Int {
   }
 
   if @things.size >= most_things {
-    oldest = @things.key_at(0)
-    @things.retain((id, _) => id != oldest)
+    leaving = @first_in_line()
+    @things.retain((id, _) => id != leaving)
+
+    // No other thing has gone with it.
+    proof pigeonhole((old @things).keys(), id => id, @things.keys() + [leaving])
   }
 
   @things[@next_id] = Thing { kind, body }
   @next_id += 1
   @next_id - 1
+}
+
+// The oldest of the things that would be missed least, leaving out what the player is holding.
+fn Show.first_in_line(self) -> Int {
+  proved require @things.size > 1
+  claim @is_first_in_line(result)
+  claim never panics
+
+  free = @things.keys().filter(id => not @is_pulled(id))
+  free.filter(id => @things[id].has_made_it()).min()
+    else free.filter(id => @things[id].touches_floor()).min()
+    else free.min()
+    else panic("the player can't hold everything in a full hall")
 }
 
 pub fn Show.is_pulled(self, id: Int) -> Bool {

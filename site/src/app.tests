@@ -370,3 +370,21 @@ test "a surfer who is held by the pointer is still in the player's hand after ei
   tab.pointer_up()
   expect_next_things(tab, List.filled(7, "air mattress") + ["surfer"])
 }
+
+test "a surfer who is held by the keys is still in the player's hand after eight mattresses" {
+  set_time_limit(2m)
+  tab = open_show()
+  wait(2s)
+  tab.key_down("left")
+  tab.key_down("right")
+  wait(1s)
+  for _ in 0..8 {
+    tab.press("2")
+    wait(500ms)
+  }
+
+  expect news(tab) == "The surfer is in your hand."
+  tab.key_up("left")
+  tab.key_up("right")
+  expect_next_things(tab, List.filled(7, "air mattress") + ["surfer"])
+}

@@ -388,3 +388,38 @@ test "a surfer who is held by the keys is still in the player's hand after eight
   tab.key_up("right")
   expect_next_things(tab, List.filled(7, "air mattress") + ["surfer"])
 }
+
+type Hold = finger | keys
+type Toss = button | key | press_on_crowd
+
+test "however a thing is held, and however another is tossed in, the drag goes on" {
+  set_time_limit(3m)
+  (hold, toss) = (each(Hold.all), each(Toss.all))
+  tab = open_show()
+  tab.press("x")
+  tab.press("3")
+  wait(3s)
+  match hold {
+    :finger => tab.finger_down(canvas, 520.0, 360.0)
+    :keys => for arrow in ["left", "right"] { tab.key_down(arrow) }
+  }
+
+  wait(1s)
+  match toss {
+    :button => tab.press_in("Surfer", "enter")
+    :key => tab.press("1")
+    :press_on_crowd => {
+      tab.finger_down(canvas, 1000.0, 430.0, finger: 2)
+      tab.finger_up(finger: 2)
+    }
+  }
+
+  expect news(tab) == "The sofa is in your hand."
+  wait(1s)
+  expect news(tab) == "The sofa is in your hand."
+
+  // A second finger tosses nothing in.
+  tab.press("n")
+  is_ignored = hold == :finger and toss == :press_on_crowd
+  expect news(tab).starts_with(if is_ignored { "The sofa " } else { "The surfer " })
+}

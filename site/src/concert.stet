@@ -78,7 +78,10 @@ pub fn drop_surfer(place: Vector) {
 
 // Whatever sets something moving also ends a pause, or it would seem to have done nothing.
 fn add(kind: Kind, take body: Body) {
-  @last_touched = @show.add(kind, body)
+  id = @show.add(kind, body)
+
+  // The keys drag the subject, so that stays the same for as long as the player is holding it.
+  if @show.pull is none { @last_touched = id }
   @is_paused = false
   update_report()
 }

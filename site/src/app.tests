@@ -423,3 +423,15 @@ test "however a thing is held, and however another is tossed in, the drag goes o
   is_ignored = hold == :finger and toss == :press_on_crowd
   expect news(tab).starts_with(if is_ignored { "The sofa " } else { "The surfer " })
 }
+
+test "clearing the hall while a surfer is on the stage leaves them in Made it" {
+  set_time_limit(3m)
+  tab = open_show()
+  expect becomes_true(18s, () => news(tab) == "The surfer made it to the stage!")
+  expect figure(tab, "#arrivals") == 1
+  tab.click("Clear the hall")
+  expect news(tab) == "The crowd is waiting. Toss something in!" and figure(tab, "#arrivals") == 1
+  tab.click("Surfer")
+  expect becomes_true(18s, () => news(tab) == "The surfer made it to the stage!")
+  expect figure(tab, "#arrivals") == 2
+}

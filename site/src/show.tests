@@ -280,3 +280,14 @@ test "an eighth thing removes nothing, even from the floor or the stage" {
   var show = hall_with([:aloft, :floor, :aloft, :stage, :aloft, :aloft, :aloft])
   expect displaced_by_toss(edit show).is_empty() and show.things.size == 8
 }
+
+test "clearing the hall leaves the count as it is, and the next arrival adds to it" {
+  var show = Show(audience(1))
+  for arrivals in [1, 2] {
+    make(edit show, :toss(:surfer))
+    run(edit show, 16.0)
+    expect show.things.size == 1 and show.arrivals == arrivals
+    show.clear()
+    expect show.things.is_empty() and show.arrivals == arrivals
+  }
+}

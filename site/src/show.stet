@@ -97,7 +97,12 @@ pub fn Show.is_pulled(self, id: Int) -> Bool {
   @pull is some(pull) and pull.spot.thing == id
 }
 
-pub fn Show.clear(edit self) { @things.clear() }
+pub fn Show.clear(edit self) {
+  // What has made it stays in the count, even if it's still on the stage.
+  claim @things.is_empty() and @arrivals == old @arrivals
+
+  @things.clear()
+}
 
 // Whether a thing is in someone's hand or the player's, or on the ground.
 spec fn Show.is_held_up(self, id: Int, body: Body) -> Bool {

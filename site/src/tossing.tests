@@ -1,3 +1,4 @@
+import random
 import ./contacts { are_touching }
 import ./helpers { center, is_on_floor, run, run_aloft }
 import ./show { Show }
@@ -51,6 +52,36 @@ test "a full crowd gets eight things of any kinds to the stage, if they come 3 s
 test "a full crowd gets eight mattresses or eight sofas to the stage, even 0.3 s apart" {
   set_time_limit(2m)
   expect_eight_to_arrive([each(Kind.mattress, Kind.sofa)], 0.3)
+}
+
+// Tosses in a surfer, with the luck that the page's button would have.
+fn press_surfer(edit show: Show, edit rng: random.Rng) {
+  show.add(:surfer, toss(:surfer, show.things, F64(rng.below(201) - 100) / 100.0))
+}
+
+// Waits for 25 s, or until there's nothing left to arrive, and returns the count.
+fn final_arrivals(edit show: Show) -> Int {
+  for _ in 0..25 {
+    if not show.things.is_empty() { run(edit show, 1.0) }
+  }
+
+  show.arrivals
+}
+
+test "of eight surfers a second apart, 30 times over, at least 228 of the 240 reach the stage" {
+  set_time_limit(10m)
+  var rng = random.new(1), arrivals = 0
+  for _ in 0..30 {
+    var show = Show(turnout.audience(1))
+    for _ in 0..8 {
+      press_surfer(edit show, edit rng)
+      run(edit show, 1.0)
+    }
+
+    arrivals += final_arrivals(edit show)
+  }
+
+  expect arrivals >= 228
 }
 
 // If the crowd gets stronger, change README.md along with this test.

@@ -84,6 +84,24 @@ test "of eight surfers a second apart, 30 times over, at least 228 of the 240 re
   expect arrivals >= 228
 }
 
+// One run can't show a share, so this draws its own crowds, moments and paces, and adds them up.
+test "any sold-out crowd gets 19 surfers in 20 to the stage, at an uneven second or so apart" {
+  set_time_limit(10m)
+  var rng = random.new(2), arrivals = 0
+  for _ in 0..20 {
+    var show = Show(turnout.audience(rng.below(1000)))
+    run(edit show, rng.float())
+    for _ in 0..8 {
+      press_surfer(edit show, edit rng)
+      run(edit show, 1.0 + rng.float() * 0.5)
+    }
+
+    arrivals += final_arrivals(edit show)
+  }
+
+  expect arrivals >= 152
+}
+
 // If the crowd gets stronger, change README.md along with this test.
 test "eight surfers a second apart or less are too many, and those who don't arrive are on the floor" {
   set_time_limit(2m)

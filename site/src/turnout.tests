@@ -23,6 +23,17 @@ test "a surfer dips over the school trip, and is let down by the thin patches" {
   expect not is_past_patch and sink < 0.3
 }
 
+// The page's button has 201 throws.
+type Luck = Int where -100 <= it <= 100
+
+test "the thin patches lower a lone surfer to the floor, however they're tossed" (luck: Luck) {
+  set_time_limit(2m)
+  var show = Show(audience(1, turnout: :thin_patches))
+  show.add(:surfer, tossing.toss(:surfer, show.things, F64(luck) / 100.0))
+  while show.arrivals == 0 and center(show).z > 0.2 and show.seconds() < 25.0 { show.tick() }
+  expect center(show).z <= 0.2
+}
+
 test "when everyone under a surfer leaves, their hands go too, and the surfer falls" {
   var show = helpers.dropped_on(audience(1), :surfer, 3.0)
   run(edit show, 2.0)

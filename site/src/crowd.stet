@@ -199,5 +199,5 @@ fn work(edit person: Person, side: Side, body: Body, index: Size, middle: F64) {
 fn rest(edit person: Person, side: Side) {
   person.swing(side, person.idle_palm(side))
   person.arms[Int(side)].force = Vector {}
-  effort.tire(edit person.arms[Int(side)], false)
+  effort.tire(edit person.arms[Int(side)], false, is_hurried: person.intent.is_hurried)
 }

@@ -50,8 +50,10 @@ fn passing_velocity(spot: Vector) -> Vector {
   Vector { x: passing_speed, y: (spot.y.clamp(1.5, hall.width - 1.5) - spot.y) * 0.7 }
 }
 
-// Holding tires an arm, and the more so the heavier the load. It recovers when it has no spot.
-pub fn tire(edit arm: Arm, is_holding: Bool) {
-  change = if is_holding { -(0.04 + 0.8 * arm.force.z / full_strength) } else { 0.16 }
+// Holding tires an arm, and the more so the heavier the load. It recovers when it has no spot, and
+// faster in a hurry. If it always recovered that fast, a thin patch could carry a lone surfer.
+pub fn tire(edit arm: Arm, is_holding: Bool, is_hurried: Bool = false) {
+  recovery = if is_hurried { 0.64 } else { 0.16 }
+  change = if is_holding { -(0.04 + 0.8 * arm.force.z / full_strength) } else { recovery }
   arm.energy = (arm.energy + change * tick_seconds).clamp(0.0, 1.0)
 }

@@ -33,3 +33,11 @@ test "in a second, an arm tires by more the more that it bears, or recovers if i
     expect arm.energy.is_near(energy, 0.001)
   }
 }
+
+test "in a hurry, an arm recovers four times as fast, and tires just as it otherwise would" {
+  for (is_holding, energy) in [(false, 0.94), (true, 0.06)] {
+    var arm = Arm { energy: 0.3, force: Vector { z: if is_holding { 57.5 } else { 0.0 } } }
+    for _ in 0..240 { tire(edit arm, is_holding, is_hurried: true) }
+    expect arm.energy.is_near(energy, 0.001)
+  }
+}

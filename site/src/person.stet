@@ -27,6 +27,7 @@ pub data Intent {
   crouch: F64 = 0.0,
   jump: F64 = 0.0,  // The speed at which to leave the floor.
   walk: Vector = Vector {},
+  is_hurried: Bool = false,  // Whether there's more than one thing to carry nearby.
 }
 
 pub data Person {

@@ -105,13 +105,12 @@ test "any sold-out crowd gets 19 surfers in 20 to the stage, at an uneven second
 }
 
 // If the crowd gets stronger, change README.md along with this test.
-test "eight surfers a second apart or less are too many, and those who don't arrive are on the floor" {
+test "eight surfers 0.3 s apart are too many, and those who don't arrive are on the floor" {
   set_time_limit(2m)
-  seconds_apart = each(0.3, 1.0)
   var show = Show(turnout.audience(1))
   for luck in eight_lucks {
     throw(edit show, :surfer, luck)
-    run(edit show, seconds_apart)
+    run(edit show, 0.3)
   }
 
   run(edit show, 25.0)

@@ -9,6 +9,9 @@ import ./vector { Vector }
 // `heading` is where the thing will be by the time that someone has raised their arms.
 data Sight { id: Int, center: Vector, heading: Vector }
 
+// People take notice of what's heading for a place within this many meters of them.
+const noticing_distance = 4.0
+
 pub fn make_up_minds(edit people: List<Person>, things: Things, seconds: F64, is_bouncing: Bool) {
   sights = things.map((id, thing) => {
     center = thing.body.center()
@@ -49,15 +52,25 @@ fn keep_footing(edit intent: Intent, person: Person) {
 fn watch(edit intent: Intent, person: Person, sights: [Sight]) {
   nearest = sights.min_by(sight => distance(person, sight.heading)) else return
   gap = distance(person, nearest.heading)
-  if gap < 4.0 { intent.gaze = (nearest.center - person.head()).unit() }
+  if gap < noticing_distance { intent.gaze = (nearest.center - person.head()).unit() }
   if gap < 2.4 {
     intent.sway = 0.0
     intent.readiness = readiness_for(nearest, person)
   }
+
+  loads = sights.count(sight => {
+    needs_carrying(sight) and distance(person, sight.heading) < noticing_distance
+  })
+
+  intent.is_hurried = loads > 1
+}
+
+fn needs_carrying(sight: Sight) -> Bool {
+  sight.center.z >= 1.2 and sight.center.x <= hall.stage_edge
 }
 
 fn readiness_for(sight: Sight, person: Person) -> F64 {
-  if sight.center.z < 1.2 or sight.center.x > hall.stage_edge { return 0.0 }
+  if not needs_carrying(sight) { return 0.0 }
   offset = sight.heading - person.feet
   ((1.9 - offset.x.hypot(offset.y * 1.5)) * 3.0).clamp(0.0, 1.0)
 }

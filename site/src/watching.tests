@@ -68,3 +68,22 @@ test "nobody backs through a wall to make room for a sofa" {
   run(edit show, 3.0)
   expect show.crowd.people.all(person => person.feet.x > -0.5 and -0.5 < person.feet.y < 7.0)
 }
+
+test "someone hurries just when a second thing within 4 m needs carrying" {
+  for (x, z, is_hurried) in [
+    (6.1, 2.0, true),
+    (5.9, 2.0, false),  // It's too far away.
+    (9.0, 1.21, true),
+    (9.0, 1.19, false),  // It's down among the crowd.
+    (12.39, 2.0, true),
+    (12.41, 2.0, false),  // It's over the stage.
+  ] {
+    sights = [Vector { x: 10.0, z: 2.0 }, Vector { x, z }].map(center => {
+      Sight { id: 0, center, heading: center }
+    })
+
+    var intent = Intent {}
+    watch(edit intent, Person(1.7, Vector { x: 10.0 }), sights)
+    expect intent.is_hurried == is_hurried
+  }
+}

@@ -5,6 +5,7 @@ import ./choosing
 import ./effort
 import ./grips { Grips, Hand, Spot, is_in_reach }
 import ./person { Person, Side }
+import ./rescues { Holds, Rescues }
 import ./thing { Things }
 import ./vector { Vector }
 import ./watching
@@ -15,7 +16,9 @@ const ticks_per_thought = 4
 pub type Crowd {
   pub readonly people: List<Person>,
   pub readonly grips: Grips,
+  pub readonly rescues: Rescues = Rescues(),
   pub is_bouncing: Bool = false,
+  pub helps_up: Bool = true,
   ticks: Int,
 }
 
@@ -55,6 +58,19 @@ pub fn Crowd.is_holding(self, hand: Hand, spot: Spot, body: Body) -> Bool {
 
 pub spec fn Crowd.has_a_hand_on(self, id: Int, body: Body) -> Bool {
   any hand, spot in @grips.spots { spot.thing == id and @is_holding(hand, spot, body) }
+}
+
+// `pulled` is what the player is holding.
+pub fn Crowd.holds(self, things: Things, pulled: Int?) -> Holds {
+  by_crowd = things.keys().filter(id => {
+    @grips.spots.any((hand, spot) => spot.thing == id and @is_holding(hand, spot, things[id].body))
+  })
+
+  Holds { by_crowd, by_player: pulled }
+}
+
+pub fn Crowd.is_helping(self, id: Int) -> Bool {
+  @helps_up and @rescues.phase_of(id) is :lifting(_, _)
 }
 
 // The pushes that the crowd gives one thing in this tick.
@@ -107,12 +123,15 @@ pub spec fn Crowd.has_spared_the_tired(self, before: Grips) -> Bool {
   }
 }
 
-pub fn Crowd.tick(edit self, things: Things) {
+pub fn Crowd.tick(edit self, things: Things, pulled: Int? = none) {
   claim @has_all_in_reach(things)
   claim @has_held_on(old @grips, things) and @has_spared_the_tired(old @grips)
 
   is_thinking = @ticks % ticks_per_thought == 0
+  holds = @holds(things, pulled)
+  @rescues.review(@people, things, holds, @helps_up)
   if is_thinking {
+    if @helps_up { @rescues.send_help(@people, @grips, things) }
     watching.make_up_minds(edit @people, things, @seconds(), @is_bouncing)
   }
 

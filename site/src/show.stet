@@ -181,7 +181,7 @@ pub fn Show.tick(edit self) {
 
   @move_things()
   @run_stage()
-  @crowd.tick(@things)
+  @crowd.tick(@things, pulled: @pull?.spot.thing)
 }
 
 // All of the pushes are worked out before anything moves, so the order of the things doesn't

@@ -1,0 +1,120 @@
+// Which fallen surfers are being helped up, and by whom. lifting.stet has how the helpers move.
+import ./ball { ticks_per_second }
+import ./fallen { has_enough_neighbors, is_low_surfer, is_neighbor }
+import ./grips { Grips, Hand }
+import ./person { Person, Side }
+import ./thing { Thing, Things }
+import ./vector { Vector }
+
+const ticks_before_help = 2 * ticks_per_second
+const ticks_of_trying = 10 * ticks_per_second
+const ticks_of_rest = 5 * ticks_per_second
+
+// The help is over once the surfer's center is this high.
+const lifted_height = 1.5
+
+// That's a hand for each of a surfer's spots, and some to spare for relief.
+const team_size = 11
+
+// People are counted from the place where the surfer lay, or the sway of the lift would carry some
+// in and out of the count. The place only follows a surfer who is shoved further than this.
+const leeway = 0.5
+
+pub type Phase = unaided | lifting(place: Vector, ticks: Int)
+
+// How things stand with one surfer.
+pub data Rescue { phase: Phase = :unaided, ticks_down: Int = 0, rest_left: Int = 0 }
+
+pub type Rescues {
+  pub readonly surfers: Map<Int, Rescue> = Map(),
+
+  // Whom each helper is helping. A person is a key of the map, so nobody helps two at once.
+  pub readonly helpers: Map<Size, Int> = Map(),
+}
+
+pub fn Rescues.new() -> Rescues { Rescues {} }
+
+pub fn Rescues.phase_of(self, id: Int) -> Phase { @surfers.get(id)?.phase else :unaided }
+
+// Who has hold of what: the things that have one of the crowd's hands on them, and the player's.
+pub data Holds { by_crowd: List<Int>, by_player: Int? }
+
+pub fn is_down(id: Int, thing: Thing, holds: Holds) -> Bool {
+  is_low_surfer(thing) and holds.by_player != id and not holds.by_crowd.has(id)
+}
+
+// Counts off a tick, and ends whatever help is over or has to stop.
+pub fn Rescues.review(edit self, people: [Person], things: Things, holds: Holds, is_on: Bool) {
+  var reviewed = Map<Int, Rescue>()
+  for id, thing in things {
+    if thing.kind != :surfer { continue }
+    var rescue = @surfers.get(id) else Rescue {}
+    rescue.ticks_down = if is_down(id, thing, holds) { rescue.ticks_down + 1 } else { 0 }
+    rescue.rest_left = max(rescue.rest_left - 1, 0)
+    rescue.go_on(thing, people, holds.by_player == id, is_on)
+    reviewed[id] = rescue
+  }
+
+  @surfers = reviewed
+  @helpers.retain((i, id) => reviewed.get(id) is some(rescue) and rescue.keeps(people[i]))
+}
+
+fn Rescue.go_on(edit self, surfer: Thing, people: [Person], is_pulled: Bool, is_on: Bool) {
+  :lifting(lay, ticks) = @phase else return
+  center = surfer.body.center()
+  place = if (center - lay).flat().length() > leeway { center } else { lay }
+  if is_pulled
+      or center.z >= lifted_height
+      or not is_on
+      or not has_enough_neighbors(people, place) {
+    @phase = :unaided
+  } else if ticks + 1 >= ticks_of_trying {
+    @phase = :unaided
+    @rest_left = ticks_of_rest
+  } else {
+    @phase = :lifting(place, ticks + 1)
+  }
+}
+
+fn Rescue.keeps(self, helper: Person) -> Bool {
+  @phase is :lifting(place, _) and is_neighbor(helper, place)
+}
+
+// Replaces helpers who have left, and then starts on each surfer whose turn has come.
+pub fn Rescues.send_help(edit self, people: [Person], grips: Grips, things: Things) {
+  for id, rescue in copy @surfers {
+    if rescue.phase is :lifting(place, _) { @enlist(id, @volunteers(place, people, grips)) }
+  }
+
+  for id in @surfers.keys() {
+    if not @surfers[id].is_due() { continue }
+    place = things[id].body.center()
+    if not has_enough_neighbors(people, place) { continue }
+    volunteers = @volunteers(place, people, grips)
+    if volunteers.size < team_size { continue }
+    @surfers[id].phase = :lifting(place, 0)
+    @enlist(id, volunteers)
+  }
+}
+
+fn Rescue.is_due(self) -> Bool {
+  @phase is :unaided and @ticks_down >= ticks_before_help and @rest_left == 0
+}
+
+// The neighbors who aren't helping anyone or carrying anything, with the nearest first.
+fn Rescues.volunteers(self, place: Vector, people: [Person], grips: Grips) -> List<Size> {
+  var found = List<Size>()
+  for i, person in people {
+    if not is_neighbor(person, place) or @helpers.has(i) { continue }
+    if Side.all.all(side => not grips.spots.has(Hand { person: i, side })) { found.push(i) }
+  }
+
+  found.sort_by(i => (people[i].home - place).flat().length())
+  found
+}
+
+fn Rescues.enlist(edit self, id: Int, volunteers: [Size]) {
+  for i in volunteers {
+    if @helpers.count((_, surfer) => surfer == id) < team_size { @helpers[i] = id }
+  }
+}

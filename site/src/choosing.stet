@@ -1,8 +1,9 @@
 // Which spots people would like. This only makes offers, and grips.stet decides.
 import ./ball { Ball }
-import ./effort
+import ./effort { Handling }
 import ./grips { Grips, Hand, Spot, is_in_reach }
 import ./person { Person, Side }
+import ./rescues { Rescues }
 import ./thing { Things }
 import ./vector { Vector }
 
@@ -13,7 +14,12 @@ spec fn is_sound(offer: Offer, people: [Person], things: Things) -> Bool {
 }
 
 // Each pairing of a rested, empty hand with a spot that needs one, with the easiest first.
-pub fn offers(people: [Person], grips: Grips, things: Things) -> List<Offer> {
+pub fn offers(
+  people: [Person],
+  grips: Grips,
+  things: Things,
+  rescues: Rescues = Rescues(),
+) -> List<Offer> {
   claim every offer in result { is_sound(offer, people, things) }
 
   covered = Set.of(covered_spots(people, grips))
@@ -22,14 +28,20 @@ pub fn offers(people: [Person], grips: Grips, things: Things) -> List<Offer> {
     invariant every offer in found { is_sound(offer, people, things) }
 
     center = thing.body.center()
-    hands = hands_near(center, people, grips)
+    hands = hands_near(center, people, grips).filter(hand => rescues.allows(hand.person, id))
+    is_helped = rescues.phase_of(id) is not :unaided
     for i, ball in thing.body.balls {
       spot = Spot { thing: id, ball: i }
       if covered.has(spot) or is_sheltered(ball, things) { continue }
       for hand in hands {
-        if awkwardness(people[hand.person], hand.side, ball, center.z) is some(awkwardness) {
-          found.push(Offer { hand, spot, awkwardness })
+        person = people[hand.person]
+        rating = if is_helped {
+          helpers_awkwardness(person, hand.side, ball)
+        } else {
+          awkwardness(person, hand.side, ball, center.z)
         }
+
+        if rating is some(awkwardness) { found.push(Offer { hand, spot, awkwardness }) }
       }
     }
   }
@@ -39,7 +51,7 @@ pub fn offers(people: [Person], grips: Grips, things: Things) -> List<Offer> {
 }
 
 // The spots whose holders don't need relief yet.
-fn covered_spots(people: [Person], grips: Grips) -> List<Spot> {
+pub fn covered_spots(people: [Person], grips: Grips) -> List<Spot> {
   grips.spots.filter((hand, _) => not is_tired(hand, people)).values()
 }
 
@@ -89,12 +101,29 @@ fn awkwardness(person: Person, side: Side, ball: Ball, middle: F64) -> F64? {
   (offset - Vector { x: -0.3 }).length() - person.arm(side).energy
 }
 
+// A helper takes the nearest spot, once they've landed and got close enough to keep hold of it.
+fn helpers_awkwardness(person: Person, side: Side, ball: Ball) -> F64? {
+  place = ball.underside()
+  if not person.can_reach(side, place) or person.feet.z > 0.0 { return none }
+  stretch = person.shoulder(side).distance_to(place) / person.reach()
+  if stretch > 0.93 { return none }
+  stretch - person.arm(side).energy
+}
+
 // Anyone who can will grab at what's going down, however awkward that is, and won't pass it on.
 fn is_sinking(ball: Ball) -> Bool { ball.velocity().z < -0.3 and ball.place().z < 1.8 }
 
 // Whether a hand has pushed its spot as far as it comfortably can, or has set it down. A body
-// whose `middle` is down among the shoulders is only held while it sinks, however it lies.
-pub fn is_done_with(person: Person, side: Side, ball: Ball, middle: F64) -> Bool {
+// whose `middle` is down among the shoulders is only held while it sinks, however it lies. A
+// helper holds on until the help is over.
+pub fn is_done_with(
+  person: Person,
+  side: Side,
+  ball: Ball,
+  middle: F64,
+  handling: Handling = :passing,
+) -> Bool {
+  if handling != :passing { return false }
   is_past = ball.place().x - person.shoulder(side).x > person.reach() * 0.6
   is_down = ball.underside().z < 0.4 or effort.is_lowering(middle)
   (is_past or is_down) and not is_sinking(ball)

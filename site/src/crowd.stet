@@ -2,8 +2,9 @@
 import ./ball { tick_seconds }
 import ./body { Body, Push }
 import ./choosing
-import ./effort
+import ./effort { Handling }
 import ./grips { Grips, Hand, Spot, is_in_reach }
+import ./lifting
 import ./person { Person, Side }
 import ./rescues { Holds, Rescues }
 import ./thing { Things }
@@ -103,7 +104,13 @@ spec fn Crowd.has_finished(self, hand: Hand, spot: Spot, things: Things) -> Bool
   @people.get(hand.person) is some(person)
     and things.get(spot.thing) is some(thing)
     and thing.body.balls.get(spot.ball) is some(ball)
-    and choosing.is_done_with(person, hand.side, ball, thing.body.center().z)
+    and choosing.is_done_with(
+      person,
+      hand.side,
+      ball,
+      thing.body.center().z,
+      handling: @rescues.handling(hand.person, spot.thing),
+    )
 }
 
 // Whether each hand still has the spot that it had `before`, or else had a reason to let it go.
@@ -133,6 +140,7 @@ pub fn Crowd.tick(edit self, things: Things, pulled: Int? = none) {
   if is_thinking {
     if @helps_up { @rescues.send_help(@people, @grips, things) }
     watching.make_up_minds(edit @people, things, @seconds(), @is_bouncing)
+    lifting.direct(edit @people, @rescues, @grips, things)
   }
 
   for edit person in @people { person.follow_intent() }
@@ -157,7 +165,14 @@ fn Crowd.pass_on(edit self, things: Things) {
   for hand, spot in copy @grips.spots {
     body = things[spot.thing].body
     ball = body.balls[spot.ball]
-    if choosing.is_done_with(@people[hand.person], hand.side, ball, body.center().z) {
+    handling = @rescues.handling(hand.person, spot.thing)
+    if choosing.is_done_with(
+      @people[hand.person],
+      hand.side,
+      ball,
+      body.center().z,
+      handling: handling,
+    ) {
       @grips.let_go(hand)
     }
   }
@@ -173,7 +188,7 @@ fn Crowd.take_spots(edit self, things: Things) {
     @grips.spots.get(hand) == spot or @has_relieved(hand, spot)
   }
 
-  for offer in choosing.offers(@people, @grips, things) {
+  for offer in choosing.offers(@people, @grips, things, rescues: @rescues) {
     invariant @has_all_in_reach(things) and identical(@people, old @people)
     invariant @has_spared_the_tired(old @grips)
     invariant every hand, spot in (old @grips).spots {
@@ -195,7 +210,8 @@ fn Crowd.move_arms(edit self, things: Things) {
     for side in Side.all {
       spot = @grips.spots.get(Hand { person: i, side })
       if spot is some(held) and things.get(held.thing) is some(thing) {
-        work(edit person, side, thing.body, held.ball, middles[held.thing])
+        handling = @rescues.handling(i, held.thing)
+        work(edit person, side, thing.body, held.ball, middles[held.thing], handling: handling)
       } else {
         rest(edit person, side)
       }
@@ -203,11 +219,18 @@ fn Crowd.move_arms(edit self, things: Things) {
   }
 }
 
-fn work(edit person: Person, side: Side, body: Body, index: Size, middle: F64) {
+fn work(
+  edit person: Person,
+  side: Side,
+  body: Body,
+  index: Size,
+  middle: F64,
+  handling: Handling = :passing,
+) {
   ball = body.balls[index]
   person.reach_for(side, ball.underside(), ball.velocity().length())
   person.arms[Int(side)].force = if person.touches(side, ball.underside()) {
-    effort.force_on(ball, body.ball_kilograms(), middle, person, side)
+    effort.force_on(ball, body.ball_kilograms(), middle, person, side, handling: handling)
   } else {
     Vector {}
   }

@@ -10,6 +10,9 @@ pub const passing_speed = 0.8
 // Once a body's middle is down among the shoulders, people stop lifting, and just ease it down.
 pub fn is_lowering(middle: F64) -> Bool { middle < 1.1 }
 
+// What a hand is doing with its spot. Only a helper's lifts a body that's down among the shoulders.
+pub type Handling = passing | lifting
+
 const stiffness = 620.0      // Newtons for each meter that the arm is bent.
 const damping = 75.0         // Newtons for each m/s at which the spot comes down.
 const full_strength = 230.0  // The most that a fresh arm can lift, in newtons.
@@ -22,18 +25,30 @@ fn strength(person: Person, side: Side) -> F64 {
 // The arm is a spring that tries to straighten. A short person's is straight sooner, so a body dips
 // as it crosses them. Nobody lifts their part far above the body's `middle`, so when one end sinks,
 // the other is lowered with it and isn't tipped over.
-pub fn force_on(ball: Ball, kilograms: F64, middle: F64, person: Person, side: Side) -> Vector {
+pub fn force_on(
+  ball: Ball,
+  kilograms: F64,
+  middle: F64,
+  person: Person,
+  side: Side,
+  handling: Handling = :passing,
+) -> Vector {
   (spot, velocity) = (ball.underside(), ball.velocity())
-  is_low = is_lowering(middle)
-  aim = if is_low { spot.z + 0.03 } else { middle + 0.1 }
+  is_low = handling == :passing and is_lowering(middle)
+  (aim, steadiness) = match handling {
+    :passing => if is_low { (spot.z + 0.03, 2.0) } else { (middle + 0.1, 1.0) }
+
+    // A hard, steady heave goes at much the same pace however many hands there are.
+    :lifting => (middle + 0.15, 3.0)
+  }
+
   bend = min(straight_arm_height(person, side, spot), aim) - spot.z
 
   // Without this, the arm would overshoot in one tick on a ball as light as the mattress's.
   gentleness = 1.0 / (1.0 + damping * tick_seconds / kilograms)
-  spring =
-    stiffness * bend + damping * (if is_low { 2.0 } else { 1.0 }) * (person.rise - velocity.z)
+  spring = stiffness * bend + damping * steadiness * (person.rise - velocity.z)
   lift = (spring * gentleness).clamp(0.0, strength(person, side))
-  wanted = if is_low { Vector {} } else { passing_velocity(spot) }
+  wanted = if is_low or handling != :passing { Vector {} } else { passing_velocity(spot) }
   shove = (wanted - velocity.flat()) * (damping * 0.5 * gentleness)
   shove.limited_to(0.6 * lift).at_height(lift)
 }

@@ -1,26 +1,28 @@
 // How someone pushes on a heavy ball that's just over their left shoulder, in a body that they'd
 // like to be far higher.
-fn force_of(height: F64, energy: F64, velocity: Vector) -> Vector {
+fn force_of(height: F64, energy: F64, velocity: Vector, handling: Handling) -> Vector {
   var person = Person(height, Vector { x: 5.0, y: 3.0 })
   person.arms[Int(Side.left)].energy = energy
   ball = Ball(person.shoulder(:left) + Vector { z: 0.2 }, velocity, 0.1)
-  force_on(ball, 100.0, 3.0, person, :left)
+  force_on(ball, 100.0, 3.0, person, :left, handling: handling)
 }
 
 test "a fresh arm lifts at most 230 N, and a tired one or a short person's lifts less" {
+  handling = each(Handling.all)
   for (height, energy, newtons) in [
     (1.7, 1.0, 230.0), (1.7, 0.5, 132.25), (1.7, 0.0, 34.5), (1.275, 1.0, 172.5),
   ] {
-    expect force_of(height, energy, Vector { z: -3.0 }).z.is_near(newtons, 0.01)
+    expect force_of(height, energy, Vector { z: -3.0 }, handling).z.is_near(newtons, 0.01)
   }
 }
 
 test "an arm never pulls down, and shoves with at most three fifths of what it lifts" (
   energy: u8,
   speed: (i8, i8, i8),
+  handling: Handling,
 ) {
   velocity = Vector { x: F64(speed.0), y: F64(speed.1), z: F64(speed.2) } / 8.0
-  force = force_of(1.7, F64(energy) / 255.0, velocity)
+  force = force_of(1.7, F64(energy) / 255.0, velocity, handling)
   expect 0.0 <= force.z <= 230.0 and force.flat().length() <= force.z * 0.6 + 1e-9
 }
 

@@ -39,6 +39,10 @@ pub fn Grips.holder_of(self, spot: Spot) -> Hand? {
   none
 }
 
+pub fn Grips.is_empty_handed(self, person: Size) -> Bool {
+  not @spots.has(Hand { person, side: :left }) and not @spots.has(Hand { person, side: :right })
+}
+
 // Gives the spot to the hand, if both are free and the hand can reach it.
 pub fn Grips.grab(edit self, hand: Hand, spot: Spot, people: [Person], things: Things) -> Bool {
   spec are_free = every other, taken in old @spots { other != hand and taken != spot }

@@ -17,7 +17,14 @@ pub fn dropped_on(take people: List<Person>, kind: Kind, x: F64) -> Show {
 }
 
 // Lays a thing down with its center over a place, and its underside about `z` above the floor.
-pub fn lay(edit show: Show, kind: Kind, x: F64, y: F64, z: F64 = 0.0, angle: F64 = 0.0) -> ignorable Int {
+pub fn lay(
+  edit show: Show,
+  kind: Kind,
+  x: F64,
+  y: F64,
+  z: F64 = 0.0,
+  angle: F64 = 0.0,
+) -> ignorable Int {
   offset = shapes.build(kind, Vector {}, angle: angle).center().flat()
   show.add(kind, shapes.build(kind, Vector { x, y, z: z + 0.2 } - offset, angle: angle))
 }

@@ -28,6 +28,7 @@ pub data Intent {
   jump: F64 = 0.0,  // The speed at which to leave the floor.
   walk: Vector = Vector {},
   is_hurried: Bool = false,  // Whether there's more than one thing to carry nearby.
+  is_helping: Bool = false,  // Whether they're bending over a fallen surfer.
 }
 
 pub data Person {
@@ -74,6 +75,7 @@ pub fn Person.hanging_palm(self, side: Side) -> Vector {
 
 // Where a hand with no spot would like to be. It goes up and out to meet whatever is coming.
 pub fn Person.idle_palm(self, side: Side) -> Vector {
+  if @intent.is_helping { return @shoulder(side) + @gaze * (@reach() * 0.6) }
   if @intent.readiness == 0.0 or not @arm(side).is_fresh() { return @hanging_palm(side) }
   out = @gaze.flat() * 0.2 + @leftward() * (side.sign * 0.15) + stageward * @intent.sway
   @hanging_palm(side).toward(@shoulder(side) + out.at_height(0.8) * @reach(), @intent.readiness)
@@ -90,8 +92,14 @@ pub fn Person.follow_intent(edit self) {
 
   @gaze = @gaze.toward(@intent.gaze, 9.0 * tick_seconds)
 
-  // The shoulders turn with the head, but never so far as to face away from the stage.
-  @facing = @facing.toward(@gaze.flat() + stageward * 1.05, 5.0 * tick_seconds).unit()
+  // The shoulders turn with the head, but only a helper's so far as to face away from the stage.
+  ahead = if @intent.is_helping {
+    @gaze.flat().unit() * 2.0
+  } else {
+    @gaze.flat() + stageward * 1.05
+  }
+
+  @facing = @facing.toward(ahead, 5.0 * tick_seconds).unit()
   @crouch += (@intent.crouch - @crouch) * 7.0 * tick_seconds
   @rise = if @feet.z > 0.0 { @rise - gravity * tick_seconds } else { @intent.jump }
   @feet += @intent.walk.at_height(@rise) * tick_seconds

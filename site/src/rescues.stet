@@ -1,8 +1,9 @@
 // Which fallen surfers are being helped up, and by whom. lifting.stet has how the helpers move.
 import ./ball { ticks_per_second }
+import ./effort { Handling }
 import ./fallen { has_enough_neighbors, is_low_surfer, is_neighbor }
-import ./grips { Grips, Hand }
-import ./person { Person, Side }
+import ./grips { Grips }
+import ./person { Person }
 import ./thing { Thing, Things }
 import ./vector { Vector }
 
@@ -13,8 +14,8 @@ const ticks_of_rest = 5 * ticks_per_second
 // The help is over once the surfer's center is this high.
 const lifted_height = 1.5
 
-// That's a hand for each of a surfer's spots, and some to spare for relief.
-const team_size = 11
+// It takes this many to start, which is a hand for each of a surfer's spots and two to spare.
+const team_size = 10
 
 // People are counted from the place where the surfer lay, or the sway of the lift would carry some
 // in and out of the count. The place only follows a surfer who is shoved further than this.
@@ -35,6 +36,16 @@ pub type Rescues {
 pub fn Rescues.new() -> Rescues { Rescues {} }
 
 pub fn Rescues.phase_of(self, id: Int) -> Phase { @surfers.get(id)?.phase else :unaided }
+
+// What a person does with a spot of one thing.
+pub fn Rescues.handling(self, person: Size, id: Int) -> Handling {
+  if @helpers.get(person) == id { :lifting } else { :passing }
+}
+
+// Helpers keep to their own surfer, and everyone else leaves that surfer to them.
+pub fn Rescues.allows(self, person: Size, id: Int) -> Bool {
+  if @helpers.get(person) is some(surfer) { surfer == id } else { @phase_of(id) is :unaided }
+}
 
 // Who has hold of what: the things that have one of the crowd's hands on them, and the player's.
 pub data Holds { by_crowd: List<Int>, by_player: Int? }
@@ -80,10 +91,10 @@ fn Rescue.keeps(self, helper: Person) -> Bool {
   @phase is :lifting(place, _) and is_neighbor(helper, place)
 }
 
-// Replaces helpers who have left, and then starts on each surfer whose turn has come.
+// Makes up the teams that are at work, and then starts on each surfer whose turn has come.
 pub fn Rescues.send_help(edit self, people: [Person], grips: Grips, things: Things) {
   for id, rescue in copy @surfers {
-    if rescue.phase is :lifting(place, _) { @enlist(id, @volunteers(place, people, grips)) }
+    if rescue.phase is :lifting(place, _) { @enlist(id, @volunteers(place, people, grips), grips) }
   }
 
   for id in @surfers.keys() {
@@ -93,7 +104,7 @@ pub fn Rescues.send_help(edit self, people: [Person], grips: Grips, things: Thin
     volunteers = @volunteers(place, people, grips)
     if volunteers.size < team_size { continue }
     @surfers[id].phase = :lifting(place, 0)
-    @enlist(id, volunteers)
+    @enlist(id, volunteers, grips)
   }
 }
 
@@ -105,16 +116,20 @@ fn Rescue.is_due(self) -> Bool {
 fn Rescues.volunteers(self, place: Vector, people: [Person], grips: Grips) -> List<Size> {
   var found = List<Size>()
   for i, person in people {
-    if not is_neighbor(person, place) or @helpers.has(i) { continue }
-    if Side.all.all(side => not grips.spots.has(Hand { person: i, side })) { found.push(i) }
+    if is_neighbor(person, place) and not @helpers.has(i) and grips.is_empty_handed(i) {
+      found.push(i)
+    }
   }
 
   found.sort_by(i => (people[i].home - place).flat().length())
   found
 }
 
-fn Rescues.enlist(edit self, id: Int, volunteers: [Size]) {
+// A team always has someone with both hands free, if it can, to fill a gap or relieve an arm.
+fn Rescues.enlist(edit self, id: Int, volunteers: [Size], grips: Grips) {
   for i in volunteers {
-    if @helpers.count((_, surfer) => surfer == id) < team_size { @helpers[i] = id }
+    team = @helpers.filter((_, surfer) => surfer == id).keys()
+    if team.size >= team_size and team.any(helper => grips.is_empty_handed(helper)) { return }
+    @helpers[i] = id
   }
 }

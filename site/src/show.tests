@@ -103,6 +103,7 @@ test "nothing is forced through the wall by a drag down the whole hall, by any o
 test "a full hall's worth of things, tossed in a heap, all end up on the stage or the floor" {
   set_time_limit(2m)
   var show = Show(audience(1))
+  show.crowd.helps_up = false
   first = each(0, 1, 2)
   for i in 0..most_things { make(edit show, :toss(Kind.all[(first + i) % 3])) }
   for _ in 0..160 {
@@ -171,6 +172,7 @@ test "what gets in among the crowd is either lifted out again, or set down and l
   Tumble { kind, turnout, place, speed } = tumble
   start = place.meters()
   var show = Show(audience(1, turnout: turnout))
+  show.crowd.helps_up = false
   show.add(
     kind,
     shapes.build(

@@ -105,9 +105,10 @@ test "any sold-out crowd gets 19 surfers in 20 to the stage, at an uneven second
 }
 
 // If the crowd gets stronger, change README.md along with this test.
-test "eight surfers 0.3 s apart are too many, and those who don't arrive are on the floor" {
+test "eight surfers 0.3 s apart are too many, and with no help, some stay on the floor" {
   set_time_limit(2m)
   var show = Show(turnout.audience(1))
+  show.crowd.helps_up = false
   for luck in eight_lucks {
     throw(edit show, :surfer, luck)
     run(edit show, 0.3)

@@ -1,0 +1,119 @@
+import ./helpers { center, fallen_among, lay, run, thinned_to }
+import ./show { Show }
+import ./turnout { audience }
+import ./shapes
+
+// Runs until the surfer's center is 1.5 m up, which has to be within `seconds` of the show's start.
+fn expect_up_within(edit show: Show, seconds: F64) {
+  while center(show).z < 1.5 and show.seconds() < seconds { show.tick() }
+  expect center(show).z >= 1.5
+}
+
+fn expect_arrival(edit show: Show) {
+  for _ in 0..20 {
+    if show.arrivals == 0 { run(edit show, 1.0) }
+  }
+
+  expect show.arrivals == 1
+}
+
+test "a surfer on the floor is lifted to 1.5 m and rides on to the stage, and the helpers go home" {
+  var show = fallen_among(audience(1))
+  while center(show).z < 1.49 and show.seconds() < 12.0 { show.tick() }
+  expect show.crowd.is_helping(0)
+  expect_up_within(edit show, 12.0)
+  expect not show.crowd.is_helping(0) and show.crowd.rescues.helpers.is_empty()
+  expect_arrival(edit show)
+  expect show.crowd.people.all(person => person.feet.distance_to(person.home) < 0.02)
+}
+
+test "with Help up off, a surfer is still on the floor after 30 s" {
+  var show = fallen_among(audience(1))
+  show.crowd.helps_up = false
+  run(edit show, 30.0)
+  expect center(show).distance_to(Vector { x: 4.0, y: 3.25, z: 0.11 }) < 0.01
+}
+
+test "a surfer in a thin patch stays down until it's filled in, and then reaches the stage" {
+  var show = fallen_among(audience(1, turnout: :thin_patches), x: 7.0)
+  for _ in 0..60 {
+    run(edit show, 0.5)
+    expect center(show).z < 0.2
+  }
+
+  show.crowd.recast(audience(1))
+  expect_up_within(edit show, 42.0)
+  expect_arrival(edit show)
+}
+
+test "14 people are enough to lift a surfer, even if they're children" {
+  scale = each(1.0, 0.74)
+  people = audience(each(1, 2, 3)).map(person => Person(person.height * scale, person.home))
+  var show = fallen_among(thinned_to(14, people))
+  expect_up_within(edit show, 12.0)
+}
+
+test "helpers squat beside the surfer to take hold, tire, and are standing by the end" {
+  var show = fallen_among(audience(1))
+  run(edit show, 2.7)
+  team = show.crowd.rescues.helpers.keys()
+  expect show.crowd.grips.spots.size >= 12
+  for hand, _ in show.crowd.grips.spots {
+    helper = show.crowd.people[hand.person]
+    expect team.has(hand.person) and helper.collar().z < helper.height * 0.5
+    expect helper.facing.dot(helper.gaze) > 0.0 and helper.arm(hand.side).palm.z > -0.02
+  }
+
+  expect_up_within(edit show, 12.0)
+  expect team.all(i => show.crowd.people[i].crouch < 0.1)
+  expect team.count(i => not show.crowd.people[i].arm(:left).is_fresh()) >= 4
+}
+
+test "a helper's tired arm is relieved by a fresh one" {
+  // Only the crowd moves, so the lift goes on for long enough.
+  show = fallen_among(audience(1))
+  var crowd = show.crowd, reliefs = 0
+  for _ in 0..240 * 10 {
+    before = crowd.grips
+    crowd.tick(show.things)
+    for hand, spot in before.spots {
+      next = crowd.grips.holder_of(spot) else continue
+      if next != hand and crowd.people[hand.person].arm(hand.side).energy < 0.35 {
+        expect crowd.people[next.person].arm(next.side).energy > 0.65
+        reliefs += 1
+      }
+    }
+  }
+
+  expect reliefs >= 3
+}
+
+test "in a bouncing crowd, helpers who have hold keep their feet on the floor while others jump" {
+  var show = Show(audience(1)), jumpers = 0
+  show.crowd.is_bouncing = true
+  run(edit show, each(1.0, 1.1, 1.2, 1.3))
+  lay(edit show, :surfer, 4.0, 3.25)
+  run(edit show, 2.1)
+  while show.crowd.is_helping(0) {
+    for hand, _ in show.crowd.grips.spots { expect show.crowd.people[hand.person].feet.z == 0.0 }
+    jumpers = max(jumpers, show.crowd.people.count(person => person.feet.z > 0.05))
+    show.tick()
+  }
+
+  expect center(show).z >= 1.5 and jumpers > 100
+}
+
+test "someone who is carrying one thing isn't called away to help another" {
+  var show = fallen_among(audience(1))
+  run(edit show, 1.0)
+  show.add(:sofa, shapes.build(:sofa, Vector { x: 3.4, y: 4.4, z: 2.4 }))
+  run(edit show, 1.1)
+  expect show.crowd.is_helping(0) and show.crowd.grips.spots.any((_, spot) => spot.thing == 1)
+  while show.crowd.is_helping(0) {
+    for hand, spot in show.crowd.grips.spots {
+      expect show.crowd.rescues.helpers.has(hand.person) == (spot.thing == 0)
+    }
+
+    show.tick()
+  }
+}

@@ -29,13 +29,12 @@ pub fn offers(
 
     center = thing.body.center()
     hands = hands_near(center, people, grips).filter(hand => rescues.allows(hand.person, id))
-    is_helped = rescues.phase_of(id) is not :unaided
     for i, ball in thing.body.balls {
       spot = Spot { thing: id, ball: i }
       if covered.has(spot) or is_sheltered(ball, things) { continue }
       for hand in hands {
         person = people[hand.person]
-        rating = if is_helped {
+        rating = if rescues.helpers.has(hand.person) {
           helpers_awkwardness(person, hand.side, ball)
         } else {
           awkwardness(person, hand.side, ball, center.z)

@@ -11,7 +11,7 @@ pub const passing_speed = 0.8
 pub fn is_lowering(middle: F64) -> Bool { middle < 1.1 }
 
 // What a hand is doing with its spot. Only a helper's lifts a body that's down among the shoulders.
-pub type Handling = passing | lifting
+pub type Handling = passing | lifting | easing
 
 const stiffness = 620.0      // Newtons for each meter that the arm is bent.
 const damping = 75.0         // Newtons for each m/s at which the spot comes down.
@@ -40,6 +40,7 @@ pub fn force_on(
 
     // A hard, steady heave goes at much the same pace however many hands there are.
     :lifting => (middle + 0.15, 3.0)
+    :easing => (spot.z, 1.0)
   }
 
   bend = min(straight_arm_height(person, side, spot), aim) - spot.z

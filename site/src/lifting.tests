@@ -117,3 +117,39 @@ test "someone who is carrying one thing isn't called away to help another" {
     show.tick()
   }
 }
+
+type Stop = switch_off | one_leaves
+
+test "when help stops early, the surfer is eased to the floor, and the helpers let go and go back" {
+  (stop, height) = (each(Stop.all), each(0.15, 0.6, 1.2, 1.45))
+  people = if stop == :one_leaves { thinned_to(14, audience(1)) } else { audience(1) }
+  var show = fallen_among(people)
+  run(edit show, 2.0)
+  while center(show).z < height and show.seconds() < 12.0 { show.tick() }
+  expect show.crowd.is_helping(0)
+  match stop {
+    :switch_off => show.crowd.helps_up = false
+    :one_leaves => show.crowd.recast(thinned_to(13, audience(1)))
+  }
+
+  for _ in 0..240 * 4 {
+    show.tick()
+    expect not show.crowd.is_helping(0) and center(show).z < height + 0.05
+    expect show.things[0].body.velocity().z > -1.0
+  }
+
+  expect center(show).z < 0.15 and show.crowd.grips.spots.is_empty()
+  run(edit show, 6.0)
+  expect show.crowd.rescues.helpers.is_empty() and center(show).z < 0.15
+
+  // The surfer is lying on some people's places.
+  for person in show.crowd.people {
+    is_clear =
+      show.things[0].body.balls.all(ball => (ball.place() - person.home).flat().length() > 0.6)
+    expect person.crouch < 0.1 and (not is_clear or person.feet.distance_to(person.home) < 0.05)
+  }
+
+  show.crowd.helps_up = true
+  show.crowd.recast(people)
+  expect_up_within(edit show, show.seconds() + 10.0)
+}

@@ -1,5 +1,6 @@
 // Which fallen surfers are being helped up, and by whom. lifting.stet has how the helpers move.
 import ./ball { ticks_per_second }
+import ./body { Body }
 import ./effort { Handling }
 import ./fallen { has_enough_neighbors, is_low_surfer, is_neighbor }
 import ./grips { Grips }
@@ -21,7 +22,11 @@ const team_size = 10
 // in and out of the count. The place only follows a surfer who is shoved further than this.
 const leeway = 0.5
 
-pub type Phase = unaided | lifting(place: Vector, ticks: Int)
+// A surfer who was on the way up takes a moment to start coming down.
+const ticks_to_start_sinking = ticks_per_second / 2
+
+// Once help has stopped early, the helpers, and anyone else in reach, just ease the surfer down.
+pub type Phase = unaided | lifting(place: Vector, ticks: Int) | easing(ticks: Int)
 
 // How things stand with one surfer.
 pub data Rescue { phase: Phase = :unaided, ticks_down: Int = 0, rest_left: Int = 0 }
@@ -39,12 +44,16 @@ pub fn Rescues.phase_of(self, id: Int) -> Phase { @surfers.get(id)?.phase else :
 
 // What a person does with a spot of one thing.
 pub fn Rescues.handling(self, person: Size, id: Int) -> Handling {
-  if @helpers.get(person) == id { :lifting } else { :passing }
+  match @phase_of(id) {
+    :lifting(_, _) if @helpers.get(person) == id => :lifting
+    :easing(_) => :easing
+    else => :passing
+  }
 }
 
-// Helpers keep to their own surfer, and everyone else leaves that surfer to them.
+// Helpers keep to their own surfer, and everyone else leaves the lifting to them.
 pub fn Rescues.allows(self, person: Size, id: Int) -> Bool {
-  if @helpers.get(person) is some(surfer) { surfer == id } else { @phase_of(id) is :unaided }
+  if @helpers.get(person) is some(surfer) { surfer == id } else { @phase_of(id) is not :lifting(_, _) }
 }
 
 // Who has hold of what: the things that have one of the crowd's hands on them, and the player's.
@@ -62,7 +71,7 @@ pub fn Rescues.review(edit self, people: [Person], things: Things, holds: Holds,
     var rescue = @surfers.get(id) else Rescue {}
     rescue.ticks_down = if is_down(id, thing, holds) { rescue.ticks_down + 1 } else { 0 }
     rescue.rest_left = max(rescue.rest_left - 1, 0)
-    rescue.go_on(thing, people, holds.by_player == id, is_on)
+    rescue.go_on(thing.body, people, holds.by_player == id, is_on)
     reviewed[id] = rescue
   }
 
@@ -70,25 +79,29 @@ pub fn Rescues.review(edit self, people: [Person], things: Things, holds: Holds,
   @helpers.retain((i, id) => reviewed.get(id) is some(rescue) and rescue.keeps(people[i]))
 }
 
-fn Rescue.go_on(edit self, surfer: Thing, people: [Person], is_pulled: Bool, is_on: Bool) {
-  :lifting(lay, ticks) = @phase else return
-  center = surfer.body.center()
-  place = if (center - lay).flat().length() > leeway { center } else { lay }
-  if is_pulled
-      or center.z >= lifted_height
-      or not is_on
-      or not has_enough_neighbors(people, place) {
-    @phase = :unaided
-  } else if ticks + 1 >= ticks_of_trying {
-    @phase = :unaided
-    @rest_left = ticks_of_rest
-  } else {
-    @phase = :lifting(place, ticks + 1)
+fn Rescue.go_on(edit self, body: Body, people: [Person], is_pulled: Bool, is_on: Bool) {
+  @phase = match @phase {
+    :lifting(lay, ticks) if not is_pulled and body.center().z < lifted_height => {
+      place = if (body.center() - lay).flat().length() > leeway { body.center() } else { lay }
+      has_failed = ticks + 1 >= ticks_of_trying
+      if has_failed { @rest_left = ticks_of_rest }
+      can_go_on = is_on and not has_failed and has_enough_neighbors(people, place)
+      if can_go_on { :lifting(place, ticks + 1) } else { :easing(0) }
+    }
+    :easing(ticks) if not is_pulled => {
+      is_on_the_way = ticks < ticks_to_start_sinking or body.velocity().z < -0.05
+      if is_on_the_way { :easing(ticks + 1) } else { :unaided }
+    }
+    else => :unaided
   }
 }
 
 fn Rescue.keeps(self, helper: Person) -> Bool {
-  @phase is :lifting(place, _) and is_neighbor(helper, place)
+  match @phase {
+    :unaided => false
+    :lifting(place, _) => is_neighbor(helper, place)
+    :easing(_) => helper.is_here
+  }
 }
 
 // Makes up the teams that are at work, and then starts on each surfer whose turn has come.

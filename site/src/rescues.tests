@@ -1,3 +1,4 @@
+import ./ball { Ball }
 import ./grips { Spot }
 import ./helpers { center, fallen_among, lay, run, thinned_to }
 import ./pulling { Pull }
@@ -87,6 +88,18 @@ test "after ten seconds of trying, the crowd rests for five, and tries again" {
   }
 
   expect changes == [2.0, 12.0, 17.0, 27.0, 32.0]
+}
+
+test "a surfer who is too heavy to lift is set down after ten seconds, and tried again later" {
+  // This one has a single spot, and no one hand can lift 65 kg.
+  var show = Show(audience(1))
+  show.add(:surfer, Body([Ball(Vector { x: 4.0, y: 3.25, z: 0.1 }, Vector {}, 0.1)], [], 65.0))
+  for (seconds, is_helping, hands) in [
+    (11.9, true, 1), (1.1, false, 0), (3.9, false, 0), (1.1, true, 1),
+  ] {
+    run(edit show, seconds)
+    expect show.crowd.is_helping(0) == is_helping and show.crowd.grips.spots.size == hands
+  }
 }
 
 test "two surfers are helped at once by different people, unless there aren't enough for both" {

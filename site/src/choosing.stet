@@ -1,6 +1,7 @@
 // Which spots people would like. This only makes offers, and grips.stet decides.
 import ./ball { Ball }
 import ./effort { Handling }
+import ./fallen
 import ./grips { Grips, Hand, Spot, is_in_reach }
 import ./person { Person, Side }
 import ./rescues { Rescues }
@@ -29,13 +30,18 @@ pub fn offers(
 
     center = thing.body.center()
     hands = hands_near(center, people, grips).filter(hand => rescues.allows(hand.person, id))
+    is_helped = rescues.phase_of(id) is not :unaided
     for i, ball in thing.body.balls {
       spot = Spot { thing: id, ball: i }
-      if covered.has(spot) or is_sheltered(ball, things) { continue }
+      if covered.has(spot) { continue }
+      has_something_under = is_sheltered(ball, things)
+      if has_something_under and not is_helped { continue }
       for hand in hands {
         person = people[hand.person]
         rating = if rescues.helpers.has(hand.person) {
-          helpers_awkwardness(person, hand.side, ball)
+          helpers_awkwardness(person, hand.side, ball, things)
+        } else if has_something_under {
+          none
         } else {
           awkwardness(person, hand.side, ball, center.z)
         }
@@ -101,11 +107,13 @@ fn awkwardness(person: Person, side: Side, ball: Ball, middle: F64) -> F64? {
 }
 
 // A helper takes the nearest spot, once they've landed and got close enough to keep hold of it.
-fn helpers_awkwardness(person: Person, side: Side, ball: Ball) -> F64? {
+// They reach in from above, so what a spot lies on isn't in their way, but a ride on top of it is.
+fn helpers_awkwardness(person: Person, side: Side, ball: Ball, things: Things) -> F64? {
   place = ball.underside()
   if not person.can_reach(side, place) or person.feet.z > 0.0 { return none }
   stretch = person.shoulder(side).distance_to(place) / person.reach()
   if stretch > 0.93 { return none }
+  if things.any((_, ride) => ride.kind != :surfer and fallen.is_under(ball, ride.body)) { return none }
   stretch - person.arm(side).energy
 }
 

@@ -138,7 +138,7 @@ pub fn Crowd.tick(edit self, things: Things, pulled: Int? = none) {
   holds = @holds(things, pulled)
   @rescues.review(@people, things, holds, @helps_up)
   if is_thinking {
-    if @helps_up { @rescues.send_help(@people, @grips, things) }
+    if @helps_up { @rescues.send_help(@people, @grips, things, pulled) }
     watching.make_up_minds(edit @people, things, @seconds(), @is_bouncing)
     lifting.direct(edit @people, @rescues, @grips, things)
   }

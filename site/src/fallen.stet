@@ -1,7 +1,11 @@
 // What can be told about a fallen surfer by looking. rescues.stet decides what's done about it.
+import ./ball { Ball }
+import ./body { Body }
+import ./contacts
 import ./effort
 import ./person { Person }
-import ./thing { Thing }
+import ./shapes { Joint }
+import ./thing { Thing, Things }
 import ./vector { Vector }
 
 // Such a surfer is down, unless somebody is holding them.
@@ -16,4 +20,32 @@ pub fn is_neighbor(person: Person, place: Vector) -> Bool {
 
 pub fn has_enough_neighbors(people: [Person], place: Vector) -> Bool {
   people.count(person => is_neighbor(person, place)) >= 14
+}
+
+// Whether a mattress or a sofa is lying on a low surfer, and on more than a hand or a foot.
+pub fn is_pinned(surfer: Thing, things: Things) -> Bool {
+  is_low_surfer(surfer) and things.any((_, ride) => {
+    if ride.kind == :surfer or ride.body.center().z < surfer.body.center().z { return false }
+    var limbs = 0
+    for i, ball in surfer.body.balls {
+      if not is_under(ball, ride.body) { continue }
+      if i <= Int(Joint.right_hip) { return true }
+      limbs += 1
+    }
+
+    limbs > 2
+  })
+}
+
+// There's room for another surfer between the two, but what the crowd is carrying is too high.
+pub fn is_under(ball: Ball, body: Body) -> Bool {
+  body.balls.any(other => {
+    120_000 < other.at.z - ball.at.z < 700_000
+      and (other.place() - ball.place()).flat().length() < other.radius
+  })
+}
+
+// This goes by their centers, since two tangled surfers can each have a limb over the other.
+pub fn lies_on(upper: Body, lower: Body) -> Bool {
+  upper.center().z > lower.center().z and contacts.are_in_contact(upper, lower)
 }

@@ -31,3 +31,27 @@ test "it takes 14 people who are present, and usually stand within 1.5 m along t
     expect has_enough_neighbors(List.filled(13, near) + [fourteenth], place) == is_enough
   }
 }
+
+test "a ride pins a surfer if it's on their head, their trunk or three limbs' balls, and low" {
+  surfer = Thing { kind: :surfer, body: shapes.build(:surfer, Vector { z: 0.1 }) }
+  cases: List<(Kind, List<Joint>, F64, Bool)> = [
+    (:sofa, [:head], 0.3, true),
+    (:mattress, [:right_hip], 0.3, true),
+    (:surfer, [:right_hip], 0.3, false),
+    (:sofa, [:left_elbow, :left_hand], 0.3, false),
+    (:sofa, [:left_elbow, :left_hand, :left_foot], 0.3, true),
+    (:sofa, [:head], 0.11, false),  // It's beside them.
+    (:sofa, [:head], 0.13, true),
+    (:sofa, [:head], 0.69, true),
+    (:sofa, [:head], 0.71, false),  // It's passing over them.
+  ]
+
+  for (kind, joints, above, is_expected) in cases {
+    balls = joints.map(joint => {
+      Ball(surfer.body.balls[Int(joint)].place() + Vector { z: above }, Vector {}, 0.1)
+    })
+
+    ride = Thing { kind, body: Body(balls, [], 2.0) }
+    expect is_pinned(surfer, Map.of_pairs([(0, surfer), (1, ride)])) == is_expected
+  }
+}

@@ -59,3 +59,10 @@ pub fn run_aloft(edit show: Show, seconds: F64) {
     expect not show.things.any((_, thing) => is_on_floor(thing))
   }
 }
+
+// Whoever is helping one surfer has no hand on anything else.
+pub fn expect_nobody_to_help_two(show: Show) {
+  for hand, spot in show.crowd.grips.spots {
+    expect (show.crowd.rescues.helpers.get(hand.person) else spot.thing) == spot.thing
+  }
+}

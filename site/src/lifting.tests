@@ -1,7 +1,10 @@
-import ./helpers { center, fallen_among, lay, run, thinned_to }
+import random
+import ./fallen
+import ./pulling { Pull }
+import ./helpers { center, fallen_among, is_on_floor, lay, run, thinned_to }
 import ./show { Show }
 import ./turnout { audience }
-import ./shapes
+import ./shapes { Kind }
 
 // Runs until the surfer's center is 1.5 m up, which has to be within `seconds` of the show's start.
 fn expect_up_within(edit show: Show, seconds: F64) {
@@ -152,4 +155,84 @@ test "when help stops early, the surfer is eased to the floor, and the helpers l
   show.crowd.helps_up = true
   show.crowd.recast(people)
   expect_up_within(edit show, show.seconds() + 10.0)
+}
+
+test "a surfer lets go of a grounded ride and is lifted off, and the ride stays on the floor" {
+  set_time_limit(2m)
+  var show = Show(audience(1))
+  lay(edit show, :surfer, 4.0, 3.15, z: 0.35)
+  lay(edit show, each(Kind.mattress, Kind.sofa), 4.0, 3.25)
+  run(edit show, 1.5)
+  expect show.is_clinging(0, 1)
+  expect_up_within(edit show, 12.0)
+  expect_arrival(edit show)
+  run(edit show, 60.0 - show.seconds())
+  expect is_on_floor(show.things[1]) and show.arrivals == 1
+  expect center(show, id: 1).distance_to(Vector { x: 4.0, y: 3.25, z: 0.2 }) < 0.2
+}
+
+test "a surfer under a mattress or a sofa gets no help until it's moved" {
+  var show = fallen_among(audience(1))
+  lay(edit show, each(Kind.mattress, Kind.sofa), 4.0, 3.25, z: 0.3)
+  for _ in 0..2400 {
+    show.tick()
+    expect show.crowd.rescues.helpers.is_empty()
+  }
+
+  show.pull = Pull { spot: Spot { thing: 1, ball: 9 }, target: Vector { x: 4.0, y: 3.25, z: 5.0 } }
+  expect_up_within(edit show, 20.0)
+}
+
+test "help stops if a mattress comes down on the surfer, so the crowd doesn't pick that up" {
+  var show = fallen_among(audience(1))
+  run(edit show, 2.6)
+  lay(edit show, :mattress, 4.0, 3.25, z: 0.5)
+  run(edit show, 0.5)
+  expect not show.crowd.is_helping(0)
+  run(edit show, 8.0)
+  expect center(show).z < 0.2 and center(show, id: 1).z < 0.5 and show.crowd.grips.spots.is_empty()
+}
+
+// Drops some surfers on one place of an empty floor, and then lets the crowd in.
+fn pile_of(count: Int, seed: Int) -> Show {
+  var rng = random.new(seed), empty = Show([]), show = Show(audience(1))
+  for _ in 0..count {
+    (x, y) = (4.0 + rng.normal() * 0.2, 3.25 + rng.normal() * 0.2)
+    lay(edit empty, :surfer, x, y, z: 0.6, angle: rng.float() * 6.3)
+    run(edit empty, 0.7)
+  }
+
+  for _, thing in empty.things { show.add(:surfer, thing.body) }
+  show
+}
+
+test "in a pile, the top goes first, though there are people enough for two" {
+  var show = fallen_among(audience(1))
+  run(edit show, 1.0)
+  lay(edit show, :surfer, 4.0, 3.25, z: 0.3, angle: 1.5)
+
+  // The lower one has been down for longer.
+  run(edit show, 1.9)
+  expect show.crowd.rescues.helpers.is_empty()
+  run(edit show, 0.5)
+  expect show.crowd.is_helping(1) and not show.crowd.is_helping(0)
+  expect_up_within(edit show, 12.0)
+}
+
+test "nobody waits for a surfer on top of them who is pinned" {
+  var show = fallen_among(audience(1))
+  lay(edit show, :surfer, 5.3, 3.25, z: 0.25)
+  lay(edit show, :sofa, 6.1, 3.25, z: 0.6, angle: 1.57)
+  run(edit show, 1.9)
+  expect fallen.lies_on(show.things[1].body, show.things[0].body)
+  expect fallen.is_pinned(show.things[1], show.things)
+  run(edit show, 0.6)
+  expect show.crowd.is_helping(0)
+}
+
+test "everyone in a tangled pile of eight gets to the stage" {
+  set_time_limit(5m)
+  var show = pile_of(8, each(1, 2, 3))
+  while show.arrivals < 8 and show.seconds() < 90.0 { run(edit show, 1.0) }
+  expect show.arrivals == 8
 }

@@ -1,8 +1,7 @@
 // Which fallen surfers are being helped up, and by whom. lifting.stet has how the helpers move.
 import ./ball { ticks_per_second }
-import ./body { Body }
 import ./effort { Handling }
-import ./fallen { has_enough_neighbors, is_low_surfer, is_neighbor }
+import ./fallen { has_enough_neighbors, is_low_surfer, is_neighbor, is_pinned, lies_on }
 import ./grips { Grips }
 import ./person { Person }
 import ./thing { Thing, Things }
@@ -11,6 +10,10 @@ import ./vector { Vector }
 const ticks_before_help = 2 * ticks_per_second
 const ticks_of_trying = 10 * ticks_per_second
 const ticks_of_rest = 5 * ticks_per_second
+
+// A surfer who is still on a pile after this much lifting is tangled in it, and only comes up
+// along with the next one.
+const ticks_to_come_free = 2 * ticks_per_second
 
 // The help is over once the surfer's center is this high.
 const lifted_height = 1.5
@@ -71,7 +74,7 @@ pub fn Rescues.review(edit self, people: [Person], things: Things, holds: Holds,
     var rescue = @surfers.get(id) else Rescue {}
     rescue.ticks_down = if is_down(id, thing, holds) { rescue.ticks_down + 1 } else { 0 }
     rescue.rest_left = max(rescue.rest_left - 1, 0)
-    rescue.go_on(thing.body, people, holds.by_player == id, is_on)
+    rescue.go_on(thing, people, things, holds.by_player == id, is_on)
     reviewed[id] = rescue
   }
 
@@ -79,13 +82,14 @@ pub fn Rescues.review(edit self, people: [Person], things: Things, holds: Holds,
   @helpers.retain((i, id) => reviewed.get(id) is some(rescue) and rescue.keeps(people[i]))
 }
 
-fn Rescue.go_on(edit self, body: Body, people: [Person], is_pulled: Bool, is_on: Bool) {
+fn Rescue.go_on(edit self, surfer: Thing, people: [Person], things: Things, is_pulled: Bool, is_on: Bool) {
+  body = surfer.body
   @phase = match @phase {
     :lifting(lay, ticks) if not is_pulled and body.center().z < lifted_height => {
       place = if (body.center() - lay).flat().length() > leeway { body.center() } else { lay }
       has_failed = ticks + 1 >= ticks_of_trying
       if has_failed { @rest_left = ticks_of_rest }
-      can_go_on = is_on and not has_failed and has_enough_neighbors(people, place)
+      can_go_on = is_on and not has_failed and can_be_helped(surfer, place, people, things)
       if can_go_on { :lifting(place, ticks + 1) } else { :easing(0) }
     }
     :easing(ticks) if not is_pulled => {
@@ -94,6 +98,10 @@ fn Rescue.go_on(edit self, body: Body, people: [Person], is_pulled: Bool, is_on:
     }
     else => :unaided
   }
+}
+
+fn can_be_helped(surfer: Thing, place: Vector, people: [Person], things: Things) -> Bool {
+  has_enough_neighbors(people, place) and not is_pinned(surfer, things)
 }
 
 fn Rescue.keeps(self, helper: Person) -> Bool {
@@ -105,15 +113,16 @@ fn Rescue.keeps(self, helper: Person) -> Bool {
 }
 
 // Makes up the teams that are at work, and then starts on each surfer whose turn has come.
-pub fn Rescues.send_help(edit self, people: [Person], grips: Grips, things: Things) {
+pub fn Rescues.send_help(edit self, people: [Person], grips: Grips, things: Things, pulled: Int?) {
   for id, rescue in copy @surfers {
     if rescue.phase is :lifting(place, _) { @enlist(id, @volunteers(place, people, grips), grips) }
   }
 
-  for id in @surfers.keys() {
+  for id in @surfers.keys().sorted_by(id => -things[id].body.center().z) {
     if not @surfers[id].is_due() { continue }
     place = things[id].body.center()
-    if not has_enough_neighbors(people, place) { continue }
+    if not can_be_helped(things[id], place, people, things) { continue }
+    if @is_buried(id, people, things, pulled) { continue }
     volunteers = @volunteers(place, people, grips)
     if volunteers.size < team_size { continue }
     @surfers[id].phase = :lifting(place, 0)
@@ -123,6 +132,23 @@ pub fn Rescues.send_help(edit self, people: [Person], grips: Grips, things: Thin
 
 fn Rescue.is_due(self) -> Bool {
   @phase is :unaided and @ticks_down >= ticks_before_help and @rest_left == 0
+}
+
+// Whether a surfer has to wait for one who is lying on them. Nobody waits for one that the crowd
+// can't help, or has given up on for now.
+fn Rescues.is_buried(self, id: Int, people: [Person], things: Things, pulled: Int?) -> Bool {
+  @surfers.any((other_id, rescue) => {
+    other = things[other_id]
+    goes_first = if rescue.phase is :lifting(_, ticks) {
+      ticks < ticks_to_come_free
+    } else {
+      is_low_surfer(other) and pulled != other_id and rescue.rest_left == 0
+    }
+
+    goes_first
+      and lies_on(other.body, things[id].body)
+      and can_be_helped(other, other.body.center(), people, things)
+  })
 }
 
 // The neighbors who aren't helping anyone or carrying anything, with the nearest first.

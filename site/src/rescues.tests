@@ -1,4 +1,5 @@
 import ./ball { Ball }
+import ./body { Body }
 import ./grips { Spot }
 import ./helpers { center, fallen_among, lay, run, thinned_to }
 import ./pulling { Pull }

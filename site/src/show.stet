@@ -256,9 +256,9 @@ fn Show.pushes_on(self, id: Int, thing: Thing) -> List<Push> {
   pushes
 }
 
-// A surfer lets go of their ride when the player picks them up.
+// A surfer lets go of their ride when the player or the crowd picks them up.
 pub fn Show.is_clinging(self, rider: Int, ride: Int) -> Bool {
-  not @is_pulled(rider) and contacts.is_riding(@things[rider], @things[ride])
+  not @is_pulled(rider) and not @crowd.is_helping(rider) and contacts.is_riding(@things[rider], @things[ride])
 }
 
 // Counts each thing as it arrives on the stage, unless it falls off again, and clears it away a

@@ -1,6 +1,6 @@
 import random
 import ./contacts { are_touching }
-import ./helpers { center, is_on_floor, run, run_aloft }
+import ./helpers { center, expect_nobody_to_help_two, is_on_floor, run, run_aloft }
 import ./show { Show }
 import ./turnout
 import ./grips
@@ -118,6 +118,25 @@ test "eight surfers 0.3 s apart are too many, and with no help, some stay on the
   expect not show.things.is_empty() and show.arrivals + show.things.size == 8
   expect show.things.any((_, thing) => is_on_floor(thing))
   expect show.things.keys().all(id => center(show, id: id).z < 0.8)
+}
+
+test "with help, of eight surfers 0.3 s apart, ten times over, at least 72 reach the stage in 90 s" {
+  set_time_limit(10m)
+  var rng = random.new(3), arrivals = 0
+  for _ in 0..10 {
+    var show = Show(turnout.audience(1))
+    while show.arrivals < 8 and show.seconds() < 90.0 {
+      if show.seconds() < 2.25 { press_surfer(edit show, edit rng) }
+      for _ in 0..72 {
+        show.tick()
+        expect_nobody_to_help_two(show)
+      }
+    }
+
+    arrivals += show.arrivals
+  }
+
+  expect arrivals >= 72
 }
 
 test "a surfer lands on an empty ride, and the next one goes in at the back" {

@@ -30,12 +30,14 @@ pub fn Show.seconds(self) -> F64 { @crowd.seconds() }
 spec fn Show.is_first_in_line(self, id: Int) -> Bool {
   @things.get(id) is some(thing) and every other_id, other in @things {
     is_oldest = id <= other_id
+    is_on_floor = thing.touches_floor() and not @crowd.is_helping(id)
+    is_other_on_floor = other.touches_floor() and not @crowd.is_helping(other_id)
     if @is_pulled(other_id) {
       id != other_id
     } else if thing.has_made_it() or other.has_made_it() {
       thing.has_made_it() and (is_oldest or not other.has_made_it())
-    } else if thing.touches_floor() or other.touches_floor() {
-      thing.touches_floor() and (is_oldest or not other.touches_floor())
+    } else if is_on_floor or is_other_on_floor {
+      is_on_floor and (is_oldest or not is_other_on_floor)
     } else {
       is_oldest
     }
@@ -85,7 +87,7 @@ fn Show.first_in_line(self) -> Int {
 
   free = @things.keys().filter(id => not @is_pulled(id))
   free.filter(id => @things[id].has_made_it()).min()
-    else free.filter(id => @things[id].touches_floor()).min()
+    else free.filter(id => @things[id].touches_floor() and not @crowd.is_helping(id)).min()
     else free.min()
     else panic("the player can't hold everything in a full hall")
 }
@@ -258,7 +260,9 @@ fn Show.pushes_on(self, id: Int, thing: Thing) -> List<Push> {
 
 // A surfer lets go of their ride when the player or the crowd picks them up.
 pub fn Show.is_clinging(self, rider: Int, ride: Int) -> Bool {
-  not @is_pulled(rider) and not @crowd.is_helping(rider) and contacts.is_riding(@things[rider], @things[ride])
+  not @is_pulled(rider)
+    and not @crowd.is_helping(rider)
+    and contacts.is_riding(@things[rider], @things[ride])
 }
 
 // Counts each thing as it arrives on the stage, unless it falls off again, and clears it away a

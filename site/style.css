@@ -131,6 +131,7 @@ hgroup p { margin: 0.1rem 0 0; color: #ffd83d; font-size: 1rem }
 
 @media (max-width: 700px) {
   .picture header { flex-direction: column }
+  hgroup { padding-right: 1.75rem }
   .figures { text-align: left }
 
   /* The last group moves up the side of the picture, which saves a row. */

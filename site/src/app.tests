@@ -133,11 +133,46 @@ test "the brushes send people away and call them back, and never drop a surfer" 
 test "thin patches lower the surfer to the floor, and a sell-out brings everyone back" {
   set_time_limit(2m)
   tab = open_show()
+  tab.click("Help up")
   tab.type("Turnout", "Thin patches")
   expect 200 < figure(tab, "#people") < 250
   expect becomes_true(15s, () => news(tab) == "The surfer is down on the floor. Drag to lift.")
   tab.type("Turnout", "Sold out")
   expect figure(tab, "#people") == 325
+}
+
+test "Help up is on at the start, its button and H both switch it, and the help has it" {
+  tab = open_show()
+  expect tab.attribute("Help up", "aria-pressed") == "true"
+  tab.click("Help up")
+  expect tab.attribute("Help up", "aria-pressed") == "false"
+  tab.press("h")
+  expect tab.attribute("Help up", "aria-pressed") == "true"
+  tab.press("?")
+  expect tab.is_visible("Switch Help up on or off")
+}
+
+test "a surfer in a thin patch is helped up once it's filled, let down by H, and helped again" {
+  set_time_limit(3m)
+  tab = open_show()
+  tab.type("Turnout", "Thin patches")
+  too_few = "Too few people to help the surfer up. Fill in, or drag to lift."
+  expect becomes_true(25s, () => news(tab) == too_few)
+  tab.type("Turnout", "Sold out")
+  expect becomes_true(3s, () => news(tab) == "The surfer is being helped up.")
+  wait(1s)
+  expect figure(tab, "#hands") >= 10
+
+  // A select keeps the keys to itself while it has the focus.
+  tab.press_in("Bounce", "h")
+  expect tab.attribute("Help up", "aria-pressed") == "false"
+  wait(3s)
+  expect news(tab) == "The surfer is down on the floor. Drag to lift."
+    and figure(tab, "#hands") == 0
+  tab.press("h")
+  expect news(tab) == "The surfer is down. Help is coming."
+  expect becomes_true(20s, () => news(tab) == "The surfer made it to the stage!")
+  expect figure(tab, "#arrivals") == 1
 }
 
 test "from the stage, the stage's floor fills the foreground, and from the side it doesn't" {
@@ -214,7 +249,16 @@ test "on a phone, either way up, everything fits and the picture has most of the
     expect not tab.overflows_horizontally(css("html"))
       and not tab.overflows_horizontally(css("header"))
     expect tab.bounding_box(canvas).height > F64(height) * 0.65
+    (bounce, help_up) = (tab.bounding_box("Bounce"), tab.bounding_box("Help up"))
+    expect help_up.y == bounce.y and bounce.x < help_up.x < F64(width) - help_up.width
   }
+}
+
+test "on a phone, the news keeps clear of the buttons beside it" {
+  tab = open_show()
+  tab.resize(360, 740)
+  words = tab.bounding_box(css("hgroup p"))
+  expect words.x + words.width <= tab.bounding_box("Slow motion").x
 }
 
 test "the arrow keys drag a surfer to the stage, much sooner than the crowd would" {

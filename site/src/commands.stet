@@ -10,6 +10,7 @@ pub type Action =
   | clear
   | next_thing
   | bounce
+  | help_up
   | next_camera
   | pause
   | slow_motion
@@ -23,6 +24,7 @@ pub const all: List<Command<Action>> = [
   Command { id: :clear, label: "Clear everything away", keys: "x" },
   Command { id: :next_thing, label: "Follow the next thing", keys: "n" },
   Command { id: :bounce, label: "Start or stop bouncing", keys: "b" },
+  Command { id: :help_up, label: "Switch Help up on or off", keys: "h" },
   Command { id: :next_camera, label: "Change the camera", keys: "c" },
   Command { id: :pause, label: "Pause or play", keys: "p" },
   Command { id: :slow_motion, label: "Slow down or speed up", keys: "s" },
@@ -44,6 +46,7 @@ pub fn run(chosen: Action) {
     :clear => concert.clear()
     :next_thing => concert.follow_next()
     :bounce => concert.toggle_bouncing()
+    :help_up => concert.toggle_help_up()
     :next_camera => director.next_viewpoint()
     :pause => concert.toggle_pause()
     :slow_motion => concert.toggle_slow_motion()

@@ -17,6 +17,7 @@ pub var show = Show(audience(audience_seed))
 // This is none once the player has changed the crowd by hand.
 pub var lineup: Turnout? = :sold_out
 pub live is_bouncing = @show.crowd.is_bouncing
+pub live helps_up = @show.crowd.helps_up
 
 pub var is_paused = false
 pub var is_slow = false
@@ -100,6 +101,11 @@ pub fn pull(spot: Spot, target: Vector) {
 pub fn let_go() { @show.pull = none }
 
 pub fn toggle_bouncing() { @show.crowd.is_bouncing = not @is_bouncing }
+
+pub fn toggle_help_up() {
+  @show.crowd.helps_up = not @helps_up
+  update_report()
+}
 
 pub fn invite(chosen: Turnout) {
   @lineup = chosen

@@ -19,6 +19,9 @@ pub view Controls() {
       <button aria-pressed={concert.is_bouncing} on.click={concert.toggle_bouncing()}>
         <Icon name={icons.chevrons_up}/>"Bounce"
       </button>
+      <button aria-pressed={concert.helps_up} on.click={concert.toggle_help_up()}>
+        <Icon name={icons.hand_helping}/>"Help up"
+      </button>
       <TurnoutPicker/>
     </Group>
     <Group title="Camera">

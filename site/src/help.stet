@@ -17,6 +17,10 @@ pub view Help() {
       <b class="tiring">"yellow"</b>
       " as it tires and " <b class="tired">"red"</b> " when it needs someone to take over."
     </p>
+    <p>
+      "With Help up on, the crowd picks up a surfer who has been down for two seconds. It takes 14 "
+      "people nearby, and they won't move a mattress or a sofa."
+    </p>
     <h3>"Things to try"</h3>
     <ul>
       <li>"Toss in a sofa, wait until it's caught, and send a surfer after it."</li>

@@ -2,6 +2,8 @@
 import ./ball { gravity, ticks_per_second }
 import ./contacts
 import ./dancing { beats_per_second }
+import ./fallen
+import ./rescues
 import ./show { Show }
 import ./thing { Thing }
 
@@ -52,6 +54,7 @@ fn news_of(show: Show, id: Int) -> Text {
   name = "The {thing.kind.label.lower_ascii()}"
   if show.is_pulled(id) { return "{name} is in your hand." }
   if thing.is_on_stage() { return "{name} made it to the stage!" }
+  if news_of_help(show, id) is some(news) { return news }
   if show.things.keys().first_where(other => show.is_clinging(id, other)) is some(ride) {
     return "{name} is riding on the {show.things[ride].kind.label.lower_ascii()}."
   }
@@ -64,6 +67,20 @@ fn news_of(show: Show, id: Int) -> Text {
 
   if not has_hands { return "{name} is in the air!" }
   if thing.body.center().z < 1.5 { "{name} is sinking…" } else { "{name} is being passed along." }
+}
+
+// This is none for anything but a fallen surfer, and while Help up is off.
+fn news_of_help(show: Show, id: Int) -> Text? {
+  (crowd, thing) = (show.crowd, show.things[id])
+  if crowd.is_helping(id) { return "The surfer is being helped up." }
+  holds = crowd.holds(show.things, show.pull?.spot.thing)
+  if not crowd.helps_up or not rescues.is_down(id, thing, holds) { return none }
+  if fallen.is_pinned(thing, show.things) { return "The surfer is pinned. Drag to free them." }
+  if fallen.has_enough_neighbors(crowd.people, thing.body.center()) {
+    "The surfer is down. Help is coming."
+  } else {
+    "Too few people to help the surfer up. Fill in, or drag to lift."
+  }
 }
 
 fn is_resting_on(thing: Thing, other: Thing) -> Bool {

@@ -113,7 +113,10 @@ fn helpers_awkwardness(person: Person, side: Side, ball: Ball, things: Things) -
   if not person.can_reach(side, place) or person.feet.z > 0.0 { return none }
   stretch = person.shoulder(side).distance_to(place) / person.reach()
   if stretch > 0.93 { return none }
-  if things.any((_, ride) => ride.kind != :surfer and fallen.is_under(ball, ride.body)) { return none }
+  if things.any((_, ride) => ride.kind != :surfer and fallen.is_under(ball, ride.body)) {
+    return none
+  }
+
   stretch - person.arm(side).energy
 }
 

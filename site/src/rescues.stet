@@ -56,7 +56,11 @@ pub fn Rescues.handling(self, person: Size, id: Int) -> Handling {
 
 // Helpers keep to their own surfer, and everyone else leaves the lifting to them.
 pub fn Rescues.allows(self, person: Size, id: Int) -> Bool {
-  if @helpers.get(person) is some(surfer) { surfer == id } else { @phase_of(id) is not :lifting(_, _) }
+  if @helpers.get(person) is some(surfer) {
+    surfer == id
+  } else {
+    @phase_of(id) is not :lifting(_, _)
+  }
 }
 
 // Who has hold of what: the things that have one of the crowd's hands on them, and the player's.
@@ -82,7 +86,14 @@ pub fn Rescues.review(edit self, people: [Person], things: Things, holds: Holds,
   @helpers.retain((i, id) => reviewed.get(id) is some(rescue) and rescue.keeps(people[i]))
 }
 
-fn Rescue.go_on(edit self, surfer: Thing, people: [Person], things: Things, is_pulled: Bool, is_on: Bool) {
+fn Rescue.go_on(
+  edit self,
+  surfer: Thing,
+  people: [Person],
+  things: Things,
+  is_pulled: Bool,
+  is_on: Bool,
+) {
   body = surfer.body
   @phase = match @phase {
     :lifting(lay, ticks) if not is_pulled and body.center().z < lifted_height => {

@@ -2,6 +2,7 @@
 import ./band { Musician }
 import ../camera { Camera }
 import ../hall
+import ../person { Person }
 import ../show { Show }
 import ../thing { Things }
 import ../vector { Vector, up }
@@ -28,6 +29,29 @@ pub fn back_to_front(show: Show, camera: Camera) -> List<Piece> {
   layers.sort_by(layer => layer.order)
   layers.map(layer => layer.piece)
 }
+
+// An onlooker who stands between the camera and a lift fades, or they'd hide the squatting helpers.
+pub fn opacity_of(person: Person, show: Show, camera: Camera) -> F64 {
+  var fade = 0.0
+  for id, rescue in show.crowd.rescues.surfers {
+    ticks = match rescue.phase {
+      :unaided => continue
+      :lifting(_, ticks) => ticks
+      :easing(_) => ticks_to_fade
+    }
+
+    center = (show.things.get(id) else continue).body.center()
+    (offset, outward) = ((person.feet - center).flat(), (camera.eye - center).flat().unit())
+    is_in_the_way = 0.0 < offset.dot(outward) < 2.6 and offset.cross(outward).length() < 1.4
+    if is_in_the_way and not person.intent.is_helping {
+      fade = max(fade, min(min(F64(ticks) / F64(ticks_to_fade), (1.5 - center.z) * 3.0), 1.0))
+    }
+  }
+
+  1.0 - fade * 0.9
+}
+
+const ticks_to_fade = 60
 
 fn nearness(place: Vector, camera: Camera) -> F64 { -(place - camera.eye).flat().length() }
 

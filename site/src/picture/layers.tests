@@ -1,4 +1,4 @@
-import ../helpers { center, dropped_on, run }
+import ../helpers { center, dropped_on, fallen_among, run }
 import ../tossing
 import ../turnout
 import ../viewpoint { Viewpoint }
@@ -27,4 +27,15 @@ test "people who have left aren't painted" {
   show = Show(turnout.audience(1, turnout: :thin_patches))
   pieces = back_to_front(show, Camera(Viewpoint.hall.shot(none, false), 1280.0, 720.0))
   for i, person in show.crowd.people { expect pieces.has(:person(i)) == person.is_here }
+}
+
+test "only onlookers in front of a lift fade, and only while it lasts" {
+  var show = fallen_among(turnout.audience(1))
+  camera = Camera(Viewpoint.close.shot(center(show), false), 1280.0, 720.0)
+  for (seconds, is_lifting) in [(1.9, false), (1.1, true), (3.0, false)] {
+    run(edit show, seconds)
+    faded = show.crowd.people.filter(person => opacity_of(person, show, camera) < 1.0)
+    expect (faded.size > 10) == is_lifting and faded.is_empty() != is_lifting
+    expect faded.all(person => person.feet.y < 3.6 and not person.intent.is_helping)
+  }
 }

@@ -20,21 +20,37 @@ pub fn paint(easel: Easel, person: Person, look: Look, light: F64) {
 
 fn paint_trunk(easel: Easel, person: Person, look: Look, light: F64) {
   size = person.height
-  hips = person.collar() - up * (size * 0.3) - person.facing * (person.crouch * 0.5)
-  knees = hips.toward(person.feet, 0.5) + person.facing * (0.02 + person.crouch * 0.9)
+  spine = spine_of(person)
+  (sitting, kneeling) = if person.intent.is_helping { (0.0, 0.45) } else { (0.5, 0.9) }
+  hips = person.collar() - spine * (size * 0.3) - person.facing * (person.crouch * sitting)
+  knees = hips.toward(person.feet, 0.5) + person.facing * (0.02 + person.crouch * kneeling)
   apart = person.leftward() * (size * 0.06)
   legs = [person.feet + apart * 1.4, knees + apart, hips, knees - apart, person.feet - apart * 1.4]
   easel.limb(legs, size * 0.085, trousers)
   easel.limb(
-    [hips + up * 0.06, person.collar() - up * (size * 0.05)],
+    [hips + spine * 0.06, person.collar() - spine * (size * 0.05)],
     size * 0.2,
     look.shirt(light),
   )
 }
 
+// The way from the hips to the head. The lower a helper squats, the further over they bend.
+fn spine_of(person: Person) -> Vector {
+  bend = if person.intent.is_helping { person.crouch / person.height * 2.4 } else { 0.0 }
+  up * bend.cos() + person.facing * bend.sin()
+}
+
+test "a helper in a full squat bends over by about a radian, and anyone else stays upright" {
+  var person = Person { ..Person(1.7, Vector {}), crouch: 0.71 }
+  expect spine_of(person) == up
+  person.intent.is_helping = true
+  expect spine_of(person).distance_to(Vector { x: 0.84, z: 0.54 }) < 0.01
+}
+
 // The face is a ball set into the hair, on the side that the person is looking toward.
 fn paint_head(easel: Easel, person: Person, look: Look, light: F64) {
-  (head, gaze, radius) = (person.head(), person.gaze.unit(), person.height * 0.04 + 0.052)
+  head = person.collar() + spine_of(person) * person.collar().distance_to(person.head())
+  (gaze, radius) = (person.gaze.unit(), person.height * 0.04 + 0.052)
   face = head + (gaze * 0.28 - up * 0.12) * radius
   is_turned_away = gaze.dot((easel.camera.eye - head).unit()) < -0.45
   if is_turned_away { easel.ball(face, radius * 0.86, look.skin(light)) }
@@ -77,7 +93,7 @@ fn paint_arm(easel: Easel, person: Person, side: Side, look: Look, light: F64) {
   skin = look.skin(if is_working { 1.0 } else { light * 0.8 })
   easel.limb([shoulder, elbow, palm], 0.062, skin)
   easel.limb([shoulder, shoulder.toward(elbow, 0.6)], 0.1, look.shirt(light + 0.15))
-  if palm.z < shoulder.z and person.arm(side).is_fresh() { return }
+  if palm.z < shoulder.z and person.arm(side).is_fresh() and not person.intent.is_helping { return }
 
   easel.ball(palm, if is_working { 0.062 } else { 0.05 }, skin)
   wrist = palm + (elbow - palm).unit() * 0.095

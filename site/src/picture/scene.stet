@@ -31,7 +31,10 @@ pub fn paint(easel: Easel, show: Show, brush: Vector?) {
       :musician(musician) => band.paint(easel, musician, beats)
       :person(i) => {
         person = show.crowd.people[i]
-        people.paint(easel, person, looks.of(i), light_at(person.feet, house_lights, spotlights))
+        light = light_at(person.feet, house_lights, spotlights)
+        easel.pen.global_alpha = layers.opacity_of(person, show, easel.camera)
+        people.paint(easel, person, looks.of(i), if person.intent.is_helping { 1.0 } else { light })
+        easel.pen.global_alpha = 1
       }
       :thing(id) => paint_thing(easel, show.things[id], id, :far)
       :near_half_of_sofa(id) => paint_thing(easel, show.things[id], id, :near)

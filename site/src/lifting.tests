@@ -1,7 +1,7 @@
 import random
 import ./fallen
 import ./pulling { Pull }
-import ./helpers { center, fallen_among, is_on_floor, lay, run, thinned_to }
+import ./helpers { center, dropped_on, fallen_among, is_on_floor, lay, run, thinned_to }
 import ./show { Show }
 import ./turnout { audience }
 import ./shapes { Kind }
@@ -235,4 +235,41 @@ test "everyone in a tangled pile of eight gets to the stage" {
   var show = pile_of(8, each(1, 2, 3))
   while show.arrivals < 8 and show.seconds() < 90.0 { run(edit show, 1.0) }
   expect show.arrivals == 8
+}
+
+// A surfer who hangs from a drag by one ball, a meter or more inside the crowd's edges, lands in a
+// heap.
+data Fall { along: u8, across: u8, turn: u8, held_by: u8?, seed: u8 }
+
+test "however a lone surfer lands in a sold-out crowd, they're up within 12 s of going down" (
+  fall: Fall,
+) {
+  set_time_limit(3m)
+  var empty = Show([]), show = Show(audience(Int(fall.seed)))
+  (x, y) = (1.0 + F64(fall.along) / 24.6, 1.0 + F64(fall.across) / 56.7)
+  lay(edit empty, :surfer, x, y, z: 1.5, angle: F64(fall.turn) / 40.0)
+  if fall.held_by is some(ball) {
+    spot = Spot { thing: 0, ball: Int(ball) % 18 }
+    target = empty.things[0].body.balls[spot.ball].place().at_height(2.4)
+    empty.pull = Pull { spot, target }
+    run(edit empty, 1.0)
+    empty.pull = none
+  }
+
+  while center(empty).z >= 1.1 { empty.tick() }
+  show.add(:surfer, empty.things[0].body)
+  expect_up_within(edit show, 12.0)
+}
+
+test "the crowd bears each kind of thing over a surfer who is being helped up, and both arrive" {
+  set_time_limit(3m)
+  var show = dropped_on(audience(1), each(Kind.all), 3.0)
+  run(edit show, each(0.5, 1.5, 2.5, 3.5))
+  lay(edit show, :surfer, 7.5, 3.25)
+  while show.arrivals < 2 and show.seconds() < 30.0 {
+    show.tick()
+    expect not (show.things.get(0) is some(carried) and is_on_floor(carried))
+  }
+
+  expect show.arrivals == 2
 }

@@ -1,5 +1,5 @@
 import ./grips { Spot }
-import ./helpers { center, dropped_on, fallen_among, is_on_floor, lay, run }
+import ./helpers { center, dropped_on, expect_nobody_to_help_two, fallen_among, is_on_floor, lay, run }
 import ./report
 import ./tossing
 import ./turnout { Turnout, audience }
@@ -18,6 +18,7 @@ type Move =
   | pull(ball: u8, to: Place)
   | let_go
   | bounce
+  | switch_help
   | invite(Turnout)
   | thin(Place)
   | clear
@@ -34,6 +35,7 @@ fn make(edit show: Show, move: Move) {
     }
     :let_go => show.pull = none
     :bounce => show.crowd.is_bouncing = not show.crowd.is_bouncing
+    :switch_help => show.crowd.helps_up = not show.crowd.helps_up
     :invite(turnout) => show.crowd.recast(audience(1, turnout: turnout))
     :thin(place) => for _ in 0..10 { show.crowd.change_one_near(place.meters(), false) }
     :clear => show.clear()
@@ -71,6 +73,28 @@ test "whatever the player does, no arm stretches or pulls, and nothing bursts or
     for _ in 0..5 {
       run(edit show, 0.1)
       expect_nothing_uncanny(show)
+    }
+  }
+}
+
+test "whatever the player does to three fallen surfers, their helpers do nothing uncanny" (
+  moves: Moves,
+) {
+  set_time_limit(3m)
+  var show = fallen_among(audience(1), x: 3.0)
+  lay(edit show, :surfer, 5.2, 3.0, angle: 2.0)
+  lay(edit show, :surfer, 5.0, 3.4, z: 0.3)
+  run(edit show, 2.1)
+  expect show.crowd.is_helping(0) and show.crowd.is_helping(2)
+  for move in moves {
+    make(edit show, move)
+    for _ in 0..5 {
+      run(edit show, 0.1)
+      expect_nothing_uncanny(show)
+      expect_nobody_to_help_two(show)
+      for i, id in show.crowd.rescues.helpers {
+        expect show.crowd.people[i].is_here and not show.is_pulled(id)
+      }
     }
   }
 }

@@ -22,11 +22,13 @@ pub fn offers(
   rescues: Rescues = Rescues(),
 ) -> List<Offer> {
   claim every offer in result { is_sound(offer, people, things) }
+  claim every offer in result { rescues.allows(offer.hand.person, offer.spot.thing) }
 
   covered = Set.of(covered_spots(people, grips))
   var found = List<Offer>()
   for id, thing in things {
     invariant every offer in found { is_sound(offer, people, things) }
+    invariant every offer in found { rescues.allows(offer.hand.person, offer.spot.thing) }
 
     center = thing.body.center()
     hands = hands_near(center, people, grips).filter(hand => rescues.allows(hand.person, id))

@@ -22,6 +22,8 @@ pub type Crowd {
   pub helps_up: Bool = true,
   ticks: Int,
 }
+  // Nobody helps one surfer with one hand, and holds something else with the other.
+  claim @rescues.has_no_divided_helper(@grips)
 
 pub fn Crowd.new(take people: List<Person>) -> Crowd { Crowd { people, grips: Grips(), ticks: 0 } }
 
@@ -130,9 +132,18 @@ pub spec fn Crowd.has_spared_the_tired(self, before: Grips) -> Bool {
   }
 }
 
+// Whether the only help since `before` is what the rules allow, from the people who were there
+// then.
+pub spec fn Crowd.has_helped_rightly(self, before: Crowd, things: Things, pulled: Int?) -> Bool {
+  @rescues.is_in_order(before.rescues, before.people, things, pulled)
+    and @rescues.has_only_neighbors(before.people)
+    and (before.helps_up or @rescues.lifts_nobody())
+}
+
 pub fn Crowd.tick(edit self, things: Things, pulled: Int? = none) {
   claim @has_all_in_reach(things)
   claim @has_held_on(old @grips, things) and @has_spared_the_tired(old @grips)
+  claim @has_helped_rightly(old self, things, pulled)
 
   is_thinking = @ticks % ticks_per_thought == 0
   holds = @holds(things, pulled)

@@ -33,6 +33,9 @@ pub fn force_on(
   side: Side,
   handling: Handling = :passing,
 ) -> Vector {
+  // Whatever a hand is doing, and for a helper too, it lifts no more than its arm's strength.
+  claim not (result.z > 0.0 and result.z > strength(person, side))
+
   (spot, velocity) = (ball.underside(), ball.velocity())
   is_low = handling == :passing and is_lowering(middle)
   (aim, steadiness) = match handling {

@@ -70,8 +70,74 @@ pub fn is_down(id: Int, thing: Thing, holds: Holds) -> Bool {
   is_low_surfer(thing) and holds.by_player != id and not holds.by_crowd.has(id)
 }
 
+// Whether all the help that there is may go on, and any that's new since `before` had the right to
+// start. The figures are written out again, so that a slip in a constant can't change both.
+pub spec fn Rescues.is_in_order(
+  self,
+  before: Rescues,
+  people: [Person],
+  things: Things,
+  pulled: Int?,
+) -> Bool {
+  every id, rescue in @surfers {
+    if rescue.phase is :lifting(place, ticks) {
+      things.get(id) is some(thing)
+        and thing.kind == :surfer
+        and pulled != id
+        and not is_pinned(thing, things)
+        and people.count(person => is_neighbor(person, place)) >= 14
+        and if before.phase_of(id) is :lifting(_, ticks_before) {
+          ticks == ticks_before + 1 and ticks < 2400 and thing.body.center().z < 1.5
+        } else {
+          ticks == 0
+            and identical(place, thing.body.center())
+            and is_low_surfer(thing)
+            and rescue.ticks_down >= 480
+        }
+    }
+  }
+}
+
+// Whether each helper is present, and usually stands near where their surfer is being lifted.
+pub spec fn Rescues.has_only_neighbors(self, people: [Person]) -> Bool {
+  every i, id in @helpers {
+    people.get(i) is some(helper) and match @phase_of(id) {
+      :unaided => false
+      :lifting(place, _) => is_neighbor(helper, place)
+      :easing(_) => helper.is_here
+    }
+  }
+}
+
+// Whether no helper has a hand on anything but their own surfer.
+pub spec fn Rescues.has_no_divided_helper(self, grips: Grips) -> Bool {
+  every hand, spot in grips.spots {
+    @helpers.get(hand.person) is none or @helpers.get(hand.person) == spot.thing
+  }
+}
+
+pub spec fn Rescues.lifts_nobody(self) -> Bool {
+  every _, rescue in @surfers { rescue.phase is not :lifting(_, _) }
+}
+
 // Counts off a tick, and ends whatever help is over or has to stop.
 pub fn Rescues.review(edit self, people: [Person], things: Things, holds: Holds, is_on: Bool) {
+  claim @is_in_order(old self, people, things, holds.by_player) and @has_only_neighbors(people)
+  claim is_on or @lifts_nobody()
+  claim every i, id in @helpers { (old @helpers).get(i) == id }
+
+  // The time down starts again whenever a surfer isn't down, and a lift never ends with them down.
+  claim every id, rescue in @surfers {
+    was = (old @surfers).get(id) else Rescue {}
+    things.get(id) is some(thing)
+      and if is_down(id, thing, holds) {
+        rescue.ticks_down == was.ticks_down + 1
+          and not (was.phase is :lifting(_, _) and rescue.phase is :unaided)
+      } else {
+        rescue.ticks_down == 0
+      }
+  }
+
   var reviewed = Map<Int, Rescue>()
   for id, thing in things {
     if thing.kind != :surfer { continue }
@@ -123,21 +189,42 @@ fn Rescue.keeps(self, helper: Person) -> Bool {
   }
 }
 
+// Whether each surfer is as they were `before`, or else help that was due has just started.
+spec fn Rescues.has_only_started(self, before: Rescues, people: [Person], things: Things) -> Bool {
+  every id, rescue in @surfers {
+    before.surfers.get(id) is some(was)
+      and (identical(rescue, was)
+        or (was.is_due()
+          and things.get(id) is some(thing)
+          and identical(rescue, Rescue { ..was, phase: :lifting(thing.body.center(), 0) })
+          and can_be_helped(thing, thing.body.center(), people, things)))
+  }
+}
+
 // Makes up the teams that are at work, and then starts on each surfer whose turn has come.
 pub fn Rescues.send_help(edit self, people: [Person], grips: Grips, things: Things, pulled: Int?) {
+  proved require @has_only_neighbors(people) and @has_no_divided_helper(grips)
+  claim @has_only_neighbors(people) and @has_no_divided_helper(grips)
+  claim @has_only_started(old self, people, things)
+
   for id, rescue in copy @surfers {
-    if rescue.phase is :lifting(place, _) { @enlist(id, @volunteers(place, people, grips), grips) }
+    invariant @has_only_neighbors(people) and @has_no_divided_helper(grips)
+    invariant identical(@surfers, old @surfers)
+
+    if rescue.phase is :lifting(place, _) { @enlist(id, place, people, grips) }
   }
 
   for id in @surfers.keys().sorted_by(id => -things[id].body.center().z) {
+    invariant @has_only_neighbors(people) and @has_no_divided_helper(grips)
+    invariant @has_only_started(old self, people, things)
+
     if not @surfers[id].is_due() { continue }
     place = things[id].body.center()
     if not can_be_helped(things[id], place, people, things) { continue }
     if @is_buried(id, people, things, pulled) { continue }
-    volunteers = @volunteers(place, people, grips)
-    if volunteers.size < team_size { continue }
+    if @volunteers(place, people, grips).size < team_size { continue }
     @surfers[id].phase = :lifting(place, 0)
-    @enlist(id, volunteers, grips)
+    @enlist(id, place, people, grips)
   }
 }
 
@@ -164,6 +251,10 @@ fn Rescues.is_buried(self, id: Int, people: [Person], things: Things, pulled: In
 
 // The neighbors who aren't helping anyone or carrying anything, with the nearest first.
 fn Rescues.volunteers(self, place: Vector, people: [Person], grips: Grips) -> List<Size> {
+  claim every i in result {
+    people.get(i) is some(person) and is_neighbor(person, place) and grips.is_empty_handed(i)
+  }
+
   var found = List<Size>()
   for i, person in people {
     if is_neighbor(person, place) and not @helpers.has(i) and grips.is_empty_handed(i) {
@@ -176,8 +267,13 @@ fn Rescues.volunteers(self, place: Vector, people: [Person], grips: Grips) -> Li
 }
 
 // A team always has someone with both hands free, if it can, to fill a gap or relieve an arm.
-fn Rescues.enlist(edit self, id: Int, volunteers: [Size], grips: Grips) {
-  for i in volunteers {
+fn Rescues.enlist(edit self, id: Int, place: Vector, people: [Person], grips: Grips) {
+  proved require @phase_of(id) is :lifting(lay, _) and identical(lay, place)
+  proved require @has_only_neighbors(people) and @has_no_divided_helper(grips)
+  claim @has_only_neighbors(people) and @has_no_divided_helper(grips)
+  claim identical(@surfers, old @surfers)
+
+  for i in @volunteers(place, people, grips) {
     team = @helpers.filter((_, surfer) => surfer == id).keys()
     if team.size >= team_size and team.any(helper => grips.is_empty_handed(helper)) { return }
     @helpers[i] = id

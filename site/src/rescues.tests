@@ -121,3 +121,30 @@ test "helpers are free again once their surfer has been cleared away" {
   show.tick()
   expect show.crowd.rescues.helpers.is_empty() and show.crowd.rescues.surfers.is_empty()
 }
+
+test "a surfer isn't down while the crowd is still lowering them" {
+  var show = Show(audience(1)), ticks_held = 0
+  lay(edit show, :surfer, 4.0, 3.25, z: 0.8)
+  while not show.crowd.is_helping(0) and show.seconds() < 10.0 {
+    show.tick()
+    if show.crowd.people.any(person => person.load() > 0.0) {
+      ticks_held = (show.seconds() * 240.0).to_int_clamped()
+    }
+  }
+
+  expect ticks_held > 120 and (show.seconds() - F64(ticks_held) / 240.0).is_near(2.0, 0.1)
+}
+
+test "people are counted from where the surfer lay, until the surfer is shoved half a meter" {
+  // The only people here are toward the back, and there are just enough of them.
+  people = thinned_to(14, audience(1))
+    .filter(person => { (person.home.x - 4.0).hypot(person.home.y - 3.25) <= 1.5 })
+
+  var show = fallen_among(people)
+  run(edit show, 2.05)
+  for (x, is_helping) in [(4.48, true), (4.52, false)] {
+    var crowd = copy show.crowd
+    crowd.tick(fallen_among([], x: x).things)
+    expect crowd.is_helping(0) == is_helping
+  }
+}

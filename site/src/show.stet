@@ -181,6 +181,9 @@ pub fn Show.tick(edit self) {
   claim @crowd.has_held_on(old @crowd.grips, @things)
   claim @crowd.has_spared_the_tired(old @crowd.grips)
 
+  // No help starts too soon or with too few people, and none goes on for what the player holds.
+  claim @crowd.has_helped_rightly(old @crowd, @things, (old @pull)?.spot.thing)
+
   @move_things()
   @run_stage()
   @crowd.tick(@things, pulled: @pull?.spot.thing)

@@ -1,5 +1,7 @@
 import ./grips { Spot }
-import ./helpers { center, dropped_on, expect_nobody_to_help_two, fallen_among, is_on_floor, lay, run }
+import ./helpers {
+  center, dropped_on, expect_nobody_to_help_two, fallen_among, is_on_floor, lay, run,
+}
 import ./report
 import ./tossing
 import ./turnout { Turnout, audience }

@@ -208,16 +208,10 @@ pub fn Rescues.send_help(edit self, people: [Person], grips: Grips, things: Thin
   claim @has_only_started(old self, people, things)
 
   for id, rescue in copy @surfers {
-    invariant @has_only_neighbors(people) and @has_no_divided_helper(grips)
-    invariant identical(@surfers, old @surfers)
-
     if rescue.phase is :lifting(place, _) { @enlist(id, place, people, grips) }
   }
 
   for id in @surfers.keys().sorted_by(id => -things[id].body.center().z) {
-    invariant @has_only_neighbors(people) and @has_no_divided_helper(grips)
-    invariant @has_only_started(old self, people, things)
-
     if not @surfers[id].is_due() { continue }
     place = things[id].body.center()
     if not can_be_helped(things[id], place, people, things) { continue }

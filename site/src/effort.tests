@@ -9,10 +9,13 @@ fn force_of(height: F64, energy: F64, velocity: Vector, handling: Handling) -> V
 
 test "a fresh arm lifts at most 230 N, and a tired one or a short person's lifts less" {
   handling = each(Handling.all)
+
+  // An arm that's easing only brakes, so it takes a faster fall to call on all its strength.
+  fall = Vector { z: if handling == :easing { -4.0 } else { -3.0 } }
   for (height, energy, newtons) in [
     (1.7, 1.0, 230.0), (1.7, 0.5, 132.25), (1.7, 0.0, 34.5), (1.275, 1.0, 172.5),
   ] {
-    expect force_of(height, energy, Vector { z: -3.0 }, handling).z.is_near(newtons, 0.01)
+    expect force_of(height, energy, fall, handling).z.is_near(newtons, 0.01)
   }
 }
 

@@ -6,6 +6,9 @@ import ./tossing
 // How low a tossed surfer gets, and whether they reach the stage.
 fn outcome(turnout: Turnout, luck: F64) -> (F64, Bool) {
   var show = Show(audience(1, turnout: turnout)), lowest = 9.0
+
+  // Someone who is let down near the edge of a patch would be helped up, and get across after all.
+  show.crowd.helps_up = turnout != :thin_patches
   show.add(:surfer, tossing.toss(:surfer, show.things, luck))
   while show.arrivals == 0 and show.seconds() < 25.0 {
     show.tick()

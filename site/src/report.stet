@@ -55,7 +55,7 @@ fn news_of(show: Show, id: Int) -> Text {
   if show.is_pulled(id) { return "{name} is in your hand." }
   if thing.is_on_stage() { return "{name} made it to the stage!" }
   if news_of_help(show, id) is some(news) { return news }
-  if show.things.keys().first_where(other => show.is_clinging(id, other)) is some(ride) {
+  if show.ride_of(id) is some(ride) {
     return "{name} is riding on the {show.things[ride].kind.label.lower_ascii()}."
   }
 

@@ -106,6 +106,31 @@ pub fn Show.clear(edit self) {
   @things.clear()
 }
 
+// What Wait here acts on, and shows the state of, while the news is about `subject`.
+fn Show.wait_target(self, subject: Int) -> Int { @ride_of(subject) else subject }
+
+pub fn Show.is_waiting(self, subject: Int) -> Bool {
+  @things[@wait_target(subject)].waits_at is not none
+}
+
+fn Show.can_wait(self, id: Int) -> Bool {
+  thing = @things[id]
+  not (thing.touches_floor() or thing.is_on_stage() or @crowd.is_helping(id) or @is_pulled(id))
+}
+
+pub fn Show.toggle_wait(edit self, subject: Int) {
+  id = @wait_target(subject)
+  if not @can_wait(subject) or not @can_wait(id) { return }
+  @things[id].waits_at = if @things[id].waits_at is none { @things[id].body.center() } else { none }
+}
+
+// Nothing is left waiting where the button couldn't send it on.
+pub fn Show.end_waits(edit self) {
+  for id in @things.keys() {
+    if @things[id].waits_at is not none and not @can_wait(id) { @things[id].waits_at = none }
+  }
+}
+
 // Whether a thing is in someone's hand or the player's, or on the ground.
 spec fn Show.is_held_up(self, id: Int, body: Body) -> Bool {
   opaque
@@ -186,6 +211,7 @@ pub fn Show.tick(edit self) {
 
   @move_things()
   @run_stage()
+  @end_waits()
   @crowd.tick(@things, pulled: @pull?.spot.thing)
 }
 
@@ -266,6 +292,10 @@ pub fn Show.is_clinging(self, rider: Int, ride: Int) -> Bool {
   not @is_pulled(rider)
     and not @crowd.is_helping(rider)
     and contacts.is_riding(@things[rider], @things[ride])
+}
+
+pub fn Show.ride_of(self, rider: Int) -> Int? {
+  @things.keys().first_where(ride => @is_clinging(rider, ride))
 }
 
 // Counts each thing as it arrives on the stage, unless it falls off again, and clears it away a

@@ -343,3 +343,69 @@ test "clearing the hall leaves the count as it is, and the next arrival adds to 
     expect show.things.is_empty() and show.arrivals == arrivals
   }
 }
+
+// The things that have been asked to wait themselves, which leaves out their riders.
+fn waiters(show: Show) -> List<Int> {
+  show.things.filter((_, thing) => thing.waits_at is not none).keys()
+}
+
+test "each thing's wait is switched on and off by itself, and is for where it was at the press" {
+  var show = hall_with([:aloft, :aloft, :aloft])
+  for (pressed, waiting) in [(1, [1][..]), (2, [1, 2][..]), (1, [2][..])] {
+    show.toggle_wait(pressed)
+    expect waiters(show) == waiting
+      and show.things.keys().filter(id => show.is_waiting(id)) == waiting
+  }
+
+  place = center(show, id: 2)
+  run(edit show, 1.0)
+  expect show.things[2].waits_at == place
+}
+
+test "a thing on the floor, on the stage or in the player's hand can't be made to wait" {
+  var show = hall_with([:floor, :stage, :aloft, :aloft])
+  show.pull = Pull { spot: Spot { thing: 2, ball: 0 }, target: center(show, id: 2) }
+  for id in 0..4 { show.toggle_wait(id) }
+  expect waiters(show) == [3]
+}
+
+test "a surfer who is being helped up can't be made to wait, even once they're off the floor" {
+  var show = fallen_among(audience(1))
+  while center(show).z < 1.2 { show.tick() }
+  expect show.crowd.is_helping(0) and not is_on_floor(show.things[0])
+  show.toggle_wait(0)
+  expect waiters(show).is_empty()
+}
+
+test "a press for a rider acts on the ride, unless that's in the player's hand" {
+  var show = dropped_on(audience(1), each(Kind.mattress, Kind.sofa), 2.0)
+  run(edit show, 2.0)
+  make(edit show, :toss(:surfer))
+  run(edit show, 2.0)
+  show.toggle_wait(1)
+  expect waiters(show) == [0] and show.is_waiting(1)
+  show.toggle_wait(1)
+  expect waiters(show).is_empty() and not show.is_waiting(1)
+  show.pull = Pull { spot: Spot { thing: 0, ball: 0 }, target: center(show) }
+  show.toggle_wait(1)
+  expect waiters(show).is_empty()
+}
+
+test "a wait ends when its thing is grabbed, or comes down on the floor or the stage" {
+  var show = Show([])
+  for (x, z) in [(2.0, 5.0), (5.0, 5.0), (8.0, 0.5), (14.0, 2.4)] {
+    show.toggle_wait(lay(edit show, :surfer, x, 3.0, z: z))
+  }
+
+  expect waiters(show) == [0, 1, 2, 3]
+  show.pull = Pull { spot: Spot { thing: 1, ball: 0 }, target: center(show, id: 1) }
+  run(edit show, 0.5)
+  expect waiters(show) == [0]
+}
+
+test "waiting makes no difference to which thing makes way, and its successor doesn't wait" {
+  var show = hall_with([:aloft, :aloft, :floor, :aloft, :aloft, :aloft, :aloft, :aloft])
+  for id in [0, 3] { show.toggle_wait(id) }
+  for id in [2, 0, 1] { expect displaced_by_toss(edit show) == [id] }
+  expect waiters(show) == [3]
+}

@@ -2,6 +2,7 @@
 import ./body { Body }
 import ./hall
 import ./shapes { Kind }
+import ./vector { Vector }
 
 pub data Thing {
   kind: Kind,
@@ -9,6 +10,7 @@ pub data Thing {
   age: F64 = 0.0,
   seconds_on_stage: F64 = 0.0,  // This starts again if it's taken off the stage.
   has_arrived: Bool = false,    // Whether it's in the count, so that it isn't counted twice.
+  waits_at: Vector? = none,  // Where its center was, if the player has asked for it to wait.
 }
 
 // Each thing has a number of its own, and they're in the order that they were tossed.

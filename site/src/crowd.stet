@@ -9,6 +9,7 @@ import ./person { Person, Side }
 import ./rescues { Holds, Rescues }
 import ./thing { Things }
 import ./vector { Vector }
+import ./waiting
 import ./watching
 
 // People make up their minds 60 times a second.
@@ -155,7 +156,7 @@ pub fn Crowd.tick(edit self, things: Things, pulled: Int? = none) {
   }
 
   for edit person in @people { person.follow_intent() }
-  @move_arms(things)
+  @move_arms(things, waiting.courses(things))
   @grips.drop_unreachable(@people, things)
   if is_thinking {
     @pass_on(things)
@@ -215,14 +216,15 @@ fn Crowd.take_spots(edit self, things: Things) {
   }
 }
 
-fn Crowd.move_arms(edit self, things: Things) {
+fn Crowd.move_arms(edit self, things: Things, courses: Map<Int, Vector>) {
   middles = Map.of(things.keys(), id => (id, things[id].body.center().z))
   for i, edit person in @people {
     for side in Side.all {
       spot = @grips.spots.get(Hand { person: i, side })
       if spot is some(held) and things.get(held.thing) is some(thing) {
         handling = @rescues.handling(i, held.thing)
-        work(edit person, side, thing.body, held.ball, middles[held.thing], handling: handling)
+        (middle, course) = (middles[held.thing], courses.get(held.thing))
+        work(edit person, side, thing.body, held.ball, middle, handling: handling, course: course)
       } else {
         rest(edit person, side)
       }
@@ -237,11 +239,20 @@ fn work(
   index: Size,
   middle: F64,
   handling: Handling = :passing,
+  course: Vector? = none,
 ) {
   ball = body.balls[index]
   person.reach_for(side, ball.underside(), ball.velocity().length())
   person.arms[Int(side)].force = if person.touches(side, ball.underside()) {
-    effort.force_on(ball, body.ball_kilograms(), middle, person, side, handling: handling)
+    effort.force_on(
+      ball,
+      body.ball_kilograms(),
+      middle,
+      person,
+      side,
+      handling: handling,
+      course: course,
+    )
   } else {
     Vector {}
   }

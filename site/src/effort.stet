@@ -24,7 +24,8 @@ fn strength(person: Person, side: Side) -> F64 {
 
 // The arm is a spring that tries to straighten. A short person's is straight sooner, so a body dips
 // as it crosses them. Nobody lifts their part far above the body's `middle`, so when one end sinks,
-// the other is lowered with it and isn't tipped over.
+// the other is lowered with it and isn't tipped over. A `course` takes the place of the usual push
+// toward the stage.
 pub fn force_on(
   ball: Ball,
   kilograms: F64,
@@ -32,6 +33,7 @@ pub fn force_on(
   person: Person,
   side: Side,
   handling: Handling = :passing,
+  course: Vector? = none,
 ) -> Vector {
   // Whatever a hand is doing, and for a helper too, it lifts no more than its arm's strength.
   claim not (result.z > 0.0 and result.z > strength(person, side))
@@ -52,7 +54,12 @@ pub fn force_on(
   gentleness = 1.0 / (1.0 + damping * tick_seconds / kilograms)
   spring = stiffness * bend + damping * steadiness * (person.rise - velocity.z)
   lift = (spring * gentleness).clamp(0.0, strength(person, side))
-  wanted = if is_low or handling != :passing { Vector {} } else { passing_velocity(spot) }
+  wanted = if is_low or handling != :passing {
+    Vector {}
+  } else {
+    course else passing_velocity(spot)
+  }
+
   shove = (wanted - velocity.flat()) * (damping * 0.5 * gentleness)
   shove.limited_to(0.6 * lift).at_height(lift)
 }

@@ -66,3 +66,8 @@ pub fn expect_nobody_to_help_two(show: Show) {
     expect (show.crowd.rescues.helpers.get(hand.person) else spot.thing) == spot.thing
   }
 }
+
+// The things that have been asked to wait themselves, which leaves out their riders.
+pub fn waiters(show: Show) -> List<Int> {
+  show.things.filter((_, thing) => thing.waits_at is not none).keys()
+}

@@ -109,9 +109,7 @@ pub fn Show.clear(edit self) {
 // What Wait here acts on, and shows the state of, while the news is about `subject`.
 fn Show.wait_target(self, subject: Int) -> Int { @ride_of(subject) else subject }
 
-pub fn Show.is_waiting(self, subject: Int) -> Bool {
-  @things[@wait_target(subject)].waits_at is not none
-}
+pub fn Show.is_waiting(self, subject: Int) -> Bool { @things[@wait_target(subject)].is_waiting() }
 
 fn Show.can_wait(self, id: Int) -> Bool {
   thing = @things[id]
@@ -121,13 +119,13 @@ fn Show.can_wait(self, id: Int) -> Bool {
 pub fn Show.toggle_wait(edit self, subject: Int) {
   id = @wait_target(subject)
   if not @can_wait(subject) or not @can_wait(id) { return }
-  @things[id].waits_at = if @things[id].waits_at is none { @things[id].body.center() } else { none }
+  @things[id].waits_at = if @things[id].is_waiting() { none } else { @things[id].body.center() }
 }
 
 // Nothing is left waiting where the button couldn't send it on.
 pub fn Show.end_waits(edit self) {
   for id in @things.keys() {
-    if @things[id].waits_at is not none and not @can_wait(id) { @things[id].waits_at = none }
+    if @things[id].is_waiting() and not @can_wait(id) { @things[id].waits_at = none }
   }
 }
 

@@ -1,6 +1,6 @@
 import ./grips { Spot }
 import ./helpers {
-  center, dropped_on, expect_nobody_to_help_two, fallen_among, is_on_floor, lay, run,
+  center, dropped_on, expect_nobody_to_help_two, fallen_among, is_on_floor, lay, run, waiters,
 }
 import ./report
 import ./tossing
@@ -342,11 +342,6 @@ test "clearing the hall leaves the count as it is, and the next arrival adds to 
     show.clear()
     expect show.things.is_empty() and show.arrivals == arrivals
   }
-}
-
-// The things that have been asked to wait themselves, which leaves out their riders.
-fn waiters(show: Show) -> List<Int> {
-  show.things.filter((_, thing) => thing.waits_at is not none).keys()
 }
 
 test "each thing's wait is switched on and off by itself, and is for where it was at the press" {

@@ -10,7 +10,7 @@ pub data Thing {
   age: F64 = 0.0,
   seconds_on_stage: F64 = 0.0,  // This starts again if it's taken off the stage.
   has_arrived: Bool = false,    // Whether it's in the count, so that it isn't counted twice.
-  waits_at: Vector? = none,  // Where its center was, if the player has asked for it to wait.
+  waits_at: Vector? = none,     // Where its center was, if the player has asked for it to wait.
 }
 
 // Each thing has a number of its own, and they're in the order that they were tossed.
@@ -22,6 +22,8 @@ pub const seconds_of_fame = 5.0
 pub fn Thing.is_on_stage(self) -> Bool {
   @body.center().x > hall.stage_edge and @body.center().z < hall.stage_height + 1.0
 }
+
+pub fn Thing.is_waiting(self) -> Bool { @waits_at is not none }
 
 pub fn Thing.has_made_it(self) -> Bool { @has_arrived and @is_on_stage() }
 

@@ -1,0 +1,139 @@
+import ./grips { Spot }
+import ./helpers { center, lay, run, run_aloft, waiters }
+import ./pulling { Pull }
+import ./report
+import ./shapes { Kind }
+import ./show { Show }
+import ./tossing
+import ./turnout { audience }
+
+fn toss(edit show: Show, kind: Kind, luck: F64 = 0.3) -> ignorable Int {
+  show.add(kind, tossing.toss(kind, show.things, luck))
+}
+
+// A sold-out hall, five seconds after a thing, whose number is 0, was tossed in.
+fn carrying(kind: Kind, luck: F64 = 0.3) -> Show {
+  var show = Show(audience(1))
+  toss(edit show, kind, luck: luck)
+  run(edit show, 5.0)
+  show
+}
+
+// Has a thing wait, and returns where it was.
+fn stop(edit show: Show, id: Int = 0) -> Vector {
+  show.toggle_wait(id)
+  center(show, id: id)
+}
+
+// Like `run_aloft`, but also fails if a thing's center strays half a meter from a place.
+fn run_near(edit show: Show, place: Vector, seconds: Int, id: Int = 0) {
+  for _ in 0..seconds * 20 {
+    run_aloft(edit show, 0.05)
+    expect center(show, id: id).distance_to(place) < 0.5
+  }
+}
+
+fn expect_arrivals(edit show: Show, count: Int, seconds: F64) {
+  end = show.seconds() + seconds
+  while show.arrivals < count and show.seconds() < end { run_aloft(edit show, 0.25) }
+  expect show.arrivals == count
+}
+
+table waiting_news(kind: Kind) -> Str {
+  :surfer   => "The surfer is waiting here."
+  :mattress => "The air mattress is waiting here."
+  :sofa     => "The sofa is waiting here."
+}
+
+test "each kind of thing waits where it was for 30 s, and then goes on to the stage" {
+  set_time_limit(2m)
+  kind = each(Kind.all)
+  var show = carrying(kind, luck: each(-1.0, 0.3))
+  place = stop(edit show)
+  expect 5.0 < place.x < 7.0
+  for _ in 0..30 {
+    run_near(edit show, place, 1)
+    expect show.is_waiting(0) and report.of(show, 0).news == waiting_news(kind)
+  }
+
+  expect show.arrivals == 0
+  show.toggle_wait(0)
+  expect not show.is_waiting(0) and report.of(show, 0).news.ends_with("is being passed along.")
+  expect_arrivals(edit show, 1, 15.0)
+}
+
+test "a surfer, who is the most work to hold, is still there after five minutes" {
+  set_time_limit(3m)
+  var show = carrying(:surfer)
+  run_near(edit show, stop(edit show), 300)
+}
+
+test "under a waiting sofa, fresh arms keep taking over from tired ones" {
+  set_time_limit(2m)
+  var show = carrying(:sofa), reliefs = 0
+  show.toggle_wait(0)
+  end = show.seconds() + 20.0
+  while show.seconds() < end {
+    before = show.crowd.grips
+    show.tick()
+    expect not helpers.is_on_floor(show.things[0])
+    for hand, spot in before.spots {
+      next = show.crowd.grips.holder_of(spot) else continue
+      energies = [hand, next].map(arm => show.crowd.people[arm.person].arm(arm.side).energy)
+      if energies[0] < 0.35 and energies[1] > 0.65 { reliefs += 1 }
+    }
+  }
+
+  expect reliefs >= 10
+}
+
+test "a thing that's stopped in mid-air falls as ever, and is brought back under that place" {
+  var show = Show(audience(1))
+  toss(edit show, each(Kind.all))
+  run(edit show, 0.2)
+  var unasked = copy show
+  place = stop(edit show)
+  run(edit show, 0.3)
+  run(edit unasked, 0.3)
+  expect center(show) == center(unasked) and report.of(show, 0).news.ends_with("is in the air!")
+  run_aloft(edit show, 6.0)
+  expect show.is_waiting(0) and (center(show) - place).flat().length() < 0.2
+}
+
+test "a waiting surfer who is dragged a meter and let go reaches the stage" {
+  var show = carrying(:surfer)
+  place = stop(edit show)
+  run(edit show, 2.0)
+  show.pull = Pull { spot: Spot { thing: 0, ball: 4 }, target: place + Vector { x: 1.0 } }
+  run(edit show, 1.0)
+  show.pull = none
+  expect_arrivals(edit show, 1, 12.0)
+}
+
+test "a sofa waits while a mattress beside it goes on" {
+  set_time_limit(2m)
+  var show = Show(audience(1))
+  lay(edit show, :mattress, 2.5, 1.5, z: 2.1)
+  lay(edit show, :sofa, 2.5, 5.0, z: 2.1)
+  run(edit show, 0.8)
+  place = stop(edit show, id: 1)
+  expect place.x.is_near(3.0, 0.2) and not show.is_waiting(0) and show.is_waiting(1)
+  run_near(edit show, place, 20, id: 1)
+  expect show.arrivals == 1 and show.things.keys() == [1]
+}
+
+test "eight things can wait at once" {
+  set_time_limit(3m)
+  var show = Show(audience(1))
+  for i in 0..8 {
+    lay(edit show, Kind.all[i % 3], 1.5 + F64(i / 2) * 2.6, 1.7 + F64(i % 2) * 3.1, z: 2.1)
+  }
+
+  run(edit show, 1.0)
+  places = List.filled_by(8, id => center(show, id: id))
+  for id in 0..8 { show.toggle_wait(id) }
+  for _ in 0..150 {
+    run_aloft(edit show, 0.1)
+    for id, place in places { expect center(show, id: id).distance_to(place) < 0.5 }
+  }
+}

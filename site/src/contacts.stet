@@ -111,7 +111,9 @@ fn push_apart(body: Body, i: Size, other: Body, j: Size) -> (Push, Push) {
 pub fn clinging(thing: Thing, other: Thing) -> List<Push> {
   claim every push in result { push.nudge.z == 0 }
 
-  newtons = (other.body.center() - thing.body.center()) * 500.0
+  // Over a long wait, a looser grip lets the rider creep to one side, and tip the ride.
+  grip = if thing.is_waiting() or other.is_waiting() { 1500.0 } else { 500.0 }
+  newtons = (other.body.center() - thing.body.center()) * grip
   nudge = Microns.level(newtons * (tick_seconds * tick_seconds / thing.kind.kilograms))
   List.filled_by(thing.body.balls.size, ball => Push { ball, nudge })
 }

@@ -122,10 +122,13 @@ pub fn Show.toggle_wait(edit self, subject: Int) {
   @things[id].waits_at = if @things[id].is_waiting() { none } else { @things[id].body.center() }
 }
 
-// Nothing is left waiting where the button couldn't send it on.
+// Nothing is left waiting where the button couldn't send it on. That includes a surfer who has got
+// onto a ride, and would otherwise hold it back.
 pub fn Show.end_waits(edit self) {
   for id in @things.keys() {
-    if @things[id].is_waiting() and not @can_wait(id) { @things[id].waits_at = none }
+    if @things[id].is_waiting() and (not @can_wait(id) or @ride_of(id) is not none) {
+      @things[id].waits_at = none
+    }
   }
 }
 

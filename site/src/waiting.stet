@@ -1,4 +1,5 @@
 // Which way the crowd pushes things while any of them is waiting. show.stet has which ones are.
+import ./contacts { is_riding }
 import ./effort { passing_speed }
 import ./thing { Things }
 import ./vector { Vector }
@@ -9,11 +10,18 @@ const urgency = 3.0
 // The velocity that hands try to give each thing that isn't just being passed along as usual.
 pub fn courses(things: Things) -> Map<Int, Vector> {
   var found = Map<Int, Vector>()
-  for id, thing in things {
-    if thing.waits_at is some(place) { found[id] = toward(place - thing.body.center()) }
+  if not things.any((_, thing) => thing.is_waiting()) { return found }
+  for id, _ in things {
+    load = things[load_of(id, things)]
+    if load.waits_at is some(place) { found[id] = toward(place - load.body.center()) }
   }
 
   found
+}
+
+// The hands on a rider go the same way as those on the ride, or they'd pull the two apart.
+fn load_of(id: Int, things: Things) -> Int {
+  things.keys().first_where(ride => is_riding(things[id], things[ride])) else id
 }
 
 fn toward(offset: Vector) -> Vector { (offset.flat() * urgency).limited_to(passing_speed) }

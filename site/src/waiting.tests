@@ -137,3 +137,54 @@ test "eight things can wait at once" {
     for id, place in places { expect center(show, id: id).distance_to(place) < 0.5 }
   }
 }
+
+const riding_on_sofa = "The surfer is riding on the sofa."
+
+test "a surfer lands on a waiting sofa, waits with it, and sends it on" {
+  set_time_limit(2m)
+  var show = carrying(:sofa, luck: each(-1.0, 0.3, 1.0))
+  place = stop(edit show)
+  run_near(edit show, place, 2)
+  toss(edit show, :surfer)
+  run_near(edit show, place, 2)
+  for _ in 0..20 {
+    run_near(edit show, place, 1)
+    expect report.of(show, 1).news == riding_on_sofa and show.is_waiting(1)
+  }
+
+  expect show.arrivals == 0
+  show.toggle_wait(1)
+  expect_arrivals(edit show, 2, 15.0)
+}
+
+test "a rider doesn't slide off in a long wait, even at the side of the crowd" {
+  set_time_limit(3m)
+  var show = Show(audience(1))
+  lay(edit show, each(Kind.mattress, Kind.sofa), 4.0, each(0.6, 5.9), z: 2.1, angle: 1.0)
+  run(edit show, 1.0)
+  place = stop(edit show)
+  toss(edit show, :surfer)
+  run_near(edit show, place, 45)
+  expect show.ride_of(1) == 0
+}
+
+test "grabbing a rider leaves their sofa waiting" {
+  var show = carrying(:sofa)
+  place = stop(edit show)
+  toss(edit show, :surfer)
+  run(edit show, 2.0)
+  show.pull = Pull { spot: Spot { thing: 1, ball: 4 }, target: place.at_height(4.0) }
+  expect not show.is_waiting(1)
+  show.toggle_wait(1)
+  run_near(edit show, place, 3)
+  expect waiters(show) == [0]
+}
+
+test "a surfer who was asked to wait, and then lands on a sofa, doesn't hold it back" {
+  var show = carrying(:sofa)
+  show.toggle_wait(toss(edit show, :surfer))
+  expect waiters(show) == [1]
+  run(edit show, 2.0)
+  expect report.of(show, 1).news == riding_on_sofa and waiters(show).is_empty()
+  expect_arrivals(edit show, 2, 8.0)
+}

@@ -45,7 +45,7 @@ pub fn offers(
         } else if has_something_under {
           none
         } else {
-          awkwardness(person, hand.side, ball, center.z)
+          awkwardness(person, hand.side, ball, center.z, thing.is_waiting())
         }
 
         if rating is some(awkwardness) { found.push(Offer { hand, spot, awkwardness }) }
@@ -99,11 +99,14 @@ fn is_sheltered(ball: Ball, things: Things) -> Bool {
 
 // People like a spot that's still coming toward them, and use their fresher arm. It's none for one
 // that they wouldn't try for.
-fn awkwardness(person: Person, side: Side, ball: Ball, middle: F64) -> F64? {
+fn awkwardness(person: Person, side: Side, ball: Ball, middle: F64, is_waiting: Bool) -> F64? {
   place = ball.underside()
   if not person.can_reach(side, place) { return none }
   offset = (place - person.shoulder(side)).flat() / person.reach()
-  is_handy = place.z > person.height * 0.62 and offset.x < 0.25 and offset.length() < 0.7
+
+  // A spot that's waiting needs no room to be pushed along, so more people can take it.
+  furthest = if is_waiting { 0.55 } else { 0.25 }
+  is_handy = place.z > person.height * 0.62 and offset.x < furthest and offset.length() < 0.7
   if (not is_handy or effort.is_lowering(middle)) and not is_sinking(ball) { return none }
   (offset - Vector { x: -0.3 }).length() - person.arm(side).energy
 }

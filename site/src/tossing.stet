@@ -43,7 +43,10 @@ fn throw_onto(ride: Thing, things: Things) -> Body {
   seat = ride.body.center() + Vector { y: -0.1, z: 0.3 }.turned(angle)
   start = clear_of(things, seat + Vector { x: -0.4, z: 1.3 })
   seconds = (2.0 * (start.z - seat.z) / gravity).sqrt()
-  velocity = ride.body.velocity().flat() + (seat - start).flat() / seconds
+
+  // A ride that has only just been asked to wait will have stopped by the time the surfer lands.
+  drift = if ride.is_waiting() { Vector {} } else { ride.body.velocity().flat() }
+  velocity = drift + (seat - start).flat() / seconds
   shapes.build(:surfer, start, angle: angle, velocity: velocity)
 }
 

@@ -1,7 +1,7 @@
 // Which way the crowd pushes things while any of them is waiting. show.stet has which ones are.
 import ./contacts { is_riding }
 import ./effort { passing_speed }
-import ./thing { Things }
+import ./thing { Thing, Things }
 import ./vector { Vector }
 
 // How fast hands move a thing to where it should be, in m/s for each meter that it's off.
@@ -25,3 +25,10 @@ fn load_of(id: Int, things: Things) -> Int {
 }
 
 fn toward(offset: Vector) -> Vector { (offset.flat() * urgency).limited_to(passing_speed) }
+
+// How much too low a waiting thing is, which is zero for any other. A thing that was stopped in
+// mid-air can't be held any higher than the rest are.
+pub fn sag(thing: Thing) -> F64 {
+  place = thing.waits_at else return 0.0
+  max(min(place.z - 0.1, 2.2) - thing.body.center().z, 0.0)
+}

@@ -188,3 +188,25 @@ test "a surfer who was asked to wait, and then lands on a sofa, doesn't hold it 
   expect report.of(show, 1).news == riding_on_sofa and waiters(show).is_empty()
   expect_arrivals(edit show, 2, 8.0)
 }
+
+test "a surfer waits right in front of the stage, where there are the fewest arms" {
+  set_time_limit(3m)
+  var show = carrying(:surfer, luck: each(-0.7, 0.6))
+  x = each(11.7, 12.2)
+  while center(show).x < x { show.tick() }
+  run_near(edit show, stop(edit show), 40)
+  expect show.arrivals == 0
+}
+
+// A thing that's being carried at least a meter from the sides of the crowd, any way round.
+data Stop { kind: Kind, along: u8, across: u8, turn: u8 }
+
+test "a thing waits wherever it's stopped in a full crowd" (at: Stop) {
+  set_time_limit(2m)
+  var show = Show(audience(1))
+  (x, y) = (0.8 + F64(at.along) / 23.5, 1.0 + F64(at.across) / 56.7)
+  lay(edit show, at.kind, x, y, z: 2.1, angle: F64(at.turn) / 40.0)
+  run(edit show, 0.6)
+  run_near(edit show, stop(edit show), 10)
+  expect show.is_waiting(0)
+}

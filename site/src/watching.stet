@@ -5,9 +5,10 @@ import ./hall
 import ./person { Intent, Person }
 import ./thing { Things }
 import ./vector { Vector }
+import ./waiting
 
 // `heading` is where the thing will be by the time that someone has raised their arms.
-data Sight { id: Int, center: Vector, heading: Vector }
+data Sight { id: Int, center: Vector, heading: Vector, sag: F64 = 0.0 }
 
 // People take notice of what's heading for a place within this many meters of them.
 const noticing_distance = 4.0
@@ -15,7 +16,8 @@ const noticing_distance = 4.0
 pub fn make_up_minds(edit people: List<Person>, things: Things, seconds: F64, is_bouncing: Bool) {
   sights = things.map((id, thing) => {
     center = thing.body.center()
-    Sight { id, center, heading: center + thing.body.velocity().flat().limited_to(3.0) * 0.6 }
+    heading = center + thing.body.velocity().flat().limited_to(3.0) * 0.6
+    Sight { id, center, heading, sag: waiting.sag(thing) }
   })
 
   for edit person in people {
@@ -34,9 +36,13 @@ pub fn make_up_minds(edit people: List<Person>, things: Things, seconds: F64, is
 
 fn distance(person: Person, place: Vector) -> F64 { (place - person.feet).flat().length() }
 
+fn walk_to(place: Vector, person: Person) -> Vector {
+  ((place - person.feet).flat() * 1.5).limited_to(0.4)
+}
+
 // With nothing in the way, people drift back to where they stood. Their knees give under a load.
 fn keep_footing(edit intent: Intent, person: Person) {
-  intent.walk = ((person.home - person.feet).flat() * 1.5).limited_to(0.4)
+  intent.walk = walk_to(person.home, person)
   intent.crouch += min(person.load() * 0.0005, 0.15)
 
   // Someone who is lowering a body squats to stay with it.
@@ -58,11 +64,21 @@ fn watch(edit intent: Intent, person: Person, sights: [Sight]) {
     intent.readiness = readiness_for(nearest, person)
   }
 
+  if nearest.sag > 0.0 { close_in(edit intent, person, nearest) }
+
   loads = sights.count(sight => {
     needs_carrying(sight) and distance(person, sight.heading) < noticing_distance
   })
 
   intent.is_hurried = loads > 1
+}
+
+// The arms under a waiting thing can all be spent, as in the front row. So as it sags, the people
+// around it step closer, to where they can take a turn.
+fn close_in(edit intent: Intent, person: Person, sight: Sight) {
+  offset = (sight.center - person.home).flat()
+  if offset.length() > 2.3 { return }
+  intent.walk = walk_to(person.home + offset * min(sight.sag * 6.0, 0.6), person)
 }
 
 fn needs_carrying(sight: Sight) -> Bool {

@@ -30,5 +30,5 @@ fn toward(offset: Vector) -> Vector { (offset.flat() * urgency).limited_to(passi
 // mid-air can't be held any higher than the rest are.
 pub fn sag(thing: Thing) -> F64 {
   place = thing.waits_at else return 0.0
-  max(min(place.z - 0.1, 2.2) - thing.body.center().z, 0.0)
+  max(min(place.z, 2.2) - thing.body.center().z, 0.0)
 }

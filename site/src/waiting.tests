@@ -192,7 +192,7 @@ test "a surfer who was asked to wait, and then lands on a sofa, doesn't hold it 
 test "a surfer waits right in front of the stage, where there are the fewest arms" {
   set_time_limit(3m)
   var show = carrying(:surfer, luck: each(-0.7, 0.6))
-  x = each(11.7, 12.2)
+  x = each(11.7, 11.9, 12.2)
   while center(show).x < x { show.tick() }
   run_near(edit show, stop(edit show), 40)
   expect show.arrivals == 0

@@ -156,7 +156,7 @@ pub fn Crowd.tick(edit self, things: Things, pulled: Int? = none) {
   }
 
   for edit person in @people { person.follow_intent() }
-  @move_arms(things, waiting.courses(things))
+  @move_arms(things, waiting.courses(things, pulled))
   @grips.drop_unreachable(@people, things)
   if is_thinking {
     @pass_on(things)

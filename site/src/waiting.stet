@@ -1,6 +1,8 @@
 // Which way the crowd pushes things while any of them is waiting. show.stet has which ones are.
-import ./contacts { is_riding }
+import ./body { Body }
+import ./contacts { are_in_contact, is_riding }
 import ./effort { passing_speed }
+import ./hall
 import ./thing { Thing, Things }
 import ./vector { Vector }
 
@@ -8,12 +10,17 @@ import ./vector { Vector }
 const urgency = 3.0
 
 // The velocity that hands try to give each thing that isn't just being passed along as usual.
-pub fn courses(things: Things) -> Map<Int, Vector> {
+// `pulled` is what the player is holding.
+pub fn courses(things: Things, pulled: Int?) -> Map<Int, Vector> {
   var found = Map<Int, Vector>()
   if not things.any((_, thing) => thing.is_waiting()) { return found }
   for id, _ in things {
     load = things[load_of(id, things)]
-    if load.waits_at is some(place) { found[id] = toward(place - load.body.center()) }
+    if load.waits_at is some(place) {
+      found[id] = hold(load.body, place, things, pulled)
+    } else if detour(load.body, things) is some(sideways) {
+      found[id] = Vector { x: passing_speed, y: sideways }
+    }
   }
 
   found
@@ -24,7 +31,71 @@ fn load_of(id: Int, things: Things) -> Int {
   things.keys().first_where(ride => is_riding(things[id], things[ride])) else id
 }
 
-fn toward(offset: Vector) -> Vector { (offset.flat() * urgency).limited_to(passing_speed) }
+// A thing that's going slower than this, in m/s, and is touching a waiting one, is stuck on it.
+const stuck_speed = 0.3
+
+// A waiting thing gives way to one that's stuck on it, which would otherwise have to wait too.
+fn hold(body: Body, place: Vector, things: Things, pulled: Int?) -> Vector {
+  center = body.center()
+  home = ((place - center).flat() * urgency).limited_to(passing_speed)
+  for id, other in things {
+    if pulled != id
+        and other.body.velocity().x < stuck_speed
+        and not things[load_of(id, things)].is_waiting()
+        and are_in_contact(body, other.body) {
+      return Vector { ..home, y: passing_speed.copysign(center.y - other.body.center().y) }
+    }
+  }
+
+  home
+}
+
+// A stretch across the hall.
+data Span { low: F64, high: F64 }
+
+fn span_of(body: Body) -> Span {
+  var span = Span { low: hall.width, high: 0.0 }
+  for ball in body.balls {
+    span.low = min(span.low, ball.place().y - ball.radius)
+    span.high = max(span.high, ball.place().y + ball.radius)
+  }
+
+  span
+}
+
+// Where across the hall a thing's center may be steered, from 70 cm inside each side.
+const lanes = List.filled_by(52, i => 0.7 + F64(i) * (hall.width - 1.4) / 51.0)
+
+// People start to steer round a waiting thing when it's this far ahead, and leave it this much
+// room.
+const foresight = 4.5
+const clearance = 0.15
+
+// The speed across the hall that takes a body round what's waiting ahead, if any of that's in its
+// way. It makes for the nearest clear lane, or failing that, the least blocked.
+fn detour(body: Body, things: Things) -> F64? {
+  (center, own) = (body.center(), span_of(body))
+  var blocked = List<Span>()
+  for _, other in things {
+    if other.is_waiting() and -1.0 < other.body.center().x - center.x < foresight {
+      Span { low, high } = span_of(other.body)
+      blocked.push(Span {
+        low: low - clearance - (own.high - center.y),
+        high: high + clearance + (center.y - own.low),
+      })
+    }
+  }
+
+  if depth_in(blocked, center.y) == 0.0 { return none }
+  lane = lanes.min_by(y => depth_in(blocked, y) * 10.0 + (y - center.y).abs())
+    else panic("there are no lanes")
+
+  ((lane - center.y) * urgency).clamp(-passing_speed, passing_speed)
+}
+
+fn depth_in(spans: [Span], y: F64) -> F64 {
+  spans.sum(span => max(min(y - span.low, span.high - y), 0.0))
+}
 
 // How much too low a waiting thing is, which is zero for any other. A thing that was stopped in
 // mid-air can't be held any higher than the rest are.

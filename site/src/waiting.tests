@@ -210,3 +210,55 @@ test "a thing waits wherever it's stopped in a full crowd" (at: Stop) {
   run_near(edit show, stop(edit show), 10)
   expect show.is_waiting(0)
 }
+
+test "what comes up behind a waiting thing goes round it, and is at the stage as soon as ever" {
+  set_time_limit(3m)
+  var show = carrying(each(Kind.all), luck: 0.0)
+  place = stop(edit show)
+
+  // It's thrown as if the hall were empty, so a surfer doesn't aim for the ride.
+  kind = each(Kind.all)
+  show.add(kind, tossing.toss(kind, Map(), 0.0))
+  run_near(edit show, place, 15)
+  expect show.arrivals == 1 and waiters(show) == [0]
+}
+
+test "a thing gets through a wall of waiting sofas, which then go back to their places" {
+  set_time_limit(3m)
+  var show = Show(audience(1))
+  for y in [1.1, 3.25, 5.4] { lay(edit show, :sofa, 6.0, y, z: 2.1, angle: 1.57) }
+  run(edit show, 0.5)
+  places = List.filled_by(3, id => center(show, id: id))
+  for id in 0..3 { show.toggle_wait(id) }
+  kind = each(Kind.all)
+  show.add(kind, tossing.toss(kind, Map(), 0.0))
+  expect_arrivals(edit show, 1, 30.0)
+  for id, place in places { expect center(show, id: id).distance_to(place) < 0.5 }
+}
+
+test "a mattress or a sofa that's dropped on a waiting sofa doesn't stay there" {
+  set_time_limit(2m)
+  var show = carrying(:sofa)
+  place = stop(edit show)
+  lay(edit show, each(Kind.mattress, Kind.sofa), place.x - 0.2, place.y + 0.2, z: 3.2)
+  expect_arrivals(edit show, 1, 30.0)
+  expect waiters(show) == [0] and center(show).distance_to(place) < 0.5
+}
+
+test "a waiting sofa doesn't give way to what the player is holding" {
+  var show = Show([])
+  show.toggle_wait(lay(edit show, :sofa, 5.0, 3.0, z: 2.1))
+  lay(edit show, :mattress, 5.0, 2.0, z: 2.1)
+  expect courses(show.things, none)[0] == Vector { y: 0.8 }
+  expect courses(show.things, 1)[0] == Vector {}
+}
+
+test "a thing that has nothing waiting in its way is passed along as usual" {
+  var show = Show([])
+  show.toggle_wait(lay(edit show, :sofa, 6.0, 2.0, z: 2.1))
+  for (x, y) in [(3.0, 2.2), (3.0, 4.5), (1.2, 2.0), (8.5, 2.0)] {
+    lay(edit show, :mattress, x, y, z: 2.1)
+  }
+
+  expect courses(show.things, none).keys() == [0, 1]
+}

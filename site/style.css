@@ -33,7 +33,7 @@ canvas { position: absolute; inset: 0; width: 100%; height: 100%; touch-action: 
 .cursor-brush { cursor: crosshair }
 
 /* The words float over the picture, and let the pointer through to it. */
-.picture header, .hint {
+.picture header, .picture-foot {
   position: absolute;
   text-shadow: 0 1px 6px var(--night), 0 0 2px var(--night);
   pointer-events: none;
@@ -64,14 +64,21 @@ hgroup p { margin: 0.1rem 0 0; color: #ffd83d; font-size: 1rem }
   text-transform: uppercase;
 }
 
-.hint {
+.picture-foot {
   inset: auto 0 0;
-  margin: 0;
-  padding: 1.75rem 1rem 0.6rem;
+  display: grid;
+  justify-items: center;
+  gap: 0.4rem;
+  padding: 0 1rem 0.6rem;
   background: linear-gradient(transparent, #0b0719dd);
-  color: #e4d9fa;
-  font-size: 0.875rem;
-  text-align: center;
+}
+
+.hint { margin: 0; color: #e4d9fa; font-size: 0.875rem; text-align: center }
+.wait {
+  border: 1px solid var(--faint);
+  background-color: var(--raised);
+  text-shadow: none;
+  pointer-events: auto;
 }
 
 /* The controls */
@@ -92,7 +99,8 @@ hgroup p { margin: 0.1rem 0 0; color: #ffd83d; font-size: 1rem }
 .controls select { width: auto; border-color: transparent }
 .controls :is(select, .segmented), .group-row > button:not(.toss, .ghost) { background-color: var(--raised) }
 .controls :is(.ghost, .segmented button) { color: #e4d9fa }
-.controls .group-row button[aria-pressed="true"] { background-color: #ff5fb8; color: var(--ink) }
+.controls .group-row button[aria-pressed="true"],
+.picture button.wait[aria-pressed="true"] { background-color: #ff5fb8; color: var(--ink) }
 
 .toss { border: 0; background: var(--color); color: var(--ink); font-weight: 700 }
 .toss:hover { filter: brightness(1.12) }

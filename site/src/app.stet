@@ -2,7 +2,7 @@
 import widgets/tooltips
 import ./commands
 import ./concert
-import ./controls { Controls }
+import ./controls { Controls, WaitButton }
 import ./help { Help }
 import ./pointer
 import ./screen { Screen }
@@ -32,7 +32,10 @@ view Page() {
         </hgroup>
         <Figures/>
       </header>
-      <p class="hint">{pointer.tool.hint}</p>
+      <div class="picture-foot">
+        <WaitButton/>
+        <p class="hint">{pointer.tool.hint}</p>
+      </div>
     </div>
     <Controls/>
     if commands.shows_help { <Help/> }

@@ -32,6 +32,7 @@ test "the page opens with a surfer, who is caught and carried to the stage" {
 }
 
 test "clearing the hall empties every hand, and a surfer who follows a sofa rides on it" {
+  set_time_limit(2m)
   tab = open_show()
   wait(2s)
   tab.click("Clear the hall")
@@ -69,6 +70,7 @@ fn grab_surfer(tab: BrowserTab) {
 }
 
 test "a surfer who is dragged high leaves the hands, and falls back onto them when let go" {
+  set_time_limit(2m)
   tab = open_show()
   grab_surfer(tab)
   tab.point_at(canvas, 800.0, 130.0)
@@ -83,6 +85,7 @@ test "a surfer who is dragged high leaves the hands, and falls back onto them wh
 }
 
 test "a second finger doesn't disturb a drag, and an interrupted touch lets go" {
+  set_time_limit(2m)
   tab = open_show()
   wait(3s)
   (x, y) = find_surfer(tab) else panic("the surfer isn't in the picture")
@@ -478,4 +481,151 @@ test "clearing the hall while a surfer is on the stage leaves them in Made it" {
   tab.click("Surfer")
   expect becomes_true(18s, () => news(tab) == "The surfer made it to the stage!")
   expect figure(tab, "#arrivals") == 2
+}
+
+fn is_wait_on(tab: BrowserTab) -> Bool { tab.attribute("Wait here", "aria-pressed") == "true" }
+
+test "W has each kind of thing wait, the button sends it on, and the help has both" {
+  set_time_limit(5m)
+  (key, name) = each(("1", "surfer"), ("2", "air mattress"), ("3", "sofa"))
+  tab = open_show()
+  for pressed in ["x", key] { tab.press(pressed) }
+  wait(5s)
+  expect not is_wait_on(tab)
+  tab.press("w")
+  expect is_wait_on(tab) and news(tab) == "The {name} is waiting here."
+
+  // Unless it waited, it would be on the stage by now. waiting.tests has the full 30 s.
+  wait(10s)
+  expect is_wait_on(tab) and news(tab) == "The {name} is waiting here."
+  expect figure(tab, "#arrivals") == 0
+  tab.click("Wait here")
+  expect not is_wait_on(tab) and news(tab) == "The {name} is being passed along."
+  expect becomes_true(15s, () => figure(tab, "#arrivals") == 1)
+  tab.press("?")
+  expect tab.is_visible("Wait here, or go on") and tab.has_text(css(".help"), "Wait here has")
+}
+
+test "for a surfer on a waiting sofa, the button is on, and W sends them both on" {
+  set_time_limit(3m)
+  tab = open_show()
+  for key in ["x", "3"] { tab.press(key) }
+  wait(5s)
+  tab.press("w")
+  wait(2s)
+  tab.press("1")
+  expect not is_wait_on(tab)
+  wait(8s)
+  expect news(tab) == "The surfer is riding on the sofa." and is_wait_on(tab)
+  expect figure(tab, "#arrivals") == 0
+  tab.press("w")
+  expect not is_wait_on(tab)
+  expect becomes_true(15s, () => figure(tab, "#arrivals") == 2)
+}
+
+test "the button follows the news from a waiting thing to another, and back" {
+  set_time_limit(2m)
+  tab = open_show()
+  for key in ["x", "2"] { tab.press(key) }
+  wait(3s)
+  tab.press("3")
+  wait(2s)
+  tab.press("w")
+  tab.press("n")
+  expect news(tab) == "The air mattress is being passed along." and not is_wait_on(tab)
+  tab.press("n")
+  expect news(tab) == "The sofa is waiting here." and is_wait_on(tab)
+}
+
+test "grabbing a waiting surfer ends the wait, and W does nothing until they're let go" {
+  set_time_limit(3m)
+  tab = open_show()
+  wait(2s)
+  tab.press("w")
+  wait(2s)
+  tab.key_down("right")
+  wait(600ms)
+  expect news(tab) == "The surfer is in your hand." and not is_wait_on(tab)
+  tab.press("w")
+  expect not is_wait_on(tab)
+  tab.key_up("right")
+  expect becomes_true(15s, () => figure(tab, "#arrivals") == 1)
+}
+
+test "even the briefest grab ends a wait, and letting go over the button doesn't press it" {
+  set_time_limit(2m)
+  tab = open_show()
+  wait(3s)
+  (x, y) = find_surfer(tab) else panic("the surfer isn't in the picture")
+  tab.press("w")
+  tab.point_at(canvas, x, y)
+  expect is_wait_on(tab)
+  tab.pointer_down()
+  tab.pointer_up()
+  expect not is_wait_on(tab)
+
+  tab.pointer_down()
+  tab.point_at("Wait here", 10.0, 10.0)
+  wait(600ms)
+  expect news(tab) == "The surfer is in your hand."
+  tab.pointer_up()
+  wait(600ms)
+  expect news(tab) != "The surfer is in your hand." and not is_wait_on(tab)
+}
+
+test "W does nothing in an empty hall, or to a surfer on the stage" {
+  set_time_limit(3m)
+  tab = open_show()
+  for key in ["x", "w", "1"] {
+    tab.press(key)
+    expect not is_wait_on(tab)
+  }
+
+  expect becomes_true(18s, () => figure(tab, "#arrivals") == 1)
+  tab.press("w")
+  expect not is_wait_on(tab)
+
+  // The figures and the news can each be up to half a second behind.
+  wait(4.3s)
+  expect news(tab) == "The surfer made it to the stage!"
+  wait(1.3s)
+  expect news(tab) == "The crowd is waiting. Toss something in!"
+}
+
+test "a sofa doesn't take over the wait of one that was cleared away" {
+  set_time_limit(3m)
+  tab = open_show()
+  for key in ["x", "3"] { tab.press(key) }
+  wait(2s)
+  tab.press("w")
+  expect is_wait_on(tab)
+  for button in ["Clear the hall", "Sofa"] {
+    tab.click(button)
+    expect not is_wait_on(tab)
+  }
+
+  expect becomes_true(18s, () => figure(tab, "#arrivals") == 1)
+}
+
+test "on a phone, Wait here and every other control is on the screen, and can be pressed" {
+  set_time_limit(2m)
+  tab = open_show()
+  tab.resize(390, 800)
+  wait(2s)
+  expect not tab.overflows_horizontally(css("html"))
+  buttons = [
+    "Wait here", "Surfer", "Air mattress", "Sofa", "Clear the hall", "Bounce", "Help up", "Drag",
+    "Thin out", "Fill in", "Slow motion", "Music", "Pause", "How it works",
+  ]
+
+  expect tab.count(css("button")) == buttons.size
+  for control in buttons[..] + ["Turnout", "Camera"] {
+    box = tab.bounding_box(control)
+    expect 0.0 <= box.x <= 390.0 - box.width and 0.0 <= box.y <= 800.0 - box.height
+  }
+
+  // A real browser refuses to click on what's covered.
+  tab.click("Wait here")
+  expect is_wait_on(tab)
+  for button in buttons { tab.click(button) }
 }

@@ -9,6 +9,7 @@ pub type Action =
   | toss(Kind)
   | clear
   | next_thing
+  | wait_here
   | bounce
   | help_up
   | next_camera
@@ -23,6 +24,7 @@ pub const all: List<Command<Action>> = [
   Command { id: :toss(:sofa), label: "Toss in a sofa", keys: "3" },
   Command { id: :clear, label: "Clear everything away", keys: "x" },
   Command { id: :next_thing, label: "Follow the next thing", keys: "n" },
+  Command { id: :wait_here, label: "Wait here, or go on", keys: "w" },
   Command { id: :bounce, label: "Start or stop bouncing", keys: "b" },
   Command { id: :help_up, label: "Switch Help up on or off", keys: "h" },
   Command { id: :next_camera, label: "Change the camera", keys: "c" },
@@ -45,6 +47,7 @@ pub fn run(chosen: Action) {
     :toss(kind) => concert.toss(kind)
     :clear => concert.clear()
     :next_thing => concert.follow_next()
+    :wait_here => concert.toggle_wait()
     :bounce => concert.toggle_bouncing()
     :help_up => concert.toggle_help_up()
     :next_camera => director.next_viewpoint()

@@ -18,6 +18,7 @@ pub var show = Show(audience(audience_seed))
 pub var lineup: Turnout? = :sold_out
 pub live is_bouncing = @show.crowd.is_bouncing
 pub live helps_up = @show.crowd.helps_up
+pub live is_waiting = subject() is some(id) and @show.is_waiting(id)
 
 pub var is_paused = false
 pub var is_slow = false
@@ -96,6 +97,9 @@ pub fn pull(spot: Spot, target: Vector) {
   if @show.pull is none { @is_paused = false }
   @last_touched = spot.thing
   @show.pull = Pull { spot, target: pulling.over_rides(target, spot.thing, @show.things) }
+
+  // Even a grab that's over before the next tick ends a wait.
+  @show.end_waits()
 }
 
 pub fn let_go() { @show.pull = none }
@@ -104,6 +108,12 @@ pub fn toggle_bouncing() { @show.crowd.is_bouncing = not @is_bouncing }
 
 pub fn toggle_help_up() {
   @show.crowd.helps_up = not @helps_up
+  update_report()
+}
+
+pub fn toggle_wait() {
+  id = subject() else return
+  @show.toggle_wait(id)
   update_report()
 }
 

@@ -1,4 +1,4 @@
-// The buttons under the picture.
+// The buttons under the picture, and the one that's on it.
 import icons { Icon }
 import ./commands { Action }
 import ./concert
@@ -32,6 +32,13 @@ pub view Controls() {
     <Group title="Pointer"><ToolPicker/></Group>
     <Group title="Show"><Playback/></Group>
   </footer>
+}
+
+// This is on the picture, since the row under it has no room left on a laptop or a phone.
+pub view WaitButton() {
+  <button class="wait" aria-pressed={concert.is_waiting} on.click={concert.toggle_wait()}>
+    <Icon name={icons.hand}/>"Wait here"
+  </button>
 }
 
 view TossButton(kind: Kind) {

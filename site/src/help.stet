@@ -21,6 +21,10 @@ pub view Help() {
       "With Help up on, the crowd picks up a surfer who has been down for two seconds. It takes 14 "
       "people nearby, and they won't move a mattress or a sofa."
     </p>
+    <p>
+      "Wait here has the crowd hold the thing that the news is about where it is, until you press "
+      "again or grab it. For a surfer on a mattress or a sofa, it holds the ride."
+    </p>
     <h3>"Things to try"</h3>
     <ul>
       <li>"Toss in a sofa, wait until it's caught, and send a surfer after it."</li>

@@ -21,6 +21,7 @@ type Move =
   | let_go
   | bounce
   | switch_help
+  | wait_here(u8)
   | invite(Turnout)
   | thin(Place)
   | clear
@@ -38,6 +39,9 @@ fn make(edit show: Show, move: Move) {
     :let_go => show.pull = none
     :bounce => show.crowd.is_bouncing = not show.crowd.is_bouncing
     :switch_help => show.crowd.helps_up = not show.crowd.helps_up
+    :wait_here(pick) => if not show.things.is_empty() {
+      show.toggle_wait(show.things.keys()[Int(pick) % show.things.size])
+    }
     :invite(turnout) => show.crowd.recast(audience(1, turnout: turnout))
     :thin(place) => for _ in 0..10 { show.crowd.change_one_near(place.meters(), false) }
     :clear => show.clear()

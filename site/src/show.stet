@@ -56,6 +56,9 @@ pub fn Show.add(edit self, kind: Kind, take body: Body) -> ignorable Int {
 
   claim identical(@pull, old @pull) and @arrivals == old @arrivals
 
+  // Nothing comes in waiting, even in the place of something that was.
+  claim every id, thing in @things { (old @things).has(id) or thing.waits_at is none }
+
   // A toss removes one thing from a full hall, and nothing from any other.
   claim @things.size == min((old @things).size + 1, most_things)
   claim every id, was in old @things {
@@ -107,7 +110,11 @@ pub fn Show.clear(edit self) {
 }
 
 // What Wait here acts on, and shows the state of, while the news is about `subject`.
-fn Show.wait_target(self, subject: Int) -> Int { @ride_of(subject) else subject }
+fn Show.wait_target(self, subject: Int) -> Int {
+  claim result == subject or contacts.is_riding(@things[subject], @things[result])
+
+  @ride_of(subject) else subject
+}
 
 pub fn Show.is_waiting(self, subject: Int) -> Bool { @things[@wait_target(subject)].is_waiting() }
 
@@ -116,7 +123,27 @@ fn Show.can_wait(self, id: Int) -> Bool {
   not (thing.touches_floor() or thing.is_on_stage() or @crowd.is_helping(id) or @is_pulled(id))
 }
 
+// Whether two things are the same, apart from any wait.
+spec fn is_same_but_for_wait(thing: Thing, was: Thing) -> Bool {
+  identical(thing, Thing { ..was, waits_at: thing.waits_at })
+}
+
 pub fn Show.toggle_wait(edit self, subject: Int) {
+  // A press switches the wait of just one thing, which is then to stay where it is now.
+  spec target = (old self).wait_target(subject)
+  spec is_allowed = (old self).can_wait(subject) and (old self).can_wait(target)
+  claim @things.size == (old @things).size and every id, thing in @things {
+    (old @things).get(id) is some(was)
+      and is_same_but_for_wait(thing, was)
+      and if id != target or not is_allowed {
+        identical(thing.waits_at, was.waits_at)
+      } else if was.waits_at is none {
+        identical(thing.waits_at, some(was.body.center()))
+      } else {
+        thing.waits_at is none
+      }
+  }
+
   id = @wait_target(subject)
   if not @can_wait(subject) or not @can_wait(id) { return }
   @things[id].waits_at = if @things[id].is_waiting() { none } else { @things[id].body.center() }
@@ -125,10 +152,37 @@ pub fn Show.toggle_wait(edit self, subject: Int) {
 // Nothing is left waiting where the button couldn't send it on. That includes a surfer who has got
 // onto a ride, and would otherwise hold it back.
 pub fn Show.end_waits(edit self) {
-  for id in @things.keys() {
-    if @things[id].is_waiting() and (not @can_wait(id) or @ride_of(id) is not none) {
-      @things[id].waits_at = none
-    }
+  claim identical(self, Show { ..old self, things: @things })
+  claim every id, _ in old @things { @things.has(id) }
+  claim every id, thing in @things {
+    (old @things).get(id) is some(was)
+      and is_same_but_for_wait(thing, was)
+      and (thing.waits_at is none or identical(thing.waits_at, was.waits_at))
+  }
+
+  claim @has_no_stray_wait()
+
+  over = @things.keys().filter(id => {
+    @things[id].is_waiting() and (not @can_wait(id) or @ride_of(id) is not none)
+  })
+
+  for id, edit thing in @things {
+    if over.has(id) { thing.waits_at = none }
+  }
+}
+
+// Whether each thing that's waiting was already, and for the same place, in `before`.
+spec fn Show.has_started_no_wait(self, before: Show) -> Bool {
+  every id, thing in @things {
+    thing.waits_at is none
+      or (before.things.get(id) is some(was) and identical(thing.waits_at, was.waits_at))
+  }
+}
+
+// Whether nothing is waiting in the player's hand, or on the stage.
+spec fn Show.has_no_stray_wait(self) -> Bool {
+  every id, thing in @things {
+    thing.waits_at is none or (@pull?.spot.thing != id and not thing.is_on_stage())
   }
 }
 
@@ -210,6 +264,9 @@ pub fn Show.tick(edit self) {
   // No help starts too soon or with too few people, and none goes on for what the player holds.
   claim @crowd.has_helped_rightly(old @crowd, @things, (old @pull)?.spot.thing)
 
+  // Nothing starts to wait by itself, or has its place moved, and grabbing a thing ends its wait.
+  claim @has_started_no_wait(old self) and @has_no_stray_wait()
+
   @move_things()
   @run_stage()
   @end_waits()
@@ -221,7 +278,7 @@ pub fn Show.tick(edit self) {
 fn Show.move_things(edit self) {
   claim @let_the_unsupported_fall(old self)
   claim @let_heaps_fall(old self)
-  claim @has_let_nothing_out(old self)
+  claim @has_let_nothing_out(old self) and @has_started_no_wait(old self)
   claim every id, was in old @things {
     @things.get(id) is some(thing) and identical(thing.seconds_on_stage, was.seconds_on_stage)
   }
@@ -261,6 +318,7 @@ fn advance_all(edit things: Things, pushes: Map<Int, List<Push>>) {
       and (not are_level(given) or fell_freely(was.body, thing.body))
       and lift_between(was.body, thing.body) == lift(given)
       and has_coasted(was.body, thing.body)
+      and identical(thing.waits_at, was.waits_at)
       and (hall.contains(thing.body) or not hall.contains(was.body))
   }
 
@@ -306,7 +364,7 @@ fn Show.run_stage(edit self) {
     (old @things).get(id) is some(was) and identical(thing.body, was.body)
   }
 
-  claim @has_lost_nothing(old self)
+  claim @has_lost_nothing(old self) and @has_started_no_wait(old self)
 
   pulled = @pull?.spot.thing
   for id, edit thing in @things {

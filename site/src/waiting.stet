@@ -12,6 +12,17 @@ const urgency = 3.0
 // The velocity that hands try to give each thing that isn't just being passed along as usual.
 // `pulled` is what the player is holding.
 pub fn courses(things: Things, pulled: Int?) -> Map<Int, Vector> {
+  // While nothing waits, no hand is given a different course.
+  claim if (every _, thing in things { thing.waits_at is none }) { result.is_empty() }
+
+  // Nothing is held back unless it's waiting, or riding on something that is.
+  claim every id, course in result {
+    identical(course.x, 0.8)
+      or things.get(id) is some(thing)
+        and (thing.waits_at is not none
+          or any _, ride in things { ride.waits_at is not none and is_riding(thing, ride) })
+  }
+
   var found = Map<Int, Vector>()
   if not things.any((_, thing) => thing.is_waiting()) { return found }
   for id, _ in things {

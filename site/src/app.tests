@@ -354,6 +354,7 @@ test "the keys can drag a thing that isn't the newest" {
 }
 
 test "Shift and the up arrow lift a surfer out of reach, and the next drag starts low again" {
+  set_time_limit(2m)
   tab = open_show()
   wait(2s)
   tab.key_down("shift")

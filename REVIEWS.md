@@ -70,3 +70,68 @@ This one is small, and needs a press within about 0.2 s of the end of the lift.
   keys, and three phone sizes. At 320 wide, the side buttons overlap the "Made it" label.
 
 I didn't listen to the music, or try another browser.
+
+## 2027-01-09, of 1009a47
+
+A second review of the same code, which looks where the one above didn't. It found two more bugs.
+Places and `luck` are as above.
+
+### 1. A surfer who lands hard on a mattress can get stuck in it
+
+- **Input:** drag a mattress to the far side, at (5, 5.6), and have it wait. Toss a surfer onto it.
+  Drag the surfer to the top of the picture, right above it, and let go. Then lift them with Shift
+  and the up arrow. It happened in 16 of 120 tries, and in 2 of 8 in Chromium. In the middle of the
+  crowd it happened in 4 of 160.
+- **Right answer:** the surfer comes off, and the mattress stays on the crowd. README.md also says
+  that a surfer on a grounded mattress "lets go of it and is lifted off", and that "the crowd doesn't
+  pick up mattresses or sofas".
+- **What it did:** the mattress went up too, and hung from the surfer with "Hands on" at 0. All 16
+  were still hanging a minute later. Shaking the surfer hard freed them.
+- **On the floor, it defeats Help up.** I dropped 60 surfers flat from 5 or 6.4 m onto a mattress in
+  a hole, and then filled the crowd in. In 18, the helpers raised the mattress with the surfer. Ten
+  of those mattresses were carried to the stage and counted, and seven of the surfers were still
+  down after a minute. It never happened from 3.6 m or less, or with a sofa.
+- **It needs neither a drag nor a wait.** In the sold-out crowd, press `2 2 1 1 1 2 1 1`, 0.15 s
+  apart, with lucks of 0.27, 0.08, 0.27, 0.89, 0.84, 0.33, 0.81 and -0.88. The seventh thing, a
+  surfer, ends up stuck in the sixth, and 16 lifts in four minutes all failed. That's rare: 2 of 80
+  such bursts left a surfer like that after two minutes, and none of 160 slower ones.
+
+### 2. `w` can start or end the wait of a thing that the news isn't about
+
+This one is small, and needs a press just after a thing is cleared from the stage.
+
+- **Input:** open the page, press `3` after 8 s, and then `n` to follow the surfer. Press `w` as the
+  surfer vanishes from the stage, while the news is still "The surfer made it to the stage!"
+- **Right answer:** nothing happens. The button "acts on the thing that the news is about", it does
+  nothing for a thing on the stage, and "a thing only waits if I asked for that thing to wait".
+- **What it did:** in Chromium, the sofa began to wait. If the sofa was waiting already, the button
+  came on under the news of the surfer, and the press sent the sofa on. The news was behind the
+  button for up to 0.15 s in my runs, and 0.6 s in slow motion.
+
+### For the owner to decide
+
+- **A tossed surfer ignores an empty ride in the last 2 m before the stage, even one that's
+  waiting.** Press `3`, `w` 11 s later, and then `1`. The surfer goes in at the back and passes the
+  sofa by. README.md says that they aim for one "if one is being carried".
+- **At the very edge of a sold-out crowd, a wait can fail.** I dragged 240 things to the back or the
+  side, and pressed 0.4 s after letting go. Three surfers came down and lost their waits, and three
+  more things strayed 0.6 to 1 m. All six were within about half a meter of a side. README.md
+  excuses the edge for catching a thing, but not for holding it.
+- **On a small phone that's on its side, the picture is cramped.** At 667 by 375 the controls take
+  three rows, and the figures and Wait here lie over the middle of the crowd.
+
+### What else I tried, and found nothing in
+
+- Each kind in each turnout, still and bouncing, 400 presses on the crowd and the stage, 540 things
+  set down about the stage's edge, and 240 tosses with a thinned front row. Everything arrived and
+  was counted once, or lay where there were too few people to help.
+- 320 fallen surfers, half of them near the stage, among adults and children, still and bouncing,
+  and 96 under or beside a waiting thing. All were helped up and arrived.
+- Two to eight waits at once, ten-minute waits with a rider, waits after bouncing stops, and whether
+  a rider stays "riding" on every tick of a bounce. 200 wild drags bent no sofa or mattress for good.
+- Proved rules that the first review didn't try, on every tick of 20 random runs: free fall, that
+  only fresh arms take spots, when help may start, and what a ninth thing replaces.
+- In Chromium: a capital `W`, keys after the help closes, a drag that ends over the controls, a
+  change of camera, a resize and a pause during a drag, and a brush held by touch.
+
+I didn't listen to the music, or try another browser.

@@ -171,6 +171,35 @@ test "a surfer lets go of a grounded ride and is lifted off, and the ride stays 
   expect center(show, id: 1).distance_to(Vector { x: 4.0, y: 3.25, z: 0.2 }) < 0.2
 }
 
+// A mattress or a sofa, whose number is 0, on the floor at (5, 3.25) with nobody within 2 m.
+fn grounded_in_a_hole(kind: Kind) -> Show {
+  var show = Show(audience(1).map(person => {
+    Person { ..person, is_here: (person.home.x - 5.0).hypot(person.home.y - 3.25) > 2.0 }
+  }))
+
+  lay(edit show, kind, 5.0, 3.25)
+  show
+}
+
+// Fills the crowd in, and expects thing 1 to reach the stage without thing 0.
+fn expect_to_be_helped_off(edit show: Show) {
+  show.crowd.recast(audience(1))
+  end = show.seconds() + 60.0
+  while show.arrivals == 0 and show.seconds() < end { run(edit show, 0.25) }
+  expect show.arrivals == 1 and show.things[1].has_arrived
+  expect is_on_floor(show.things[0]) and center(show).distance_to(Vector { x: 5.0, y: 3.25 }) < 1.0
+}
+
+test "a surfer who lands hard on a grounded mattress is helped off, and it stays where it lay" {
+  set_time_limit(3m)
+  var show = grounded_in_a_hole(:mattress)
+  (height, turn) = (each(5.0, 5.7, 6.4), F64(each(0..16)))
+  off = Vector { x: turn * 0.02 }.turned(turn)
+  lay(edit show, :surfer, 5.0 + off.x, 3.25 + off.y, z: height - 0.2, angle: turn * 0.393)
+  run(edit show, 3.0)
+  expect_to_be_helped_off(edit show)
+}
+
 test "a surfer under a mattress or a sofa gets no help until it's moved" {
   var show = fallen_among(audience(1))
   lay(edit show, each(Kind.mattress, Kind.sofa), 4.0, 3.25, z: 0.3)

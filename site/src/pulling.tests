@@ -1,4 +1,5 @@
-import ./helpers { center, dropped_on, run }
+import ./contacts { are_in_contact }
+import ./helpers { center, dropped_on, lay, run }
 import ./shapes { Kind }
 import ./show { Show }
 import ./turnout
@@ -77,4 +78,36 @@ test "a surfer who is held still under a mattress or a sofa isn't hoisted into t
     drag(edit show, 0, target, 1.0 / 60.0)
     expect center(show).z < 4.0
   }
+}
+
+// A sold-out hall in which a thing, whose number is 0, is waiting 5 m from the back.
+fn waiting_at(kind: Kind, y: F64) -> Show {
+  var show = Show(turnout.audience(1))
+  show.toggle_wait(lay(edit show, kind, 5.0, y, z: 2.0))
+  run(edit show, 1.0)
+  show
+}
+
+// Holds thing 1 by a ball, 6 m up, and expects thing 0 to be left on the crowd's hands throughout.
+fn expect_to_lift_off(edit show: Show, ball: Size, seconds: Int) {
+  target = show.things[1].body.balls[ball].place().at_height(6.0)
+  show.pull = Pull { spot: Spot { thing: 1, ball }, target }
+  for _ in 0..seconds * 10 {
+    run(edit show, 0.1)
+    expect 1.5 < center(show).z < 3.0
+  }
+
+  expect show.crowd.holds(show.things, none).by_crowd == [0]
+  expect not are_in_contact(show.things[0].body, show.things[1].body)
+}
+
+test "a surfer who lands on a mattress from as high as a drag goes is lifted off it" {
+  set_time_limit(3m)
+  var show = waiting_at(:mattress, each(3.25, 5.6))
+  turn = F64(each(0..20))
+  over = center(show) + Vector { x: turn * 0.005 }.turned(turn)
+  lay(edit show, :surfer, over.x, over.y, z: 6.2, angle: turn * 0.314)
+  run(edit show, 3.0)
+  expect are_in_contact(show.things[0].body, show.things[1].body)
+  expect_to_lift_off(edit show, 0, 8)
 }

@@ -1,5 +1,7 @@
 import ./ball { ticks_per_second }
+import ./grips { Spot }
 import ./person { Person }
+import ./pulling { Pull }
 import ./shapes { Kind }
 import ./show { Show }
 import ./thing { Thing }
@@ -27,6 +29,33 @@ pub fn lay(
 ) -> ignorable Int {
   offset = shapes.build(kind, Vector {}, angle: angle).center().flat()
   show.add(kind, shapes.build(kind, Vector { x, y, z: z + 0.2 } - offset, angle: angle))
+}
+
+// How a surfer comes down on something: from 3.5 to 6.4 m, up to 30 cm off its center, and flat or
+// after hanging from a drag by one ball.
+pub data Landing { below_the_top: u8, off_center: (i8, i8), turn: u8, held_by: u8? }
+
+// Lets a surfer go over thing 0, and gives them three seconds to settle.
+pub fn land(edit show: Show, landing: Landing) {
+  Landing { below_the_top, off_center, turn, held_by } = landing
+  over = center(show) + Vector { x: F64(off_center.0), y: F64(off_center.1) } / 600.0
+  var empty = Show([])
+  lay(
+    edit empty,
+    :surfer,
+    over.x,
+    over.y,
+    z: 6.2 - F64(below_the_top) / 88.0,
+    angle: F64(turn) / 40.0,
+  )
+  if held_by is some(ball) {
+    spot = Spot { thing: 0, ball: Int(ball) % 18 }
+    empty.pull = Pull { spot, target: empty.things[0].body.balls[spot.ball].place() }
+    run(edit empty, 1.0)
+  }
+
+  show.add(:surfer, empty.things[0].body)
+  run(edit show, 3.0)
 }
 
 // A show in which a surfer, whose number is 0, has just been laid on the floor among these people.

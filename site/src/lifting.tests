@@ -1,7 +1,9 @@
 import random
 import ./fallen
 import ./pulling { Pull }
-import ./helpers { center, dropped_on, fallen_among, is_on_floor, lay, run, thinned_to }
+import ./helpers {
+  Landing, center, dropped_on, fallen_among, is_on_floor, land, lay, run, thinned_to,
+}
 import ./show { Show }
 import ./turnout { audience }
 import ./shapes { Kind }
@@ -197,6 +199,16 @@ test "a surfer who lands hard on a grounded mattress is helped off, and it stays
   off = Vector { x: turn * 0.02 }.turned(turn)
   lay(edit show, :surfer, 5.0 + off.x, 3.25 + off.y, z: height - 0.2, angle: turn * 0.393)
   run(edit show, 3.0)
+  expect_to_be_helped_off(edit show)
+}
+
+test "however a surfer lands on a grounded ride, they're helped off it" (
+  is_sofa: Bool,
+  landing: Landing,
+) {
+  set_time_limit(3m)
+  var show = grounded_in_a_hole(if is_sofa { :sofa } else { :mattress })
+  land(edit show, landing)
   expect_to_be_helped_off(edit show)
 }
 

@@ -1,5 +1,5 @@
 import ./contacts { are_in_contact }
-import ./helpers { center, dropped_on, lay, run }
+import ./helpers { Landing, center, dropped_on, land, lay, run }
 import ./shapes { Kind }
 import ./show { Show }
 import ./turnout
@@ -110,4 +110,15 @@ test "a surfer who lands on a mattress from as high as a drag goes is lifted off
   run(edit show, 3.0)
   expect are_in_contact(show.things[0].body, show.things[1].body)
   expect_to_lift_off(edit show, 0, 8)
+}
+
+test "however a surfer lands on a ride, they're lifted off it by any of their balls" (
+  is_sofa: Bool,
+  landing: Landing,
+  ball: u8,
+) {
+  set_time_limit(3m)
+  var show = waiting_at(if is_sofa { :sofa } else { :mattress }, 3.25)
+  land(edit show, landing)
+  expect_to_lift_off(edit show, Int(ball) % 18, 3)
 }

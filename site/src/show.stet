@@ -223,6 +223,26 @@ spec fn Show.let_heaps_fall(self, before: Show) -> Bool {
   }
 }
 
+// Whether a thing isn't held up, and touches nothing but higher surfers whom the player or helpers
+// are lifting.
+spec fn Show.could_only_hang(self, id: Int, body: Body) -> Bool {
+  not @is_held_up(id, body) and every other_id, other in @things {
+    other_id == id
+      or not contacts.touches(body, other.body)
+      or (other.kind == :surfer
+        and (@is_pulled(other_id) or @crowd.is_helping(other_id))
+        and other.body.center().z > body.center().z)
+  }
+}
+
+// Whether each such thing in `before` has fallen since, at least as fast as in free fall.
+spec fn Show.let_nothing_hang(self, before: Show) -> Bool {
+  every id, thing in @things {
+    before.things.get(id) is some(was)
+      and (not before.could_only_hang(id, was.body) or lift_between(was.body, thing.body) <= 0)
+  }
+}
+
 // Whether all that has gone since `before` had had its time on the stage, and that time only counts
 // for what's there.
 spec fn Show.has_lost_nothing(self, before: Show) -> Bool {
@@ -247,6 +267,9 @@ pub fn Show.tick(edit self) {
   // Nothing stays aloft without hands or other objects supporting it.
   claim @let_the_unsupported_fall(old self)
   claim @let_heaps_fall(old self)
+
+  // A surfer who is being lifted doesn't take along what they landed on.
+  claim @let_nothing_hang(old self)
 
   // Those are about the things that are left, so a tick mustn't get around them by losing one.
   claim @has_lost_nothing(old self)
@@ -277,7 +300,7 @@ pub fn Show.tick(edit self) {
 // matter.
 fn Show.move_things(edit self) {
   claim @let_the_unsupported_fall(old self)
-  claim @let_heaps_fall(old self)
+  claim @let_heaps_fall(old self) and @let_nothing_hang(old self)
   claim @has_let_nothing_out(old self) and @has_started_no_wait(old self)
   claim every id, was in old @things {
     @things.get(id) is some(thing) and identical(thing.seconds_on_stage, was.seconds_on_stage)

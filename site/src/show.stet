@@ -1,7 +1,7 @@
 // The whole simulation. It knows nothing about the page.
 import ./ball { tick_seconds }
 import ./body { Body, Push, are_level, fell_freely, has_coasted, lift, lift_between }
-import ./contacts
+import ./contacts { Bump }
 import ./crowd { Crowd }
 import ./hall
 import ./heap { fell_together, stands_alone, was_only_bumped }
@@ -306,7 +306,11 @@ fn Show.move_things(edit self) {
     @things.get(id) is some(thing) and identical(thing.seconds_on_stage, was.seconds_on_stage)
   }
 
-  bumps = contacts.bumps(@things)
+  bumps = @bumps()
+  prove every id, thing in @things {
+    not @could_only_hang(id, thing.body) or every bump in bumps { bump.lift_for(id) <= 0 }
+  }
+
   var pushes = Map<Int, List<Push>>()
   for id, thing in @things {
     invariant every done, given in pushes {
@@ -333,6 +337,27 @@ fn Show.move_things(edit self) {
     heap.bumps_cannot_lift(ids, old @things, @things, bumps)
   }
 }
+
+fn Show.bumps(self) -> List<Bump> {
+  claim every bump in result { bump.is_fair(@things) and not @is_snag(bump) }
+
+  contacts.bumps(@things).filter(bump => not @is_snag(bump))
+}
+
+// A hard landing can drive a limb in between the balls of a thing, or right through it. A bump that
+// would have the thing hang from that limb is left out, so the limb slips free.
+fn Show.is_snag(self, bump: Bump) -> Bool {
+  (bump.on_first.nudge.z > 0 and @is_lifted_above(bump.second, bump.first))
+    or (bump.on_second.nudge.z > 0 and @is_lifted_above(bump.first, bump.second))
+}
+
+fn Show.is_lifted_above(self, id: Int, other_id: Int) -> Bool {
+  @things[id].kind == :surfer
+    and @is_picked_up(id)
+    and @things[id].body.center().z > @things[other_id].body.center().z
+}
+
+fn Show.is_picked_up(self, id: Int) -> Bool { @is_pulled(id) or @crowd.is_helping(id) }
 
 fn advance_all(edit things: Things, pushes: Map<Int, List<Push>>) {
   claim every id, thing in things {
@@ -371,9 +396,7 @@ fn Show.pushes_on(self, id: Int, thing: Thing) -> List<Push> {
 
 // A surfer lets go of their ride when the player or the crowd picks them up.
 pub fn Show.is_clinging(self, rider: Int, ride: Int) -> Bool {
-  not @is_pulled(rider)
-    and not @crowd.is_helping(rider)
-    and contacts.is_riding(@things[rider], @things[ride])
+  not @is_picked_up(rider) and contacts.is_riding(@things[rider], @things[ride])
 }
 
 pub fn Show.ride_of(self, rider: Int) -> Int? {

@@ -245,6 +245,20 @@ test "a mattress or a sofa that's dropped on a waiting sofa doesn't stay there" 
   expect waiters(show) == [0] and center(show).distance_to(place) < 0.5
 }
 
+test "a mattress that lands on a waiting one from the very same throw goes on to the stage" {
+  set_time_limit(3m)
+  var show = Show(audience(1))
+  luck = each(-1.0, -0.5, 0.0, 0.5, 1.0)
+  toss(edit show, :mattress, luck: luck)
+  run(edit show, 1.0)
+  place = stop(edit show)
+  run(edit show, 1.0)
+  toss(edit show, :mattress, luck: luck)
+  expect_arrivals(edit show, 1, 60.0)
+  run_aloft(edit show, 10.0)
+  expect waiters(show) == [0] and center(show).distance_to(place) < 0.5
+}
+
 test "a waiting sofa doesn't give way to what the player is holding" {
   var show = Show([])
   show.toggle_wait(lay(edit show, :sofa, 5.0, 3.0, z: 2.1))

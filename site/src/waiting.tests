@@ -259,6 +259,51 @@ test "a mattress that lands on a waiting one from the very same throw goes on to
   expect waiters(show) == [0] and center(show).distance_to(place) < 0.5
 }
 
+// One thing is let go over another that's waiting, either square on it or some way off.
+data Stack { under: Kind, has_rider: Bool, on_top: Kind, across: u8, turn: u8, miss: Miss? }
+data Miss { along: i8, across: i8, turn: u8 }
+
+fn expect_top_to_go_on(stack: Stack) {
+  var show = Show(audience(1))
+  angle = F64(stack.turn) / 40.0
+  lay(edit show, stack.under, 7.0, 1.0 + F64(stack.across) / 56.7, z: 2.0, angle: angle)
+  place = stop(edit show)
+  run(edit show, 1.0)
+  if stack.has_rider and stack.under != :surfer {
+    toss(edit show, :surfer)
+    run(edit show, 2.0)
+  }
+
+  staying = show.things.keys()
+  miss = stack.miss else Miss { along: 0, across: 0, turn: 0 }
+  over = place + Vector { x: F64(miss.along) / 128.0, y: F64(miss.across) / 256.0 }
+  top = lay(edit show, stack.on_top, over.x, over.y, z: 3.3, angle: angle + F64(miss.turn) / 40.0)
+  run_aloft(edit show, 3.0)
+  if show.ride_of(top) == 0 { return }
+  expect_arrivals(edit show, 1, 30.0)
+  run_aloft(edit show, 6.0)
+  expect show.things.keys() == staying and staying.all(id => show.is_waiting(id))
+  expect center(show).distance_to(place) < 0.5
+}
+
+test "whatever lands on a waiting thing goes on, unless it's a surfer who rides it" (stack: Stack) {
+  set_time_limit(3m)
+  expect_top_to_go_on(stack)
+}
+
+test "each kind of thing goes on after landing square on each other kind, or on its rider" {
+  set_time_limit(3m)
+  (under, on_top, has_rider) = (each(Kind.all), each(Kind.all), each(false, true))
+  expect_top_to_go_on(Stack {
+    under,
+    has_rider,
+    on_top,
+    across: each(0, 128, 255),
+    turn: 0,
+    miss: none,
+  })
+}
+
 test "a waiting sofa doesn't give way to what the player is holding" {
   var show = Show([])
   show.toggle_wait(lay(edit show, :sofa, 5.0, 3.0, z: 2.1))

@@ -9,6 +9,7 @@ import ./person { Person }
 import ./pulling { Pull }
 import ./shapes { Kind }
 import ./thing { Thing, Things, seconds_of_fame }
+import ./waiting
 
 pub const most_things = 8
 
@@ -341,7 +342,9 @@ fn Show.move_things(edit self) {
 fn Show.bumps(self) -> List<Bump> {
   claim every bump in result { bump.is_fair(@things) and not @is_snag(bump) }
 
-  contacts.bumps(@things).filter(bump => not @is_snag(bump))
+  var bumps = contacts.bumps(@things)
+  waiting.let_slide(edit bumps, @things)
+  bumps.filter(bump => not @is_snag(bump))
 }
 
 // A hard landing can drive a limb in between the balls of a thing, or right through it. A bump that

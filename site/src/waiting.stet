@@ -1,6 +1,7 @@
-// Which way the crowd pushes things while any of them is waiting. show.stet has which ones are.
+// How things are held, steered and let past while any of them is waiting. show.stet has which are.
+import ./ball { Microns }
 import ./body { Body }
-import ./contacts { are_in_contact, is_riding }
+import ./contacts { Bump, are_in_contact, is_riding }
 import ./effort { passing_speed }
 import ./hall
 import ./thing { Thing, Things }
@@ -26,10 +27,10 @@ pub fn courses(things: Things, pulled: Int?) -> Map<Int, Vector> {
   var found = Map<Int, Vector>()
   if not things.any((_, thing) => thing.is_waiting()) { return found }
   for id, _ in things {
-    load = things[load_of(id, things)]
-    if load.waits_at is some(place) {
-      found[id] = hold(load.body, place, things, pulled)
-    } else if detour(load.body, things) is some(sideways) {
+    load = load_of(id, things)
+    if things[load].waits_at is some(place) {
+      found[id] = hold(load, place, things, pulled)
+    } else if detour(things[load].body, things) is some(sideways) {
       found[id] = Vector { x: passing_speed, y: sideways }
     }
   }
@@ -42,23 +43,62 @@ fn load_of(id: Int, things: Things) -> Int {
   things.keys().first_where(ride => is_riding(things[id], things[ride])) else id
 }
 
+fn is_held_back(id: Int, things: Things) -> Bool { things[load_of(id, things)].is_waiting() }
+
 // A thing that's going slower than this, in m/s, and is touching a waiting one, is stuck on it.
 const stuck_speed = 0.3
 
-// A waiting thing gives way to one that's stuck on it, which would otherwise have to wait too.
-fn hold(body: Body, place: Vector, things: Things, pulled: Int?) -> Vector {
-  center = body.center()
+// A waiting thing gives way to one that's stuck on it or on its rider, which would otherwise have
+// to wait too.
+fn hold(load: Int, place: Vector, things: Things, pulled: Int?) -> Vector {
+  center = things[load].body.center()
+  parts = things.keys().filter(id => load_of(id, things) == load)
   home = ((place - center).flat() * urgency).limited_to(passing_speed)
   for id, other in things {
     if pulled != id
         and other.body.velocity().x < stuck_speed
-        and not things[load_of(id, things)].is_waiting()
-        and are_in_contact(body, other.body) {
-      return Vector { ..home, y: passing_speed.copysign(center.y - other.body.center().y) }
+        and not is_held_back(id, things)
+        and parts.any(part => are_in_contact(things[part].body, other.body)) {
+      // From right under something, either way will do, so it goes where there's more room.
+      away = (center - other.body.center()).flat()
+      way = if away.length() < 0.6 { hall.width / 2.0 - place.y } else { away.y }
+      return Vector { ..home, y: passing_speed.copysign(way) }
     }
   }
 
   home
+}
+
+// Where one lies over the other, a thing that's held back has no grip on one that's going on.
+// Otherwise two mattresses would nest, and giving way would just take the top one along.
+pub fn let_slide(edit bumps: List<Bump>, things: Things) {
+  // Each is held up just as before, and while nothing waits, nothing changes.
+  claim bumps.size == (old bumps).size and every i, bump in bumps {
+    identical(bump, (old bumps)[i]) or identical(bump, upright((old bumps)[i]))
+  }
+
+  claim if (every _, thing in things { thing.waits_at is none }) { identical(bumps, old bumps) }
+
+  if not things.any((_, thing) => thing.is_waiting()) { return }
+  held = things.keys().filter(id => is_held_back(id, things))
+  for edit bump in bumps {
+    if held.has(bump.first) != held.has(bump.second) and is_steep(bump, things) {
+      bump = upright(bump)
+    }
+  }
+}
+
+// Whether one of a bump's two balls is at least 30 degrees above the other, and not just beside it.
+fn is_steep(bump: Bump, things: Things) -> Bool {
+  one = things[bump.first].body.balls[bump.on_first.ball]
+  other = things[bump.second].body.balls[bump.on_second.ball]
+  (one.place() - other.place()).unit().z.abs() >= 0.5
+}
+
+fn upright(take bump: Bump) -> Bump {
+  bump.on_first.nudge = Microns { z: bump.on_first.nudge.z }
+  bump.on_second.nudge = Microns { z: bump.on_second.nudge.z }
+  bump
 }
 
 // A stretch across the hall.

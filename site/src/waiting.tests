@@ -312,6 +312,14 @@ test "a waiting sofa doesn't give way to what the player is holding" {
   expect courses(show.things, 1)[0] == Vector {}
 }
 
+test "a waiting thing by a side gives way toward the middle to what's right on top of it" {
+  (y, inward) = each((0.8, 0.8), (5.7, -0.8))
+  var show = Show([])
+  show.toggle_wait(lay(edit show, :mattress, 5.0, y, z: 2.1))
+  lay(edit show, :mattress, 5.0, y + each(-0.1, 0.1), z: 2.35)
+  expect courses(show.things, none)[0] == Vector { y: inward }
+}
+
 test "a thing that has nothing waiting in its way is passed along as usual" {
   var show = Show([])
   show.toggle_wait(lay(edit show, :sofa, 6.0, 2.0, z: 2.1))

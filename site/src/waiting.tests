@@ -198,6 +198,47 @@ test "a surfer waits right in front of the stage, where there are the fewest arm
   expect show.arrivals == 0
 }
 
+// A surfer, whose number is 1, is riding on thing 0, which has just got this near to the stage.
+fn riding_up_to(short: F64, kind: Kind, luck: F64) -> Show {
+  var show = Show(audience(1))
+  toss(edit show, kind, luck: luck)
+  run(edit show, 2.0)
+  toss(edit show, :surfer)
+  while center(show).x < 12.4 - short { show.tick() }
+  show
+}
+
+fn expect_pair_to_wait(edit show: Show, place: Vector, seconds: Int) {
+  for _ in 0..seconds {
+    run_near(edit show, place, 1)
+    expect show.ride_of(1) == 0 and show.is_waiting(1) and show.arrivals == 0
+  }
+
+  show.toggle_wait(1)
+  expect_arrivals(edit show, 2, 10.0)
+}
+
+// Within 1.1 m of the stage both may go on instead, but neither without the other.
+fn expect_pair_to_keep_together(edit show: Show, place: Vector, seconds: Int) {
+  if show.is_waiting(0) { return expect_pair_to_wait(edit show, place, seconds) }
+  expect place.x > 11.3 and not show.is_waiting(1)
+  expect_arrivals(edit show, 2, 10.0)
+}
+
+test "a ride and its rider that are stopped half a meter short of the stage keep together" {
+  set_time_limit(3m)
+  var show = riding_up_to(0.5, each(Kind.mattress, Kind.sofa), each(-1.0, 0.0, 0.8))
+  show.toggle_wait(1)
+  expect_pair_to_keep_together(edit show, center(show), 60)
+}
+
+test "a ride and its rider that are stopped over 1.1 m short wait for a minute, and then go on" {
+  set_time_limit(3m)
+  var show = riding_up_to(each(1.2, 1.105), each(Kind.mattress, Kind.sofa), each(-1.0, 0.0, 0.8))
+  show.toggle_wait(1)
+  expect_pair_to_wait(edit show, center(show), 60)
+}
+
 // A thing that's being carried at least a meter from the sides of the crowd, any way round.
 data Stop { kind: Kind, along: u8, across: u8, turn: u8 }
 

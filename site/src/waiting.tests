@@ -239,6 +239,30 @@ test "a ride and its rider that are stopped over 1.1 m short wait for a minute, 
   expect_pair_to_wait(edit show, center(show), 60)
 }
 
+// A ride is stopped from 0.3 to 1.6 m short of the stage, and its rider gets on before that or
+// after.
+data Halt { is_sofa: Bool, short: u8, across: u8, turn: u8, boards_later: Bool }
+
+test "wherever a ride is stopped by the stage, and whenever its rider gets on, they keep together" (
+  halt: Halt,
+) {
+  set_time_limit(3m)
+  var show = Show(audience(1))
+  (kind, angle) = (if halt.is_sofa { Kind.sofa } else { :mattress }, F64(halt.turn) / 40.0)
+  lay(edit show, kind, 8.5, 1.5 + F64(halt.across) / 72.9, z: 2.0, angle: angle)
+  run(edit show, 1.0)
+  if not halt.boards_later { toss(edit show, :surfer) }
+  while center(show).x < 12.1 - F64(halt.short) / 196.0 { show.tick() }
+  place = stop(edit show)
+  if halt.boards_later {
+    expect show.is_waiting(0)
+    lay(edit show, :surfer, place.x, place.y, z: 2.9, angle: angle)
+    run(edit show, 1.0)
+  }
+
+  expect_pair_to_keep_together(edit show, place, 20)
+}
+
 // A thing that's being carried at least a meter from the sides of the crowd, any way round.
 data Stop { kind: Kind, along: u8, across: u8, turn: u8 }
 

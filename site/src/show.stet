@@ -121,7 +121,16 @@ pub fn Show.is_waiting(self, subject: Int) -> Bool { @things[@wait_target(subjec
 
 fn Show.can_wait(self, id: Int) -> Bool {
   thing = @things[id]
-  not (thing.touches_floor() or thing.is_on_stage() or @crowd.is_helping(id) or @is_pulled(id))
+  not (thing.touches_floor() or thing.is_on_stage() or @is_picked_up(id) or @would_tip(id))
+}
+
+// Any nearer to the stage, the front row tires under a ride and its rider, and lets the ride tip.
+const room_for_a_pair = 1.1
+
+// This goes by the place to wait, since a ride that's stopped just in time drifts on a little.
+fn Show.would_tip(self, id: Int) -> Bool {
+  place = @things[id].waits_at else @things[id].body.center()
+  place.x > hall.stage_edge - room_for_a_pair and @things.any((rider, _) => @is_clinging(rider, id))
 }
 
 // Whether two things are the same, apart from any wait.
@@ -151,7 +160,7 @@ pub fn Show.toggle_wait(edit self, subject: Int) {
 }
 
 // Nothing is left waiting where the button couldn't send it on. That includes a surfer who has got
-// onto a ride, and would otherwise hold it back.
+// onto a ride, and would otherwise hold it back, and a ride by the stage that has gained a rider.
 pub fn Show.end_waits(edit self) {
   claim identical(self, Show { ..old self, things: @things })
   claim every id, _ in old @things { @things.has(id) }

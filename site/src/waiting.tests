@@ -239,6 +239,12 @@ test "a ride and its rider that are stopped over 1.1 m short wait for a minute, 
   expect_pair_to_wait(edit show, center(show), 60)
 }
 
+test "a press does nothing for a ride with a rider just within 1.1 m, whichever it's for" {
+  var show = riding_up_to(1.095, each(Kind.mattress, Kind.sofa), 0.0)
+  show.toggle_wait(each(0, 1))
+  expect waiters(show).is_empty()
+}
+
 // A ride is stopped from 0.3 to 1.6 m short of the stage, and its rider gets on before that or
 // after.
 data Halt { is_sofa: Bool, short: u8, across: u8, turn: u8, boards_later: Bool }

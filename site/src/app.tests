@@ -630,3 +630,34 @@ test "on a phone, Wait here and every other control is on the screen, and can be
   expect is_wait_on(tab)
   for button in buttons { tab.click(button) }
 }
+
+fn is_pressed(tab: BrowserTab, button: Str) -> Bool {
+  tab.attribute(button, "aria-pressed") == "true"
+}
+
+test "the keys go on working after a turnout is chosen, and don't choose another" {
+  set_time_limit(2m)
+  tab = open_show()
+  wait(3s)
+  tab.type("Turnout", "School trip")
+  expect tab.is_focused("Turnout")
+  tab.press("w")
+  expect is_wait_on(tab)
+  tab.press("s")
+  expect is_pressed(tab, "Slow motion") and tab.value("Turnout") == "school_trip"
+  tab.press("3")
+  expect news(tab) == "The sofa is in the air!"
+}
+
+test "with the focus on Camera, W has the surfer wait, and the arrows choose a camera" {
+  set_time_limit(2m)
+  tab = open_show()
+  wait(3s)
+  tab.focus("Camera")
+  tab.press("w")
+  expect news(tab) == "The surfer is waiting here." and tab.value("Camera") == "close"
+  tab.key_down("down")
+  wait(500ms)
+  tab.key_up("down")
+  expect news(tab) == "The surfer is waiting here." and tab.value("Camera") == "hall"
+}

@@ -1,4 +1,5 @@
 import test_tabs { BrowserTab, TestColor, becomes_true, css, open_blank_tab, open_tab, role, wait }
+import ./commands
 import ./pointer { Tool }
 
 with test_tabs
@@ -660,4 +661,44 @@ test "with the focus on Camera, W has the surfer wait, and the arrows choose a c
   wait(500ms)
   tab.key_up("down")
   expect news(tab) == "The surfer is waiting here." and tab.value("Camera") == "hall"
+}
+
+const lists = ["Turnout", "Camera"]
+
+// The news, whether the help is open, which buttons are on, and what each list has chosen.
+fn state_of(tab: BrowserTab) -> List<Text> {
+  if tab.is_visible("Things to try") { return ["help"] }
+  switches = ["Wait here", "Bounce", "Help up", "Slow motion", "Music"]
+  var state = lists.map(list => tab.value(list))
+  state.push(news(tab))
+  for name in switches {
+    if is_pressed(tab, name) { state.push(name) }
+  }
+
+  state
+}
+
+// The key is held until it repeats, which would also choose from a list by its first letter.
+fn state_after(key: Str, focused: Str) -> List<Text> {
+  tab = open_show()
+  expect tab.count(css("select, input, textarea")) == lists.size
+  wait(2s)
+  for first in ["2", "n"] { tab.press(first) }
+  tab.type("Turnout", "Thin patches")
+  tab.focus(focused)
+  before = state_of(tab)
+  tab.key_down(key)
+  tab.key_repeat(key)
+  tab.key_up(key)
+  after = state_of(tab)
+  expect after != before
+  tab.close()
+  after
+}
+
+test "each key in the help does just the same with the focus on a list as on a button" {
+  set_time_limit(3m)
+  key = each(commands.all.map(command => command.keys))
+  usual = state_after(key, "Drag")
+  for list in lists { expect state_after(key, list) == usual }
 }

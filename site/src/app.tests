@@ -166,9 +166,7 @@ test "a surfer in a thin patch is helped up once it's filled, let down by H, and
   expect becomes_true(3s, () => news(tab) == "The surfer is being helped up.")
   wait(1s)
   expect figure(tab, "#hands") >= 10
-
-  // A select keeps the keys to itself while it has the focus.
-  tab.press_in("Bounce", "h")
+  tab.press("h")
   expect tab.attribute("Help up", "aria-pressed") == "false"
   wait(3s)
   expect news(tab) == "The surfer is down on the floor. Drag to lift."
@@ -682,8 +680,9 @@ fn state_of(tab: BrowserTab) -> List<Text> {
 fn state_after(key: Str, focused: Str) -> List<Text> {
   tab = open_show()
   expect tab.count(css("select, input, textarea")) == lists.size
-  wait(2s)
-  for first in ["2", "n"] { tab.press(first) }
+
+  // From here, with a surfer waiting and a mattress tossed in, each key changes something.
+  for first in ["w", "2", "n"] { tab.press(first) }
   tab.type("Turnout", "Thin patches")
   tab.focus(focused)
   before = state_of(tab)

@@ -37,9 +37,13 @@ pub const all: List<Command<Action>> = [
 pub var shows_help = false
 var listener = shortcuts.Listener()
 
-// A key that's held down only counts once, or it would rain sofas.
 pub fn press(event: KeyEvent) {
-  if not event.repeat and @listener.press(event, all) is some(chosen) { run(chosen) }
+  // A select counts as a text field, but nothing is typed on this page. The listener keeps each of
+  // these keys from the browser, which would choose an option by it, so it hears repeats too.
+  chosen = @listener.press(KeyEvent { ..event, in_text_field: false }, all) else return
+
+  // A key that's held down only counts once, or it would rain sofas.
+  if not event.repeat { run(chosen) }
 }
 
 pub fn run(chosen: Action) {

@@ -701,3 +701,32 @@ test "each key in the help does just the same with the focus on a list as on a b
   usual = state_after(key, "Drag")
   for list in lists { expect state_after(key, list) == usual }
 }
+
+const made_it = "The surfer made it to the stage!"
+
+// A sofa is waiting, and the news is about a surfer who has a second or less left on the stage.
+fn surfer_about_to_leave() -> BrowserTab {
+  tab = open_show()
+  wait(8s)
+  tab.press("3")
+  wait(2s)
+  for key in ["w", "n"] { tab.press(key) }
+  expect becomes_true(10s, () => news(tab) == made_it)
+  wait(4s)
+  tab
+}
+
+test "while the news is that a surfer made it, the button is off and W leaves a sofa waiting" {
+  set_time_limit(3m)
+  tab = surfer_about_to_leave()
+  if each(false, true) { tab.press("s") }
+  expect news(tab) == made_it
+  for _ in 0..50 {
+    if news(tab) != made_it { break }
+    expect not is_wait_on(tab)
+    tab.press("w")
+    wait(100ms)
+  }
+
+  expect news(tab) == "The sofa is waiting here." and is_wait_on(tab)
+}

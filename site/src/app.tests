@@ -730,3 +730,58 @@ test "while the news is that a surfer made it, the button is off and W leaves a 
 
   expect news(tab) == "The sofa is waiting here." and is_wait_on(tab)
 }
+
+// Only a sofa has been asked to wait. So in each frame, the button is on exactly when the news is
+// of that or of its rider, until its wait is over. Returns whether the button was ever switched.
+fn watch_button(tab: BrowserTab, frames: Int, was_on: Bool) -> Bool {
+  var has_switched = false
+  for _ in 0..frames {
+    (said, is_on) = (news(tab), is_wait_on(tab))
+    expect is_on == (said == "The sofa is waiting here." or said.ends_with("riding on the sofa."))
+    has_switched = has_switched or is_on != was_on
+    wait(100ms)
+  }
+
+  has_switched
+}
+
+// Each way that the button can come to stand for something else.
+type Handover =
+  | toss
+  | next
+  | clear
+  | rider_lands
+  | rider_is_grabbed
+  | other_is_grabbed
+  | sofa_is_grabbed
+
+test "whatever changes what the button stands for, the news changes in the same frame" {
+  set_time_limit(3m)
+  (handover, is_slow) = (each(Handover.all), each(false, true))
+  tab = open_show()
+  for key in ["x", "3"] { tab.press(key) }
+  wait(2s)
+  tab.press("w")
+  if handover is :next | :rider_is_grabbed | :other_is_grabbed {
+    tab.press("1")
+    wait(2s)
+    tab.press(if handover == :next { "2" } else { "n" })
+    if handover == :rider_is_grabbed { tab.press("n") }
+  }
+
+  if is_slow { tab.press("s") }
+  was_on = is_wait_on(tab)
+  match handover {
+    :toss => tab.press("2")
+    :next => tab.press("n")
+    :clear => tab.press("x")
+    :rider_lands => tab.press("1")
+    :rider_is_grabbed | :sofa_is_grabbed => for arrow in ["left", "right"] { tab.key_down(arrow) }
+    :other_is_grabbed => {
+      (x, y) = find_surfer(tab) else panic("the surfer isn't in the picture")
+      tab.finger_down(canvas, x, y)
+    }
+  }
+
+  expect watch_button(tab, if handover == :rider_lands { 30 } else { 4 }, was_on)
+}

@@ -27,7 +27,7 @@ view Page() {
         <hgroup>
           <h1>"Carried by the Crowd"</h1>
           <p role="status">
-            if concert.is_paused { "The show is paused." } else { {concert.latest_report.news} }
+            if concert.is_paused { "The show is paused." } else { {concert.news} }
           </p>
         </hgroup>
         <Figures/>

@@ -465,7 +465,8 @@ test "however a thing is held, and however another is tossed in, the drag goes o
   wait(1s)
   expect news(tab) == "The sofa is in your hand."
 
-  // A second finger tosses nothing in.
+  // A second finger tosses nothing in. The news stays with what a finger holds, so that lets go.
+  if hold == :finger { tab.finger_up() }
   tab.press("n")
   is_ignored = hold == :finger and toss == :press_on_crowd
   expect news(tab).starts_with(if is_ignored { "The sofa " } else { "The surfer " })
@@ -483,7 +484,11 @@ test "clearing the hall while a surfer is on the stage leaves them in Made it" {
   expect figure(tab, "#arrivals") == 2
 }
 
-fn is_wait_on(tab: BrowserTab) -> Bool { tab.attribute("Wait here", "aria-pressed") == "true" }
+fn is_pressed(tab: BrowserTab, button: Str) -> Bool {
+  tab.attribute(button, "aria-pressed") == "true"
+}
+
+fn is_wait_on(tab: BrowserTab) -> Bool { is_pressed(tab, "Wait here") }
 
 test "W has each kind of thing wait, the button sends it on, and the help has both" {
   set_time_limit(5m)
@@ -630,10 +635,6 @@ test "on a phone, Wait here and every other control is on the screen, and can be
   for button in buttons { tab.click(button) }
 }
 
-fn is_pressed(tab: BrowserTab, button: Str) -> Bool {
-  tab.attribute(button, "aria-pressed") == "true"
-}
-
 test "the keys go on working after a turnout is chosen, and don't choose another" {
   set_time_limit(2m)
   tab = open_show()
@@ -765,8 +766,8 @@ test "whatever changes what the button stands for, the news changes in the same 
   if handover is :next | :rider_is_grabbed | :other_is_grabbed {
     tab.press("1")
     wait(2s)
-    tab.press(if handover == :next { "2" } else { "n" })
-    if handover == :rider_is_grabbed { tab.press("n") }
+    if handover == :next { tab.press("2") }
+    if handover == :other_is_grabbed { tab.press("n") }
   }
 
   if is_slow { tab.press("s") }
@@ -778,8 +779,8 @@ test "whatever changes what the button stands for, the news changes in the same 
     :rider_lands => tab.press("1")
     :rider_is_grabbed | :sofa_is_grabbed => for arrow in ["left", "right"] { tab.key_down(arrow) }
     :other_is_grabbed => {
-      (x, y) = find_surfer(tab) else panic("the surfer isn't in the picture")
-      tab.finger_down(canvas, x, y)
+      tab.finger_down(canvas, 500.0, 322.0)
+      expect news(tab) == "The surfer is in your hand."
     }
   }
 

@@ -25,6 +25,7 @@ pub var is_slow = false
 
 // This is only brought up to date once a beat, so that its figures can be read.
 pub var latest_report = report.of(Show([]), none)
+pub live news = @latest_report.news_now(@show, subject())
 var scales = report.Scales()
 
 // Time that has passed on the screen and not yet in the show, which only moves in whole ticks.

@@ -7,7 +7,22 @@ import ./rescues
 import ./show { Show }
 import ./thing { Thing }
 
-pub data Report { people: Int, hands: Int, kilograms: F64, arrivals: Int, news: Text }
+pub data Report {
+  people: Int,
+  hands: Int,
+  kilograms: F64,
+  arrivals: Int,
+  news: Text,
+  topic: Topic?,
+}
+
+// What the news is about, which is all that Wait here goes by.
+pub data Topic { subject: Int, ride: Int?, is_waiting: Bool }
+
+fn topic_of(show: Show, subject: Int?) -> Topic? {
+  id = try subject
+  Topic { subject: id, ride: show.ride_of(id), is_waiting: show.is_waiting(id) }
+}
 
 // The weight on the hands swings with each bounce, so it's averaged over a beat of the music.
 pub type Scales { newtons: F64 = 0.0, readings: Int = 0, kilograms: F64 = 0.0 }
@@ -34,22 +49,23 @@ pub fn of(show: Show, subject: Int?, scales: Scales = Scales {}) -> Report {
     show.things.get(spot.thing) is some(thing) and show.crowd.is_holding(hand, spot, thing.body)
   })
 
-  news = if subject is some(id) {
-    news_of(show, id)
-  } else {
-    "The crowd is waiting. Toss something in!"
-  }
-
   Report {
     people: show.crowd.headcount(),
     hands,
     kilograms: scales.kilograms,
     arrivals: show.arrivals,
-    news,
+    news: news_of(show, subject),
+    topic: topic_of(show, subject),
   }
 }
 
-fn news_of(show: Show, id: Int) -> Text {
+// A report's news stands until the next, so that it can be read, but never once its topic changes.
+pub fn Report.news_now(self, show: Show, subject: Int?) -> Text {
+  if @topic == topic_of(show, subject) { @news } else { news_of(show, subject) }
+}
+
+fn news_of(show: Show, subject: Int?) -> Text {
+  id = subject else return "The crowd is waiting. Toss something in!"
   thing = show.things[id]
   name = "The {thing.kind.label.lower_ascii()}"
   if show.is_pulled(id) { return "{name} is in your hand." }

@@ -15,6 +15,7 @@ test "the news follows a surfer through the air, over the crowd and onto the sta
     kilograms: 0.0,
     arrivals: 0,
     news: "The surfer is in the air!",
+    topic: Topic { subject: 0, ride: none, is_waiting: false },
   }
 
   run(edit show, 3.0)
@@ -123,4 +124,14 @@ test "a surfer who is grabbed from their helpers in a bouncing crowd is in the p
   }
 
   expect show.things[0].touches_floor()
+}
+
+test "a report's news stands while it's about the same thing, and no longer" {
+  var show = dropped_on(turnout.audience(1), :sofa, 3.0)
+  earlier = of(show, 0)
+  run(edit show, 2.0)
+  expect earlier.news_now(show, 0) == "The sofa is in the air!"
+  expect earlier.news_now(show, none) == "The crowd is waiting. Toss something in!"
+  show.toggle_wait(0)
+  expect earlier.news_now(show, 0) == "The sofa is waiting here."
 }

@@ -375,6 +375,17 @@ test "each kind of thing goes on after landing square on each other kind, or on 
   })
 }
 
+test "a sofa that's wedged between the arms and the back of a waiting one goes on" {
+  set_time_limit(3m)
+  var show = Show(audience(1))
+  lay(edit show, :sofa, 8.0, 4.3, z: 2.0)
+  place = stop(edit show)
+  lay(edit show, :sofa, 8.1, 4.3 + each(-0.2, 0.2), z: 2.3, angle: F64(each(0..8)) * 0.785)
+  expect_arrivals(edit show, 1, 30.0)
+  run_aloft(edit show, 6.0)
+  expect waiters(show) == [0] and center(show).distance_to(place) < 0.5
+}
+
 test "a waiting sofa doesn't give way to what the player is holding" {
   var show = Show([])
   show.toggle_wait(lay(edit show, :sofa, 5.0, 3.0, z: 2.1))

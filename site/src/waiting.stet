@@ -82,17 +82,18 @@ pub fn let_slide(edit bumps: List<Bump>, things: Things) {
   if not things.any((_, thing) => thing.is_waiting()) { return }
   held = things.keys().filter(id => is_held_back(id, things))
   for edit bump in bumps {
-    if held.has(bump.first) != held.has(bump.second) and is_steep(bump, things) {
+    if held.has(bump.first) != held.has(bump.second) and is_one_over_the_other(bump, things) {
       bump = upright(bump)
     }
   }
 }
 
-// Whether one of a bump's two balls is at least 30 degrees above the other, and not just beside it.
-fn is_steep(bump: Bump, things: Things) -> Bool {
-  one = things[bump.first].body.balls[bump.on_first.ball]
-  other = things[bump.second].body.balls[bump.on_second.ball]
-  (one.place() - other.place()).unit().z.abs() >= 0.5
+// Either the two things are too near to be side by side, or one of the bump's balls is at least 30
+// degrees above the other.
+fn is_one_over_the_other(bump: Bump, things: Things) -> Bool {
+  (one, other) = (things[bump.first].body, things[bump.second].body)
+  apart = one.balls[bump.on_first.ball].place() - other.balls[bump.on_second.ball].place()
+  (one.center() - other.center()).flat().length() < 1.2 or apart.unit().z.abs() >= 0.5
 }
 
 fn upright(take bump: Bump) -> Bump {

@@ -23,7 +23,8 @@ pub view Help() {
     </p>
     <p>
       "Wait here has the crowd hold the thing that the news is about where it is, until you press "
-      "again or grab it. For a surfer on a mattress or a sofa, it holds the ride."
+      "again or grab it. For a surfer on a mattress or a sofa, it holds the ride, but not within "
+      "1.1 m of the stage."
     </p>
     <h3>"Things to try"</h3>
     <ul>

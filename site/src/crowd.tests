@@ -1,6 +1,6 @@
 import ./ball { Ball, Microns }
 import ./hall
-import ./helpers { center, dropped_on, is_on_floor, run, run_aloft }
+import ./helpers { center, dropped_on, expect_arrivals, is_on_floor, run, run_aloft, run_until }
 import ./person { Arm }
 import ./pulling { Pull }
 import ./shapes { Kind }
@@ -38,8 +38,7 @@ test "at its middle and edges, a full crowd catches a surfer from 4 m, and the r
   place = Vector { x: each(0.0, 4.0, 8.3, 12.0), y: each(0.0, 3.0, 6.5), z: highest_catch(kind) }
   var show = Show(turnout.audience(1))
   show.add(kind, shapes.build(kind, place, angle: each(0.0, 2.0)))
-  while show.arrivals == 0 and show.seconds() < 22.0 { run_aloft(edit show, 0.5) }
-  expect show.arrivals == 1
+  expect_arrivals(edit show, 1, 22.0)
 }
 
 test "it catches them from those heights when they hang from a drag, too" {
@@ -51,8 +50,7 @@ test "it catches them from those heights when they hang from a drag, too" {
   run(edit show, 2.0)
   expect center(show).z.is_near(target.z, 0.5)
   show.pull = none
-  while show.arrivals == 0 and show.seconds() < 22.0 { run_aloft(edit show, 0.5) }
-  expect show.arrivals == 1
+  expect_arrivals(edit show, 1, 20.0)
 }
 
 // A way to let go of a thing at least a meter from the back and the sides: flat, or from a drag.
@@ -102,7 +100,7 @@ test "a surfer who is let go from high up, half over an empty aisle, can fall to
 
 // How high the surfer is on reaching `x`.
 fn height_at(edit show: Show, x: F64) -> F64 {
-  while center(show).x < x and show.seconds() < 30.0 { show.tick() }
+  run_until(edit show, 30.0 - show.seconds(), now => center(now).x >= x)
   expect center(show).x >= x
   center(show).z
 }
@@ -305,8 +303,7 @@ test "a surfer is passed over a mattress or a sofa that's lying on the floor" {
   kind = each(Kind.mattress, Kind.sofa)
   var show = dropped_on(turnout.audience(1), :surfer, 2.0)
   show.add(kind, shapes.build(kind, Vector { x: 6.0, y: 3.2, z: 0.2 }))
-  while show.arrivals == 0 and show.seconds() < 18.0 { run(edit show, 0.5) }
-  expect show.arrivals == 1
+  expect_arrivals(edit show, 1, 18.0, may_touch_floor: true)
 }
 
 test "people let go of a mattress that has got down between them, and don't prop it up for good" {

@@ -5,10 +5,47 @@ import ./pulling { Pull }
 import ./shapes { Kind }
 import ./show { Show }
 import ./thing { Thing }
+import ./tossing
 import ./vector { Vector }
 
+fn ticks_in(seconds: F64) -> Int { (seconds * F64(ticks_per_second)).to_int_clamped() }
+
 pub fn run(edit show: Show, seconds: F64) {
-  for _ in 0..(seconds * F64(ticks_per_second)).to_int_clamped() { show.tick() }
+  for _ in 0..ticks_in(seconds) { show.tick() }
+}
+
+// Like `run`, but fails if any part of anything comes down to the floor.
+pub fn run_aloft(edit show: Show, seconds: F64) {
+  for _ in 0..ticks_in(seconds) {
+    show.tick()
+    expect not show.things.any((_, thing) => is_on_floor(thing))
+  }
+}
+
+// Like `run`, but stops as soon as `is_over`.
+pub fn run_until(edit show: Show, seconds: F64, is_over: fn(Show) -> Bool) {
+  for _ in 0..ticks_in(seconds) {
+    if is_over(show) { return }
+    show.tick()
+  }
+}
+
+// Runs by half seconds until "Made it" is `count`, which has to be within `seconds`.
+pub fn expect_arrivals(edit show: Show, count: Int, seconds: F64, may_touch_floor: Bool = false) {
+  for _ in 0..ticks_in(seconds) / ticks_in(0.5) {
+    if show.arrivals >= count { break }
+    if may_touch_floor { run(edit show, 0.5) } else { run_aloft(edit show, 0.5) }
+  }
+
+  expect show.arrivals == count
+}
+
+// One of the 201 throws that the page's buttons pick from, in hundredths.
+pub type Luck = Int where -100 <= it <= 100
+
+// Tosses a thing in, as its button would.
+pub fn toss_in(edit show: Show, kind: Kind, luck: Luck = 30) -> ignorable Int {
+  show.add(kind, tossing.toss(kind, show.things, F64(luck) / 100.0))
 }
 
 // A show in which one thing, whose number is 0, has just been let go above these people.
@@ -80,14 +117,6 @@ pub fn thinned_to(count: Int, take people: List<Person>) -> List<Person> {
 pub fn center(show: Show, id: Int = 0) -> Vector { show.things[id].body.center() }
 
 pub fn is_on_floor(thing: Thing) -> Bool { thing.body.balls.any(ball => ball.underside().z < 0.03) }
-
-// Like `run`, but fails if any part of anything comes down to the floor.
-pub fn run_aloft(edit show: Show, seconds: F64) {
-  for _ in 0..(seconds * F64(ticks_per_second)).to_int_clamped() {
-    show.tick()
-    expect not show.things.any((_, thing) => is_on_floor(thing))
-  }
-}
 
 // Whoever is helping one surfer has no hand on anything else.
 pub fn expect_nobody_to_help_two(show: Show) {

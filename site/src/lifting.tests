@@ -2,7 +2,8 @@ import random
 import ./fallen
 import ./pulling { Pull }
 import ./helpers {
-  Landing, center, dropped_on, fallen_among, is_on_floor, land, lay, run, thinned_to,
+  Landing, center, dropped_on, expect_arrivals, fallen_among, is_on_floor, land, lay, run,
+  run_until, thinned_to,
 }
 import ./show { Show }
 import ./turnout { audience }
@@ -10,25 +11,17 @@ import ./shapes { Kind }
 
 // Runs until the surfer's center is 1.5 m up, which has to be within `seconds` of the show's start.
 fn expect_up_within(edit show: Show, seconds: F64) {
-  while center(show).z < 1.5 and show.seconds() < seconds { show.tick() }
+  run_until(edit show, seconds - show.seconds(), now => center(now).z >= 1.5)
   expect center(show).z >= 1.5
-}
-
-fn expect_arrival(edit show: Show) {
-  for _ in 0..20 {
-    if show.arrivals == 0 { run(edit show, 1.0) }
-  }
-
-  expect show.arrivals == 1
 }
 
 test "a surfer on the floor is lifted to 1.5 m and rides on to the stage, and the helpers go home" {
   var show = fallen_among(audience(1))
-  while center(show).z < 1.49 and show.seconds() < 12.0 { show.tick() }
+  run_until(edit show, 12.0, now => center(now).z >= 1.49)
   expect show.crowd.is_helping(0)
   expect_up_within(edit show, 12.0)
   expect not show.crowd.is_helping(0) and show.crowd.rescues.helpers.is_empty()
-  expect_arrival(edit show)
+  expect_arrivals(edit show, 1, 20.0, may_touch_floor: true)
   expect show.crowd.people.all(person => person.feet.distance_to(person.home) < 0.02)
 }
 
@@ -48,7 +41,7 @@ test "a surfer in a thin patch stays down until it's filled in, and then reaches
 
   show.crowd.recast(audience(1))
   expect_up_within(edit show, 42.0)
-  expect_arrival(edit show)
+  expect_arrivals(edit show, 1, 20.0, may_touch_floor: true)
 }
 
 test "14 people are enough to lift a surfer, even if they're children" {
@@ -130,7 +123,7 @@ test "when help stops early, the surfer is eased to the floor, and the helpers l
   people = if stop == :one_leaves { thinned_to(14, audience(1)) } else { audience(1) }
   var show = fallen_among(people)
   run(edit show, 2.0)
-  while center(show).z < height and show.seconds() < 12.0 { show.tick() }
+  run_until(edit show, 10.0, now => center(now).z >= height)
   expect show.crowd.is_helping(0)
   match stop {
     :switch_off => show.crowd.helps_up = false
@@ -167,7 +160,7 @@ test "a surfer lets go of a grounded ride and is lifted off, and the ride stays 
   run(edit show, 1.5)
   expect show.is_clinging(0, 1)
   expect_up_within(edit show, 12.0)
-  expect_arrival(edit show)
+  expect_arrivals(edit show, 1, 20.0, may_touch_floor: true)
   run(edit show, 60.0 - show.seconds())
   expect is_on_floor(show.things[1]) and show.arrivals == 1
   expect center(show, id: 1).distance_to(Vector { x: 4.0, y: 3.25, z: 0.2 }) < 0.2
@@ -186,9 +179,8 @@ fn grounded_in_a_hole(kind: Kind) -> Show {
 // Fills the crowd in, and expects thing 1 to reach the stage without thing 0.
 fn expect_to_be_helped_off(edit show: Show) {
   show.crowd.recast(audience(1))
-  end = show.seconds() + 60.0
-  while show.arrivals == 0 and show.seconds() < end { run(edit show, 0.25) }
-  expect show.arrivals == 1 and show.things[1].has_arrived
+  expect_arrivals(edit show, 1, 60.0, may_touch_floor: true)
+  expect show.things[1].has_arrived
   expect is_on_floor(show.things[0]) and center(show).distance_to(Vector { x: 5.0, y: 3.25 }) < 1.0
 }
 
@@ -274,8 +266,7 @@ test "nobody waits for a surfer on top of them who is pinned" {
 test "everyone in a tangled pile of eight gets to the stage" {
   set_time_limit(5m)
   var show = pile_of(8, each(1, 2, 3))
-  while show.arrivals < 8 and show.seconds() < 90.0 { run(edit show, 1.0) }
-  expect show.arrivals == 8
+  expect_arrivals(edit show, 8, 90.0, may_touch_floor: true)
 }
 
 // A surfer who hangs from a drag by one ball, a meter or more inside the crowd's edges, lands in a

@@ -1,6 +1,7 @@
 import ./grips { Spot }
 import ./helpers {
-  center, dropped_on, expect_nobody_to_help_two, fallen_among, is_on_floor, lay, run, waiters,
+  center, dropped_on, expect_nobody_to_help_two, fallen_among, is_on_floor, lay, run, toss_in,
+  waiters,
 }
 import ./report
 import ./tossing
@@ -30,7 +31,7 @@ type Moves = List<Move> where it.size <= 10
 
 fn make(edit show: Show, move: Move) {
   match move {
-    :toss(kind) => show.add(kind, tossing.toss(kind, show.things, 0.3))
+    :toss(kind) => toss_in(edit show, kind)
     :drop(place) => show.add(:surfer, tossing.drop(:surfer, show.things, place.meters(), -0.5))
     :pull(ball, to) => if show.things.keys().last() is some(thing) {
       spot = Spot { thing, ball: Int(ball) % show.things[thing].body.balls.size }
@@ -135,7 +136,7 @@ test "a full hall's worth of things, tossed in a heap, all end up on the stage o
   var show = Show(audience(1))
   show.crowd.helps_up = false
   first = each(0, 1, 2)
-  for i in 0..most_things { make(edit show, :toss(Kind.all[(first + i) % 3])) }
+  for i in 0..most_things { toss_in(edit show, Kind.all[(first + i) % 3]) }
   for _ in 0..160 {
     run(edit show, 0.25)
     expect_nothing_uncanny(show)
@@ -282,7 +283,7 @@ fn hall_with(places: [Whereabouts]) -> Show {
 // Tosses one more in, and returns the things that made way. The first to come in is 0.
 fn displaced_by_toss(edit show: Show) -> List<Int> {
   before = show.things.keys()
-  make(edit show, :toss(:mattress))
+  toss_in(edit show, :mattress)
   before.filter(id => not show.things.has(id))
 }
 
@@ -340,7 +341,7 @@ test "an eighth thing removes nothing, even from the floor or the stage" {
 test "clearing the hall leaves the count as it is, and the next arrival adds to it" {
   var show = Show(audience(1))
   for arrivals in [1, 2] {
-    make(edit show, :toss(:surfer))
+    toss_in(edit show, :surfer)
     run(edit show, 16.0)
     expect show.things.size == 1 and show.arrivals == arrivals
     show.clear()
@@ -379,7 +380,7 @@ test "a surfer who is being helped up can't be made to wait, even once they're o
 test "a press for a rider acts on the ride, unless that's in the player's hand" {
   var show = dropped_on(audience(1), each(Kind.mattress, Kind.sofa), 2.0)
   run(edit show, 2.0)
-  make(edit show, :toss(:surfer))
+  toss_in(edit show, :surfer)
   run(edit show, 2.0)
   show.toggle_wait(1)
   expect waiters(show) == [0] and show.is_waiting(1)

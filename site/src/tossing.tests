@@ -1,16 +1,13 @@
 import random
 import ./contacts { are_touching }
-import ./helpers { center, expect_nobody_to_help_two, is_on_floor, run, run_aloft }
+import ./helpers {
+  Luck, center, expect_arrivals, expect_nobody_to_help_two, is_on_floor, run, run_aloft, run_until,
+  toss_in,
+}
 import ./show { Show }
 import ./turnout
 import ./grips
 import ./choosing
-
-type Luck = Int where -10 <= it <= 10
-
-fn throw(edit show: Show, kind: Kind, luck: Luck) {
-  show.add(kind, toss(kind, show.things, F64(luck) / 10.0))
-}
 
 test "whatever is tossed onto a full crowd is caught, and reaches the stage" (
   kind: Kind,
@@ -19,23 +16,22 @@ test "whatever is tossed onto a full crowd is caught, and reaches the stage" (
 ) {
   set_time_limit(2m)
   var show = Show(turnout.audience(Int(seed)))
-  throw(edit show, kind, luck)
+  toss_in(edit show, kind, luck: luck)
   run_aloft(edit show, 18.0)
   expect show.arrivals == 1
 }
 
-const eight_lucks: List<Luck> = [3, -10, 0, 0, 10, -4, 7, -1]
+const eight_lucks: List<Luck> = [30, -100, 0, 0, 100, -40, 70, -10]
 
 // The kinds take turns, until there are eight things.
 fn expect_eight_to_arrive(kinds: [Kind], seconds_apart: F64) {
   var show = Show(turnout.audience(1))
   for i, luck in eight_lucks {
-    throw(edit show, kinds[i % kinds.size], luck)
+    toss_in(edit show, kinds[i % kinds.size], luck: luck)
     run_aloft(edit show, seconds_apart)
   }
 
-  while show.arrivals < 8 and show.seconds() < 45.0 { run_aloft(edit show, 0.5) }
-  expect show.arrivals == 8
+  expect_arrivals(edit show, 8, 45.0 - show.seconds())
 }
 
 test "a full crowd gets eight things of any kinds to the stage, if they come 3 s apart" {
@@ -56,19 +52,7 @@ test "a full crowd gets eight mattresses or eight sofas to the stage, even 0.3 s
   expect_eight_to_arrive([each(Kind.mattress, Kind.sofa)], 0.3)
 }
 
-// Tosses in a surfer, with the luck that the page's button would have.
-fn press_surfer(edit show: Show, edit rng: random.Rng) {
-  show.add(:surfer, toss(:surfer, show.things, F64(rng.below(201) - 100) / 100.0))
-}
-
-// Waits for 25 s, or until there's nothing left to arrive, and returns the count.
-fn final_arrivals(edit show: Show) -> Int {
-  for _ in 0..25 {
-    if not show.things.is_empty() { run(edit show, 1.0) }
-  }
-
-  show.arrivals
-}
+fn any_luck(edit rng: random.Rng) -> Luck { rng.below(201) - 100 }
 
 test "of eight surfers a second apart, 30 times over, at least 228 of the 240 reach the stage" {
   set_time_limit(10m)
@@ -76,11 +60,12 @@ test "of eight surfers a second apart, 30 times over, at least 228 of the 240 re
   for _ in 0..30 {
     var show = Show(turnout.audience(1))
     for _ in 0..8 {
-      press_surfer(edit show, edit rng)
+      toss_in(edit show, :surfer, luck: any_luck(edit rng))
       run(edit show, 1.0)
     }
 
-    arrivals += final_arrivals(edit show)
+    run_until(edit show, 25.0, now => now.things.is_empty())
+    arrivals += show.arrivals
   }
 
   expect arrivals >= 228
@@ -94,11 +79,12 @@ test "any sold-out crowd gets 19 surfers in 20 to the stage, at an uneven second
     var show = Show(turnout.audience(rng.below(1000)))
     run(edit show, rng.float())
     for _ in 0..8 {
-      press_surfer(edit show, edit rng)
+      toss_in(edit show, :surfer, luck: any_luck(edit rng))
       run(edit show, 1.0 + rng.float() * 0.5)
     }
 
-    arrivals += final_arrivals(edit show)
+    run_until(edit show, 25.0, now => now.things.is_empty())
+    arrivals += show.arrivals
   }
 
   expect arrivals >= 152
@@ -110,7 +96,7 @@ test "eight surfers 0.3 s apart are too many, and with no help, some stay on the
   var show = Show(turnout.audience(1))
   show.crowd.helps_up = false
   for luck in eight_lucks {
-    throw(edit show, :surfer, luck)
+    toss_in(edit show, :surfer, luck: luck)
     run(edit show, 0.3)
   }
 
@@ -126,7 +112,7 @@ test "with help, of eight surfers 0.3 s apart, ten times over, at least 72 reach
   for _ in 0..10 {
     var show = Show(turnout.audience(1))
     while show.arrivals < 8 and show.seconds() < 90.0 {
-      if show.seconds() < 2.25 { press_surfer(edit show, edit rng) }
+      if show.seconds() < 2.25 { toss_in(edit show, :surfer, luck: any_luck(edit rng)) }
       for _ in 0..72 {
         show.tick()
         expect_nobody_to_help_two(show)
@@ -141,11 +127,11 @@ test "with help, of eight surfers 0.3 s apart, ten times over, at least 72 reach
 
 test "a surfer lands on an empty ride, and the next one goes in at the back" {
   var show = Show(turnout.audience(1))
-  throw(edit show, each(Kind.mattress, Kind.sofa), each(-10, 0, 7))
+  toss_in(edit show, each(Kind.mattress, Kind.sofa), luck: each(-100, 0, 70))
   run(edit show, 4.0)
-  throw(edit show, :surfer, 0)
+  toss_in(edit show, :surfer, luck: 0)
   run(edit show, 2.0)
-  throw(edit show, :surfer, 0)
+  toss_in(edit show, :surfer, luck: 0)
   rider = center(show, id: 1) - center(show)
   expect rider.flat().length() < 0.5 and rider.z > 0.1
   expect center(show, id: 2).x < 1.0
@@ -155,7 +141,7 @@ test "a surfer lands on an empty ride, and the next one goes in at the back" {
 
 test "things that are tossed all at once don't start inside each other, and the oldest make way" {
   var show = Show([])
-  for i in 0..11 { throw(edit show, Kind.all[i % 3], i - 5) }
+  for i in 0..11 { toss_in(edit show, Kind.all[i % 3], luck: (i - 5) * 10) }
   expect show.things.keys() == [3, 4, 5, 6, 7, 8, 9, 10]
   for id, thing in show.things {
     for other_id, other in show.things {
@@ -176,9 +162,9 @@ test "a surfer who is dropped at the edge of the hall starts inside its walls" {
 
 test "a sofa with a rider stays upright all the way" {
   var show = Show(turnout.audience(each(1, 2, 3)))
-  throw(edit show, :sofa, each(-10, 0, 7))
+  toss_in(edit show, :sofa, luck: each(-100, 0, 70))
   run(edit show, 2.0)
-  throw(edit show, :surfer, 0)
+  toss_in(edit show, :surfer, luck: 0)
   while center(show).x < 11.0 and show.seconds() < 20.0 {
     run(edit show, 0.1)
     heights = shapes.corners(:sofa).map(corner => show.things[0].body.balls[corner].place().z)
@@ -211,9 +197,9 @@ fn reliefs_in_a_tick(edit show: Show) -> Int {
 test "a sofa and its rider both reach the stage, and on the way a tired arm is relieved" {
   set_time_limit(2m)
   var show = Show(turnout.audience(1)), reliefs = 0
-  throw(edit show, :sofa, each(-10, 0, 7))
+  toss_in(edit show, :sofa, luck: each(-100, 0, 70))
   run(edit show, 3.0)
-  throw(edit show, :surfer, each(-4, 10))
+  toss_in(edit show, :surfer, luck: each(-40, 100))
   run(edit show, 1.5)
   expect show.is_clinging(1, 0)
   while show.arrivals < 2 and show.seconds() < 20.0 { reliefs += reliefs_in_a_tick(edit show) }

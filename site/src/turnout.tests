@@ -1,15 +1,14 @@
-import ./helpers { center, run }
+import ./helpers { Luck, center, run, run_until, toss_in }
 import ./report
 import ./show { Show }
-import ./tossing
 
 // How low a tossed surfer gets, and whether they reach the stage.
-fn outcome(turnout: Turnout, luck: F64) -> (F64, Bool) {
+fn outcome(turnout: Turnout, luck: Luck) -> (F64, Bool) {
   var show = Show(audience(1, turnout: turnout)), lowest = 9.0
 
   // Someone who is let down near the edge of a patch would be helped up, and get across after all.
   show.crowd.helps_up = turnout != :thin_patches
-  show.add(:surfer, tossing.toss(:surfer, show.things, luck))
+  toss_in(edit show, :surfer, luck: luck)
   while show.arrivals == 0 and show.seconds() < 25.0 {
     show.tick()
     if center(show).x < 11.0 { lowest = min(lowest, center(show).z) }
@@ -19,21 +18,18 @@ fn outcome(turnout: Turnout, luck: F64) -> (F64, Bool) {
 }
 
 test "a surfer dips over the school trip, and is let down by the thin patches" {
-  luck = each(-1.0, -0.5, 0.0, 0.5, 1.0)
+  luck = each(-100, -50, 0, 50, 100)
   (dip, is_past_children) = outcome(:school_trip, luck)
   expect is_past_children and 1.2 < dip < 1.8
   (sink, is_past_patch) = outcome(:thin_patches, luck)
   expect not is_past_patch and sink < 0.3
 }
 
-// The page's button has 201 throws.
-type Luck = Int where -100 <= it <= 100
-
 test "the thin patches lower a lone surfer to the floor, however they're tossed" (luck: Luck) {
   set_time_limit(2m)
   var show = Show(audience(1, turnout: :thin_patches))
-  show.add(:surfer, tossing.toss(:surfer, show.things, F64(luck) / 100.0))
-  while show.arrivals == 0 and center(show).z > 0.2 and show.seconds() < 25.0 { show.tick() }
+  toss_in(edit show, :surfer, luck: luck)
+  run_until(edit show, 25.0, now => now.arrivals > 0 or center(now).z <= 0.2)
   expect center(show).z <= 0.2
 }
 
@@ -48,7 +44,7 @@ test "when everyone under a surfer leaves, their hands go too, and the surfer fa
 
 test "the thin patches set a surfer down at under a third of the speed of a fall" {
   var show = Show(audience(1, turnout: :thin_patches))
-  show.add(:surfer, tossing.toss(:surfer, show.things, each(-1.0, -0.5, 0.0, 0.5, 1.0)))
+  toss_in(edit show, :surfer, luck: each(-100, -50, 0, 50, 100))
   run(edit show, 2.0)
   while center(show).z > 0.2 and show.seconds() < 25.0 {
     show.tick()

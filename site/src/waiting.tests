@@ -1,5 +1,5 @@
 import ./grips { Spot }
-import ./helpers { center, lay, run, run_aloft, waiters }
+import ./helpers { Luck, center, expect_arrivals, lay, run, run_aloft, toss_in, waiters }
 import ./pulling { Pull }
 import ./report
 import ./shapes { Kind }
@@ -7,14 +7,10 @@ import ./show { Show }
 import ./tossing
 import ./turnout { audience }
 
-fn toss(edit show: Show, kind: Kind, luck: F64 = 0.3) -> ignorable Int {
-  show.add(kind, tossing.toss(kind, show.things, luck))
-}
-
 // A sold-out hall, five seconds after a thing, whose number is 0, was tossed in.
-fn carrying(kind: Kind, luck: F64 = 0.3) -> Show {
+fn carrying(kind: Kind, luck: Luck = 30) -> Show {
   var show = Show(audience(1))
-  toss(edit show, kind, luck: luck)
+  toss_in(edit show, kind, luck: luck)
   run(edit show, 5.0)
   show
 }
@@ -33,12 +29,6 @@ fn run_near(edit show: Show, place: Vector, seconds: Int, id: Int = 0) {
   }
 }
 
-fn expect_arrivals(edit show: Show, count: Int, seconds: F64) {
-  end = show.seconds() + seconds
-  while show.arrivals < count and show.seconds() < end { run_aloft(edit show, 0.25) }
-  expect show.arrivals == count
-}
-
 table waiting_news(kind: Kind) -> Str {
   :surfer   => "The surfer is waiting here."
   :mattress => "The air mattress is waiting here."
@@ -48,7 +38,7 @@ table waiting_news(kind: Kind) -> Str {
 test "each kind of thing waits where it was for 30 s, and then goes on to the stage" {
   set_time_limit(2m)
   kind = each(Kind.all)
-  var show = carrying(kind, luck: each(-1.0, 0.3))
+  var show = carrying(kind, luck: each(-100, 30))
   place = stop(edit show)
   expect 5.0 < place.x < 7.0
   for _ in 0..30 {
@@ -89,7 +79,7 @@ test "under a waiting sofa, fresh arms keep taking over from tired ones" {
 
 test "a thing that's stopped in mid-air falls as ever, and is brought back under that place" {
   var show = Show(audience(1))
-  toss(edit show, each(Kind.all))
+  toss_in(edit show, each(Kind.all))
   run(edit show, 0.2)
   var unasked = copy show
   place = stop(edit show)
@@ -142,10 +132,10 @@ const riding_on_sofa = "The surfer is riding on the sofa."
 
 test "a surfer lands on a waiting sofa, waits with it, and sends it on" {
   set_time_limit(2m)
-  var show = carrying(:sofa, luck: each(-1.0, 0.3, 1.0))
+  var show = carrying(:sofa, luck: each(-100, 30, 100))
   place = stop(edit show)
   run_near(edit show, place, 2)
-  toss(edit show, :surfer)
+  toss_in(edit show, :surfer)
   run_near(edit show, place, 2)
   for _ in 0..20 {
     run_near(edit show, place, 1)
@@ -163,7 +153,7 @@ test "a rider doesn't slide off in a long wait, even at the side of the crowd" {
   lay(edit show, each(Kind.mattress, Kind.sofa), 4.0, each(0.6, 5.9), z: 2.1, angle: 1.0)
   run(edit show, 1.0)
   place = stop(edit show)
-  toss(edit show, :surfer)
+  toss_in(edit show, :surfer)
   run_near(edit show, place, 45)
   expect show.ride_of(1) == 0
 }
@@ -171,7 +161,7 @@ test "a rider doesn't slide off in a long wait, even at the side of the crowd" {
 test "grabbing a rider leaves their sofa waiting" {
   var show = carrying(:sofa)
   place = stop(edit show)
-  toss(edit show, :surfer)
+  toss_in(edit show, :surfer)
   run(edit show, 2.0)
   show.pull = Pull { spot: Spot { thing: 1, ball: 4 }, target: place.at_height(4.0) }
   expect not show.is_waiting(1)
@@ -182,7 +172,7 @@ test "grabbing a rider leaves their sofa waiting" {
 
 test "a surfer who was asked to wait, and then lands on a sofa, doesn't hold it back" {
   var show = carrying(:sofa)
-  show.toggle_wait(toss(edit show, :surfer))
+  show.toggle_wait(toss_in(edit show, :surfer))
   expect waiters(show) == [1]
   run(edit show, 2.0)
   expect report.of(show, 1).news == riding_on_sofa and waiters(show).is_empty()
@@ -191,7 +181,7 @@ test "a surfer who was asked to wait, and then lands on a sofa, doesn't hold it 
 
 test "a surfer waits right in front of the stage, where there are the fewest arms" {
   set_time_limit(3m)
-  var show = carrying(:surfer, luck: each(-0.7, 0.6))
+  var show = carrying(:surfer, luck: each(-70, 60))
   x = each(11.7, 11.9, 12.2)
   while center(show).x < x { show.tick() }
   run_near(edit show, stop(edit show), 40)
@@ -199,11 +189,11 @@ test "a surfer waits right in front of the stage, where there are the fewest arm
 }
 
 // A surfer, whose number is 1, is riding on thing 0, which has just got this near to the stage.
-fn riding_up_to(short: F64, kind: Kind, luck: F64) -> Show {
+fn riding_up_to(short: F64, kind: Kind, luck: Luck) -> Show {
   var show = Show(audience(1))
-  toss(edit show, kind, luck: luck)
+  toss_in(edit show, kind, luck: luck)
   run(edit show, 2.0)
-  toss(edit show, :surfer)
+  toss_in(edit show, :surfer)
   while center(show).x < 12.4 - short { show.tick() }
   show
 }
@@ -227,20 +217,20 @@ fn expect_pair_to_keep_together(edit show: Show, place: Vector, seconds: Int) {
 
 test "a ride and its rider that are stopped half a meter short of the stage keep together" {
   set_time_limit(3m)
-  var show = riding_up_to(0.5, each(Kind.mattress, Kind.sofa), each(-1.0, 0.0, 0.8))
+  var show = riding_up_to(0.5, each(Kind.mattress, Kind.sofa), each(-100, 0, 80))
   show.toggle_wait(1)
   expect_pair_to_keep_together(edit show, center(show), 60)
 }
 
 test "a ride and its rider that are stopped over 1.1 m short wait for a minute, and then go on" {
   set_time_limit(3m)
-  var show = riding_up_to(each(1.2, 1.105), each(Kind.mattress, Kind.sofa), each(-1.0, 0.0, 0.8))
+  var show = riding_up_to(each(1.2, 1.105), each(Kind.mattress, Kind.sofa), each(-100, 0, 80))
   show.toggle_wait(1)
   expect_pair_to_wait(edit show, center(show), 60)
 }
 
 test "a press does nothing for a ride with a rider just within 1.1 m, whichever it's for" {
-  var show = riding_up_to(1.095, each(Kind.mattress, Kind.sofa), 0.0)
+  var show = riding_up_to(1.095, each(Kind.mattress, Kind.sofa), 0)
   show.toggle_wait(each(0, 1))
   expect waiters(show).is_empty()
 }
@@ -257,7 +247,7 @@ test "wherever a ride is stopped by the stage, and whenever its rider gets on, t
   (kind, angle) = (if halt.is_sofa { Kind.sofa } else { :mattress }, F64(halt.turn) / 40.0)
   lay(edit show, kind, 8.5, 1.5 + F64(halt.across) / 72.9, z: 2.0, angle: angle)
   run(edit show, 1.0)
-  if not halt.boards_later { toss(edit show, :surfer) }
+  if not halt.boards_later { toss_in(edit show, :surfer) }
   while center(show).x < 12.1 - F64(halt.short) / 196.0 { show.tick() }
   place = stop(edit show)
   if halt.boards_later {
@@ -284,7 +274,7 @@ test "a thing waits wherever it's stopped in a full crowd" (at: Stop) {
 
 test "what comes up behind a waiting thing goes round it, and is at the stage as soon as ever" {
   set_time_limit(3m)
-  var show = carrying(each(Kind.all), luck: 0.0)
+  var show = carrying(each(Kind.all), luck: 0)
   place = stop(edit show)
 
   // It's thrown as if the hall were empty, so a surfer doesn't aim for the ride.
@@ -319,12 +309,12 @@ test "a mattress or a sofa that's dropped on a waiting sofa doesn't stay there" 
 test "a mattress that lands on a waiting one from the very same throw goes on to the stage" {
   set_time_limit(3m)
   var show = Show(audience(1))
-  luck = each(-1.0, -0.5, 0.0, 0.5, 1.0)
-  toss(edit show, :mattress, luck: luck)
+  luck = each(-100, -50, 0, 50, 100)
+  toss_in(edit show, :mattress, luck: luck)
   run(edit show, 1.0)
   place = stop(edit show)
   run(edit show, 1.0)
-  toss(edit show, :mattress, luck: luck)
+  toss_in(edit show, :mattress, luck: luck)
   expect_arrivals(edit show, 1, 60.0)
   run_aloft(edit show, 10.0)
   expect waiters(show) == [0] and center(show).distance_to(place) < 0.5
@@ -341,7 +331,7 @@ fn expect_top_to_go_on(stack: Stack) {
   place = stop(edit show)
   run(edit show, 1.0)
   if stack.has_rider and stack.under != :surfer {
-    toss(edit show, :surfer)
+    toss_in(edit show, :surfer)
     run(edit show, 2.0)
   }
 

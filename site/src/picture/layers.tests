@@ -1,12 +1,11 @@
-import ../helpers { center, dropped_on, fallen_among, run }
-import ../tossing
+import ../helpers { center, dropped_on, fallen_among, run, toss_in }
 import ../turnout
 import ../viewpoint { Viewpoint }
 
 test "from every viewpoint, a sofa covers its bearers, and its rider sits between its halves" {
   var show = dropped_on(turnout.audience(1), :sofa, 3.0)
   run(edit show, 2.0)
-  show.add(:surfer, tossing.toss(:surfer, show.things, 0.0))
+  toss_in(edit show, :surfer, luck: 0)
   run(edit show, 2.0)
   for viewpoint in Viewpoint.all {
     for (width, height) in [(1280.0, 720.0), (390.0, 640.0)] {

@@ -1,8 +1,10 @@
 import ./ball { Ball, Microns }
 import ./hall
-import ./helpers { center, dropped_on, expect_arrivals, is_on_floor, run, run_aloft, run_until }
+import ./helpers {
+  center, dropped_on, expect_arrivals, grab, hang, is_on_floor, reliefs_since, run, run_aloft,
+  run_until,
+}
 import ./person { Arm }
-import ./pulling { Pull }
 import ./shapes { Kind }
 import ./show { Show }
 import ./thing { Thing }
@@ -46,7 +48,7 @@ test "it catches them from those heights when they hang from a drag, too" {
   kind = each(Kind.all)
   var show = dropped_on(turnout.audience(1), kind, 3.0)
   target = Vector { x: 6.0, y: each(1.0, 3.0), z: highest_catch(kind) }
-  show.pull = Pull { spot: Spot { thing: 0, ball: each(0, 6, 17) }, target }
+  grab(edit show, 0, each(0, 6, 17), target)
   run(edit show, 2.0)
   expect center(show).z.is_near(target.z, 0.5)
   show.pull = none
@@ -70,13 +72,7 @@ test "away from its edge, a full crowd catches a surfer from 5.5 m, and the rest
 
   var show = Show(turnout.audience(1))
   show.add(kind, shapes.build(kind, place, angle: F64(turn) / 40.0))
-  if held_by is some(ball) {
-    spot = Spot { thing: 0, ball: Int(ball) % show.things[0].body.balls.size }
-    show.pull = Pull { spot, target: place }
-    run(edit show, 1.5)
-    show.pull = none
-  }
-
+  if held_by is some(pick) { hang(edit show, pick, 1.5, _ => place) }
   run_aloft(edit show, 3.0)
   expect center(show).z > 1.9 or show.arrivals == 1
 }
@@ -91,7 +87,7 @@ test "the middle of a full crowd catches a surfer from as high as a drag goes" {
 // If the crowd gets stronger, change README.md along with this test.
 test "a surfer who is let go from high up, half over an empty aisle, can fall to the floor" {
   var show = dropped_on(turnout.audience(1), :surfer, 3.0)
-  show.pull = Pull { spot: Spot { thing: 0, ball: 0 }, target: Vector { z: each(4.0, 6.5) } }
+  grab(edit show, 0, 0, Vector { z: each(4.0, 6.5) })
   run(edit show, 2.0)
   show.pull = none
   run(edit show, 10.0)
@@ -149,15 +145,12 @@ test "under a sofa that stays where it is, tired arms give way to fresh ones" {
   for _ in 0..2400 {
     before = crowd.grips
     crowd.tick(things)
+    relieved = reliefs_since(before, crowd, things)
+    reliefs += relieved.size
     for hand, spot in before.spots {
       // Someone who nods out of reach of a spot loses it, however fresh they are.
       if not is_in_reach(hand, spot, crowd.people, things) { continue }
-      expect crowd.grips.holder_of(spot) is not none
-      if crowd.grips.holder_of(spot) is some(next) and next != hand {
-        expect crowd.people[hand.person].arm(hand.side).energy < 0.36
-        expect crowd.people[next.person].arm(next.side).energy > 0.64
-        reliefs += 1
-      }
+      expect crowd.grips.holder_of(spot) == hand or relieved.has(spot)
     }
   }
 

@@ -1,10 +1,12 @@
 import ./ball { ticks_per_second }
-import ./grips { Spot }
+import ./choosing
+import ./crowd { Crowd }
+import ./grips { Grips, Spot, is_in_reach }
 import ./person { Person }
 import ./pulling { Pull }
 import ./shapes { Kind }
 import ./show { Show }
-import ./thing { Thing }
+import ./thing { Thing, Things }
 import ./tossing
 import ./vector { Vector }
 
@@ -68,6 +70,25 @@ pub fn lay(
   show.add(kind, shapes.build(kind, Vector { x, y, z: z + 0.2 } - offset, angle: angle))
 }
 
+// Takes one ball of a thing in the player's hand, and draws it toward `target`.
+pub fn grab(edit show: Show, id: Int, ball: Size, target: Vector) {
+  show.pull = Pull { spot: Spot { thing: id, ball }, target }
+}
+
+// The ball of a thing that a drawn byte stands for.
+pub fn pick_ball(show: Show, id: Int, pick: u8) -> Size {
+  Int(pick) % show.things[id].body.balls.size
+}
+
+// Has thing 0 hang from a drag by one ball, and then lets go. `aim` gives the drag's target from
+// where that ball is.
+pub fn hang(edit show: Show, pick: u8, seconds: F64, aim: fn(Vector) -> Vector) {
+  ball = pick_ball(show, 0, pick)
+  grab(edit show, 0, ball, aim(show.things[0].body.balls[ball].place()))
+  run(edit show, seconds)
+  show.pull = none
+}
+
 // How a surfer comes down on something: from 3.5 to 6.4 m, up to 30 cm off its center, and flat or
 // after hanging from a drag by one ball.
 pub data Landing { below_the_top: u8, off_center: (i8, i8), turn: u8, held_by: u8? }
@@ -85,12 +106,7 @@ pub fn land(edit show: Show, landing: Landing) {
     z: 6.2 - F64(below_the_top) / 88.0,
     angle: F64(turn) / 40.0,
   )
-  if held_by is some(ball) {
-    spot = Spot { thing: 0, ball: Int(ball) % 18 }
-    empty.pull = Pull { spot, target: empty.things[0].body.balls[spot.ball].place() }
-    run(edit empty, 1.0)
-  }
-
+  if held_by is some(pick) { hang(edit empty, pick, 1.0, place => place) }
   show.add(:surfer, empty.things[0].body)
   run(edit show, 3.0)
 }
@@ -117,6 +133,29 @@ pub fn thinned_to(count: Int, take people: List<Person>) -> List<Person> {
 pub fn center(show: Show, id: Int = 0) -> Vector { show.things[id].body.center() }
 
 pub fn is_on_floor(thing: Thing) -> Bool { thing.body.balls.any(ball => ball.underside().z < 0.03) }
+
+// The spots that a tired arm has given up to another in the tick since `before`, though it could
+// have kept them. It fails if an arm that took over from a tired one isn't fresh.
+pub fn reliefs_since(before: Grips, crowd: Crowd, things: Things) -> List<Spot> {
+  var relieved = List<Spot>()
+  for hand, spot in before.spots {
+    next = crowd.grips.holder_of(spot) else continue
+    (person, body) = (crowd.people[hand.person], things[spot.thing].body)
+    if next == hand or person.arm(hand.side).energy >= 0.35 { continue }
+    expect crowd.people[next.person].arm(next.side).energy > 0.65
+    handling = crowd.rescues.handling(hand.person, spot.thing)
+    is_done = choosing.is_done_with(
+      person,
+      hand.side,
+      body.balls[spot.ball],
+      body.center().z,
+      handling: handling,
+    )
+    if is_in_reach(hand, spot, crowd.people, things) and not is_done { relieved.push(spot) }
+  }
+
+  relieved
+}
 
 // Whoever is helping one surfer has no hand on anything else.
 pub fn expect_nobody_to_help_two(show: Show) {

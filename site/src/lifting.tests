@@ -1,9 +1,8 @@
 import random
 import ./fallen
-import ./pulling { Pull }
 import ./helpers {
-  Landing, center, dropped_on, expect_arrivals, fallen_among, is_on_floor, land, lay, run,
-  run_until, thinned_to,
+  Landing, center, dropped_on, expect_arrivals, fallen_among, grab, hang, is_on_floor, land, lay,
+  reliefs_since, run, run_until, thinned_to,
 }
 import ./show { Show }
 import ./turnout { audience }
@@ -74,13 +73,7 @@ test "a helper's tired arm is relieved by a fresh one" {
   for _ in 0..240 * 10 {
     before = crowd.grips
     crowd.tick(show.things)
-    for hand, spot in before.spots {
-      next = crowd.grips.holder_of(spot) else continue
-      if next != hand and crowd.people[hand.person].arm(hand.side).energy < 0.35 {
-        expect crowd.people[next.person].arm(next.side).energy > 0.65
-        reliefs += 1
-      }
-    }
+    reliefs += reliefs_since(before, crowd, show.things).size
   }
 
   expect reliefs >= 3
@@ -212,7 +205,7 @@ test "a surfer under a mattress or a sofa gets no help until it's moved" {
     expect show.crowd.rescues.helpers.is_empty()
   }
 
-  show.pull = Pull { spot: Spot { thing: 1, ball: 9 }, target: Vector { x: 4.0, y: 3.25, z: 5.0 } }
+  grab(edit show, 1, 9, Vector { x: 4.0, y: 3.25, z: 5.0 })
   expect_up_within(edit show, 20.0)
 }
 
@@ -280,14 +273,7 @@ test "however a lone surfer lands in a sold-out crowd, they're up within 12 s of
   var empty = Show([]), show = Show(audience(Int(fall.seed)))
   (x, y) = (1.0 + F64(fall.along) / 24.6, 1.0 + F64(fall.across) / 56.7)
   lay(edit empty, :surfer, x, y, z: 1.5, angle: F64(fall.turn) / 40.0)
-  if fall.held_by is some(ball) {
-    spot = Spot { thing: 0, ball: Int(ball) % 18 }
-    target = empty.things[0].body.balls[spot.ball].place().at_height(2.4)
-    empty.pull = Pull { spot, target }
-    run(edit empty, 1.0)
-    empty.pull = none
-  }
-
+  if fall.held_by is some(pick) { hang(edit empty, pick, 1.0, place => place.at_height(2.4)) }
   while center(empty).z >= 1.1 { empty.tick() }
   show.add(:surfer, empty.things[0].body)
   expect_up_within(edit show, 12.0)

@@ -1,16 +1,12 @@
 import ./contacts { are_in_contact }
-import ./helpers { Landing, center, dropped_on, land, lay, run }
+import ./helpers { Landing, center, dropped_on, grab, land, lay, pick_ball, run }
 import ./shapes { Kind }
 import ./show { Show }
 import ./turnout
 import ./report
 
 fn drag(edit show: Show, id: Int, target: Vector, seconds: F64) {
-  show.pull = Pull {
-    spot: Spot { thing: id, ball: 4 },
-    target: over_rides(target, id, show.things),
-  }
-
+  grab(edit show, id, 4, over_rides(target, id, show.things))
   run(edit show, seconds)
 }
 
@@ -91,7 +87,7 @@ fn waiting_at(kind: Kind, y: F64) -> Show {
 // Holds thing 1 by a ball, 6 m up, and expects thing 0 to be left on the crowd's hands throughout.
 fn expect_to_lift_off(edit show: Show, ball: Size, seconds: Int) {
   target = show.things[1].body.balls[ball].place().at_height(6.0)
-  show.pull = Pull { spot: Spot { thing: 1, ball }, target }
+  grab(edit show, 1, ball, target)
   for _ in 0..seconds * 10 {
     run(edit show, 0.1)
     expect 1.5 < center(show).z < 3.0
@@ -115,10 +111,10 @@ test "a surfer who lands on a mattress from as high as a drag goes is lifted off
 test "however a surfer lands on a ride, they're lifted off it by any of their balls" (
   is_sofa: Bool,
   landing: Landing,
-  ball: u8,
+  pick: u8,
 ) {
   set_time_limit(3m)
   var show = waiting_at(if is_sofa { :sofa } else { :mattress }, 3.25)
   land(edit show, landing)
-  expect_to_lift_off(edit show, Int(ball) % 18, 3)
+  expect_to_lift_off(edit show, pick_ball(show, 1, pick), 3)
 }

@@ -1,8 +1,6 @@
 import ./ball { Ball }
 import ./body { Body }
-import ./helpers { dropped_on, fallen_among, lay, run, thinned_to }
-import ./grips { Spot }
-import ./pulling { Pull }
+import ./helpers { dropped_on, fallen_among, grab, lay, run, thinned_to }
 import ./shapes { Kind }
 import ./turnout
 import ./vector { Vector }
@@ -116,7 +114,7 @@ test "a surfer who is grabbed from their helpers in a bouncing crowd is in the p
   show.crowd.is_bouncing = true
   run(edit show, 2.8)
   expect of(show, 0).news == "The surfer is being helped up." and of(show, 0).hands > 8
-  show.pull = Pull { spot: Spot { thing: 0, ball: 4 }, target: Vector { x: 4.1, y: 3.1 } }
+  grab(edit show, 0, 4, Vector { x: 4.1, y: 3.1 })
   expect of(show, 0).news == "The surfer is in your hand."
   for _ in 0..2400 {
     show.tick()

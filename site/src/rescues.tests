@@ -1,8 +1,6 @@
 import ./ball { Ball }
 import ./body { Body }
-import ./grips { Spot }
-import ./helpers { center, fallen_among, lay, run, thinned_to }
-import ./pulling { Pull }
+import ./helpers { center, fallen_among, grab, lay, run, thinned_to }
 import ./shapes { Kind }
 import ./show { Show }
 import ./turnout { audience }
@@ -64,7 +62,7 @@ test "a grab stops the help at once, and none starts until two seconds after it 
   var show = fallen_among(audience(1))
   run(edit show, 2.2)
   target = show.things[0].body.balls[4].place().at_height(0.0)
-  show.pull = Pull { spot: Spot { thing: 0, ball: 4 }, target }
+  grab(edit show, 0, 4, target)
   for _ in 0..2400 {
     show.tick()
     expect team_of(show).is_empty() and not show.crowd.is_helping(0)

@@ -1,7 +1,6 @@
-import ./grips { Spot }
 import ./helpers {
-  center, dropped_on, expect_nobody_to_help_two, fallen_among, is_on_floor, lay, run, toss_in,
-  waiters,
+  center, dropped_on, expect_nobody_to_help_two, fallen_among, grab, is_on_floor, lay, pick_ball,
+  run, toss_in, waiters,
 }
 import ./report
 import ./tossing
@@ -33,9 +32,8 @@ fn make(edit show: Show, move: Move) {
   match move {
     :toss(kind) => toss_in(edit show, kind)
     :drop(place) => show.add(:surfer, tossing.drop(:surfer, show.things, place.meters(), -0.5))
-    :pull(ball, to) => if show.things.keys().last() is some(thing) {
-      spot = Spot { thing, ball: Int(ball) % show.things[thing].body.balls.size }
-      show.pull = Pull { spot, target: to.meters() }
+    :pull(pick, to) => if show.things.keys().last() is some(id) {
+      grab(edit show, id, pick_ball(show, id, pick), to.meters())
     }
     :let_go => show.pull = none
     :bounce => show.crowd.is_bouncing = not show.crowd.is_bouncing
@@ -167,11 +165,7 @@ test "the player's hand holds up one thing, and the others fall" {
     show.add(:sofa, shapes.build(:sofa, Vector { x, y: 3.0, z: 5.0 }))
   }
 
-  show.pull = Pull {
-    spot: Spot { thing: 1, ball: 0 },
-    target: show.things[1].body.balls[0].place(),
-  }
-
+  grab(edit show, 1, 0, show.things[1].body.balls[0].place())
   run(edit show, 0.5)
   expect [0, 1, 2].map(id => show.is_pulled(id)) == [false, true, false]
   expect [0, 1, 2].map(id => center(show, id: id).z < 4.0) == [true, false, true]
@@ -251,7 +245,7 @@ test "of things that are thrown about by the stage, just those that stay on it a
 test "no part of a mattress that's dragged fast into a corner comes out through the wall" {
   var show = Show([])
   show.add(:mattress, shapes.build(:mattress, Vector { x: 14.7, y: 5.9, z: 2.4 }, angle: 0.3))
-  show.pull = Pull { spot: Spot { thing: 0, ball: 34 }, target: Vector { z: 2.4 } }
+  grab(edit show, 0, 34, Vector { z: 2.4 })
   for _ in 0..400 {
     show.tick()
     for ball in show.things[0].body.balls {
@@ -326,7 +320,7 @@ test "a thing on the stage makes way before one on the floor, and stays in the c
 
 test "a thing that the player has just grabbed doesn't make way, and the drag goes on" {
   var show = hall_with(List.filled(8, Whereabouts.floor))
-  show.pull = Pull { spot: Spot { thing: 0, ball: 4 }, target: center(show).at_height(4.0) }
+  grab(edit show, 0, 4, center(show).at_height(4.0))
   expect is_on_floor(show.things[0])
   expect displaced_by_toss(edit show) == [1]
   run(edit show, 2.0)
@@ -364,7 +358,7 @@ test "each thing's wait is switched on and off by itself, and is for where it wa
 
 test "a thing on the floor, on the stage or in the player's hand can't be made to wait" {
   var show = hall_with([:floor, :stage, :aloft, :aloft])
-  show.pull = Pull { spot: Spot { thing: 2, ball: 0 }, target: center(show, id: 2) }
+  grab(edit show, 2, 0, center(show, id: 2))
   for id in 0..4 { show.toggle_wait(id) }
   expect waiters(show) == [3]
 }
@@ -386,7 +380,7 @@ test "a press for a rider acts on the ride, unless that's in the player's hand" 
   expect waiters(show) == [0] and show.is_waiting(1)
   show.toggle_wait(1)
   expect waiters(show).is_empty() and not show.is_waiting(1)
-  show.pull = Pull { spot: Spot { thing: 0, ball: 0 }, target: center(show) }
+  grab(edit show, 0, 0, center(show))
   show.toggle_wait(1)
   expect waiters(show).is_empty()
 }
@@ -398,7 +392,7 @@ test "a wait ends when its thing is grabbed, or comes down on the floor or the s
   }
 
   expect waiters(show) == [0, 1, 2, 3]
-  show.pull = Pull { spot: Spot { thing: 1, ball: 0 }, target: center(show, id: 1) }
+  grab(edit show, 1, 0, center(show, id: 1))
   run(edit show, 0.5)
   expect waiters(show) == [0]
 }

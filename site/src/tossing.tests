@@ -1,13 +1,11 @@
 import random
 import ./contacts { are_touching }
 import ./helpers {
-  Luck, center, expect_arrivals, expect_nobody_to_help_two, is_on_floor, run, run_aloft, run_until,
-  toss_in,
+  Luck, center, expect_arrivals, expect_nobody_to_help_two, is_on_floor, reliefs_since, run,
+  run_aloft, run_until, toss_in,
 }
 import ./show { Show }
 import ./turnout
-import ./grips
-import ./choosing
 
 test "whatever is tossed onto a full crowd is caught, and reaches the stage" (
   kind: Kind,
@@ -174,26 +172,6 @@ test "a sofa with a rider stays upright all the way" {
   expect center(show).x >= 11.0
 }
 
-// Runs a tick, and counts the tired arms that give a fresh one a spot that they could have kept.
-fn reliefs_in_a_tick(edit show: Show) -> Int {
-  before = show.crowd.grips
-  show.tick()
-  before.spots.count((hand, spot) => {
-    next = show.crowd.grips.holder_of(spot) else return false
-    (people, body) = (show.crowd.people, show.things[spot.thing].body)
-    next != hand
-      and people[hand.person].arm(hand.side).energy < 0.35
-      and people[next.person].arm(next.side).energy > 0.65
-      and grips.is_in_reach(hand, spot, people, show.things)
-      and not choosing.is_done_with(
-        people[hand.person],
-        hand.side,
-        body.balls[spot.ball],
-        body.center().z,
-      )
-  })
-}
-
 test "a sofa and its rider both reach the stage, and on the way a tired arm is relieved" {
   set_time_limit(2m)
   var show = Show(turnout.audience(1)), reliefs = 0
@@ -202,6 +180,11 @@ test "a sofa and its rider both reach the stage, and on the way a tired arm is r
   toss_in(edit show, :surfer, luck: each(-40, 100))
   run(edit show, 1.5)
   expect show.is_clinging(1, 0)
-  while show.arrivals < 2 and show.seconds() < 20.0 { reliefs += reliefs_in_a_tick(edit show) }
+  while show.arrivals < 2 and show.seconds() < 20.0 {
+    before = show.crowd.grips
+    show.tick()
+    reliefs += reliefs_since(before, show.crowd, show.things).size
+  }
+
   expect show.arrivals == 2 and reliefs >= 1
 }

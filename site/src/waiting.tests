@@ -1,6 +1,7 @@
-import ./grips { Spot }
-import ./helpers { Luck, center, expect_arrivals, lay, run, run_aloft, toss_in, waiters }
-import ./pulling { Pull }
+import ./helpers {
+  Luck, center, expect_arrivals, grab, is_on_floor, lay, reliefs_since, run, run_aloft, toss_in,
+  waiters,
+}
 import ./report
 import ./shapes { Kind }
 import ./show { Show }
@@ -66,12 +67,8 @@ test "under a waiting sofa, fresh arms keep taking over from tired ones" {
   while show.seconds() < end {
     before = show.crowd.grips
     show.tick()
-    expect not helpers.is_on_floor(show.things[0])
-    for hand, spot in before.spots {
-      next = show.crowd.grips.holder_of(spot) else continue
-      energies = [hand, next].map(arm => show.crowd.people[arm.person].arm(arm.side).energy)
-      if energies[0] < 0.35 and energies[1] > 0.65 { reliefs += 1 }
-    }
+    expect not is_on_floor(show.things[0])
+    reliefs += reliefs_since(before, show.crowd, show.things).size
   }
 
   expect reliefs >= 10
@@ -94,7 +91,7 @@ test "a waiting surfer who is dragged a meter and let go reaches the stage" {
   var show = carrying(:surfer)
   place = stop(edit show)
   run(edit show, 2.0)
-  show.pull = Pull { spot: Spot { thing: 0, ball: 4 }, target: place + Vector { x: 1.0 } }
+  grab(edit show, 0, 4, place + Vector { x: 1.0 })
   run(edit show, 1.0)
   show.pull = none
   expect_arrivals(edit show, 1, 12.0)
@@ -163,7 +160,7 @@ test "grabbing a rider leaves their sofa waiting" {
   place = stop(edit show)
   toss_in(edit show, :surfer)
   run(edit show, 2.0)
-  show.pull = Pull { spot: Spot { thing: 1, ball: 4 }, target: place.at_height(4.0) }
+  grab(edit show, 1, 4, place.at_height(4.0))
   expect not show.is_waiting(1)
   show.toggle_wait(1)
   run_near(edit show, place, 3)

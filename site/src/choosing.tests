@@ -1,3 +1,4 @@
+import ./helpers { any_angle, between, either_way }
 import ./shapes { Kind }
 import ./show { Show }
 import ./turnout
@@ -8,8 +9,13 @@ const people = turnout.audience(1)
 data Placing { kind: Kind, along: i8, across: i8, turn: u8 }
 
 fn put(edit show: Show, placing: Placing, z: F64) {
-  place = Vector { x: 6.0 + F64(placing.along) / 128.0, y: 3.0 + F64(placing.across) / 128.0, z }
-  show.add(placing.kind, shapes.build(placing.kind, place, angle: F64(placing.turn) / 40.0))
+  place = Vector {
+    x: 6.0 + either_way(placing.along, 1.0),
+    y: 3.0 + either_way(placing.across, 1.0),
+    z,
+  }
+
+  show.add(placing.kind, shapes.build(placing.kind, place, angle: any_angle(placing.turn)))
 }
 
 fn offers_for_first(show: Show) -> List<Offer> {
@@ -23,7 +29,7 @@ test "what lies on the floor makes no difference to who reaches for a thing over
 ) {
   // This runs from the height at which children carry a thing to that at which adults do.
   var show = Show([])
-  put(edit show, carried, 1.6 + F64(lift) / 500.0)
+  put(edit show, carried, between(lift, 1.6, 2.11))
   over_bare_floor = offers_for_first(show)
   expect not over_bare_floor.is_empty()
 

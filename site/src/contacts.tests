@@ -1,4 +1,4 @@
-import ./helpers { center, dropped_on, run }
+import ./helpers { any_angle, between, center, dropped_on, either_way, run }
 import ./person { Person }
 import ./shapes { Kind }
 import ./show { Show }
@@ -25,7 +25,7 @@ test "things that tangle in the air can't hold each other up" (
 ) {
   var show = Show([])
   place = Vector { x: 6.0, y: 3.0, z: 20.0 }
-  shift = Vector { x: F64(offset) / 255.0, z: 0.1 }
+  shift = Vector { x: between(offset, 0.0, 1.0), z: 0.1 }
   show.add(lower, shapes.build(lower, place))
   show.add(upper, shapes.build(upper, place + shift, angle: 1.0, velocity: Vector { z: -1.0 }))
 
@@ -44,9 +44,9 @@ type Layers = List<Layer> where 3 <= it.size <= 8
 fn heaped(heap: [Layer]) -> Show {
   var show = Show([])
   for i, layer in heap {
-    place = Vector { x: 6.0 + F64(layer.shift) / 400.0, y: 3.0, z: 20.0 + F64(i) * 0.18 }
-    velocity = Vector { z: -F64(layer.speed) / 50.0 }
-    body = shapes.build(layer.kind, place, angle: F64(layer.turn) / 40.0, velocity: velocity)
+    place = Vector { x: between(layer.shift, 6.0, 6.65), y: 3.0, z: 20.0 + F64(i) * 0.18 }
+    velocity = Vector { z: -between(layer.speed, 0.0, 5.1) }
+    body = shapes.build(layer.kind, place, angle: any_angle(layer.turn), velocity: velocity)
     show.add(layer.kind, body)
   }
 
@@ -82,9 +82,11 @@ test "a heap of three to eight things in the air falls as one body would" (heap:
 }
 
 test "a surfer who stays pressed into a mattress isn't dragged down by rounding" {
-  var show = heaped([(Kind.sofa, 0), (Kind.mattress, 0), (Kind.surfer, 37)].map(((kind, turn)) => {
-    Layer { kind, shift: 0, turn: u8(turn), speed: 0 }
-  }))
+  var show = Show([])
+  for i, (kind, angle) in [(Kind.sofa, 0.0), (Kind.mattress, 0.0), (Kind.surfer, 0.925)] {
+    place = Vector { x: 6.0, y: 3.0, z: 20.0 + F64(i) * 0.18 }
+    show.add(kind, shapes.build(kind, place, angle: angle))
+  }
 
   expect_free_fall(edit show)
 }
@@ -149,8 +151,13 @@ test "the quick search finds just the balls that touch, as trying every pair doe
   turn: u8,
 ) {
   body = shapes.build(kind, Vector {})
-  place = Vector { x: F64(offset.0) / 60.0, y: F64(offset.1) / 90.0, z: F64(offset.2) / 300.0 }
-  expect_every_touch_found(body, shapes.build(other_kind, place, angle: F64(turn) / 40.0))
+  place = Vector {
+    x: either_way(offset.0, 2.2),
+    y: either_way(offset.1, 1.5),
+    z: either_way(offset.2, 0.45),
+  }
+
+  expect_every_touch_found(body, shapes.build(other_kind, place, angle: any_angle(turn)))
 }
 
 test "the quick search finds things that only touch at their ends" {

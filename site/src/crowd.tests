@@ -1,8 +1,8 @@
 import ./ball { Ball, Microns }
 import ./hall
 import ./helpers {
-  center, dropped_on, expect_arrivals, grab, hang, is_on_floor, reliefs_since, run, run_aloft,
-  run_until,
+  any_angle, any_velocity, between, center, dropped_on, expect_arrivals, grab, hang, is_on_floor,
+  reliefs_since, run, run_aloft, run_until,
 }
 import ./person { Arm }
 import ./shapes { Kind }
@@ -65,13 +65,13 @@ test "away from its edge, a full crowd catches a surfer from 5.5 m, and the rest
   set_time_limit(2m)
   Release { kind, along, across, below_top, turn, held_by } = release
   place = Vector {
-    x: 1.0 + F64(along) / 25.5,
-    y: 1.0 + F64(across) / 56.7,
-    z: (if kind == :surfer { 5.5 } else { 6.5 }) - F64(below_top) / 128.0,
+    x: between(along, 1.0, 11.0),
+    y: between(across, 1.0, 5.5),
+    z: (if kind == :surfer { 5.5 } else { 6.5 }) - between(below_top, 0.0, 2.0),
   }
 
   var show = Show(turnout.audience(1))
-  show.add(kind, shapes.build(kind, place, angle: F64(turn) / 40.0))
+  show.add(kind, shapes.build(kind, place, angle: any_angle(turn)))
   if held_by is some(pick) { hang(edit show, pick, 1.5, _ => place) }
   run_aloft(edit show, 3.0)
   expect center(show).z > 1.9 or show.arrivals == 1
@@ -311,7 +311,7 @@ test "a palm stays on its spot for as long as that's in reach, however fast it m
   speed: (i8, i8, i8),
 ) {
   // This is up to 32 m/s each way, which is faster than any throw.
-  velocity = Vector { x: F64(speed.0), y: F64(speed.1), z: F64(speed.2) } / 4.0
+  velocity = any_velocity(speed, 32.0)
   var body = Body([Ball(Vector { z: 1.7 }, velocity, 0.1)], [], 2.0)
   var person = one_armed(0.0, 1.0)
   person.arms[0].palm = body.balls[0].underside()

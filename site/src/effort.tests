@@ -1,3 +1,5 @@
+import ./helpers { any_velocity, between }
+
 // How someone pushes on a heavy ball that's just over their left shoulder, in a body that they'd
 // like to be far higher.
 fn force_of(height: F64, energy: F64, velocity: Vector, handling: Handling) -> Vector {
@@ -24,8 +26,8 @@ test "an arm never pulls down, and shoves with at most three fifths of what it l
   speed: (i8, i8, i8),
   handling: Handling,
 ) {
-  velocity = Vector { x: F64(speed.0), y: F64(speed.1), z: F64(speed.2) } / 8.0
-  force = force_of(1.7, F64(energy) / 255.0, velocity, handling)
+  velocity = any_velocity(speed, 16.0)
+  force = force_of(1.7, between(energy, 0.0, 1.0), velocity, handling)
   expect 0.0 <= force.z <= 230.0 and force.flat().length() <= force.z * 0.6 + 1e-9
 }
 

@@ -1,3 +1,4 @@
+import math { tau }
 import ./ball { ticks_per_second }
 import ./choosing
 import ./crowd { Crowd }
@@ -9,6 +10,19 @@ import ./show { Show }
 import ./thing { Thing, Things }
 import ./tossing
 import ./vector { Vector }
+
+// These spread a drawn byte evenly over a range.
+pub fn between(drawn: u8, from: F64, to: F64) -> F64 { from + (to - from) * F64(drawn) / 255.0 }
+pub fn either_way(drawn: i8, most: F64) -> F64 { most * F64(drawn) / 128.0 }
+pub fn any_angle(drawn: u8) -> F64 { between(drawn, 0.0, tau) }
+
+pub fn any_velocity(drawn: (i8, i8, i8), most: F64) -> Vector {
+  Vector {
+    x: either_way(drawn.0, most),
+    y: either_way(drawn.1, most),
+    z: either_way(drawn.2, most),
+  }
+}
 
 fn ticks_in(seconds: F64) -> Int { (seconds * F64(ticks_per_second)).to_int_clamped() }
 
@@ -89,22 +103,23 @@ pub fn hang(edit show: Show, pick: u8, seconds: F64, aim: fn(Vector) -> Vector) 
   show.pull = none
 }
 
-// How a surfer comes down on something: from 3.5 to 6.4 m, up to 30 cm off its center, and flat or
-// after hanging from a drag by one ball.
+// How a surfer comes down on something: from 3.5 to 6.4 m, up to 22 cm off its center along the
+// hall and across it, and flat or after hanging from a drag by one ball.
 pub data Landing { below_the_top: u8, off_center: (i8, i8), turn: u8, held_by: u8? }
 
 // Lets a surfer go over thing 0, and gives them three seconds to settle.
 pub fn land(edit show: Show, landing: Landing) {
   Landing { below_the_top, off_center, turn, held_by } = landing
-  over = center(show) + Vector { x: F64(off_center.0), y: F64(off_center.1) } / 600.0
+  over = center(show)
+    + Vector { x: either_way(off_center.0, 0.22), y: either_way(off_center.1, 0.22) }
   var empty = Show([])
   lay(
     edit empty,
     :surfer,
     over.x,
     over.y,
-    z: 6.2 - F64(below_the_top) / 88.0,
-    angle: F64(turn) / 40.0,
+    z: between(below_the_top, 6.2, 3.3),
+    angle: any_angle(turn),
   )
   if held_by is some(pick) { hang(edit empty, pick, 1.0, place => place) }
   show.add(:surfer, empty.things[0].body)

@@ -1,8 +1,8 @@
 import random
 import ./fallen
 import ./helpers {
-  Landing, center, dropped_on, expect_arrivals, fallen_among, grab, hang, is_on_floor, land, lay,
-  reliefs_since, run, run_until, thinned_to,
+  Landing, any_angle, between, center, dropped_on, expect_arrivals, fallen_among, grab, hang,
+  is_on_floor, land, lay, reliefs_since, run, run_until, thinned_to,
 }
 import ./show { Show }
 import ./turnout { audience }
@@ -271,8 +271,8 @@ test "however a lone surfer lands in a sold-out crowd, they're up within 12 s of
 ) {
   set_time_limit(3m)
   var empty = Show([]), show = Show(audience(Int(fall.seed)))
-  (x, y) = (1.0 + F64(fall.along) / 24.6, 1.0 + F64(fall.across) / 56.7)
-  lay(edit empty, :surfer, x, y, z: 1.5, angle: F64(fall.turn) / 40.0)
+  (x, y) = (between(fall.along, 1.0, 11.4), between(fall.across, 1.0, 5.5))
+  lay(edit empty, :surfer, x, y, z: 1.5, angle: any_angle(fall.turn))
   if fall.held_by is some(pick) { hang(edit empty, pick, 1.0, place => place.at_height(2.4)) }
   while center(empty).z >= 1.1 { empty.tick() }
   show.add(:surfer, empty.things[0].body)

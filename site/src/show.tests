@@ -1,6 +1,6 @@
 import ./helpers {
-  center, dropped_on, expect_nobody_to_help_two, fallen_among, grab, is_on_floor, lay, pick_ball,
-  run, toss_in, waiters,
+  between, center, dropped_on, either_way, expect_nobody_to_help_two, fallen_among, grab,
+  is_on_floor, lay, pick_ball, run, toss_in, waiters,
 }
 import ./report
 import ./tossing
@@ -11,7 +11,11 @@ import ./vector { Vector }
 data Place { along: u8, across: u8, high: u8 }
 
 fn Place.meters(self) -> Vector {
-  Vector { x: F64(@along) / 17.3, y: F64(@across) / 39.3, z: 2.4 + F64(@high) / 63.0 }
+  Vector {
+    x: between(@along, 0.0, 14.8),
+    y: between(@across, 0.0, 6.5),
+    z: between(@high, 2.4, 6.5),
+  }
 }
 
 type Move =
@@ -195,17 +199,18 @@ test "what gets in among the crowd is either lifted out again, or set down and l
 ) {
   set_time_limit(2m)
   Tumble { kind, turnout, place, speed } = tumble
-  start = place.meters()
+  start = Vector {
+    x: between(place.along, 0.6, 11.0),
+    y: between(place.across, 0.6, 5.8),
+    z: between(place.high, 0.72, 1.95),
+  }
+
   var show = Show(audience(1, turnout: turnout))
   show.crowd.helps_up = false
-  show.add(
-    kind,
-    shapes.build(
-      kind,
-      Vector { x: 0.6 + start.x * 0.7, y: 0.6 + start.y * 0.8, z: start.z * 0.3 },
-      velocity: Vector { x: F64(speed.0), y: F64(speed.1) } / 16.0,
-    ),
-  )
+  show.add(kind, shapes.build(kind, start, velocity: Vector {
+    x: either_way(speed.0, 8.0),
+    y: either_way(speed.1, 8.0),
+  }))
 
   for _ in 0..8 {
     run(edit show, 1.0)
@@ -232,8 +237,8 @@ test "of things that are thrown about by the stage, just those that stay on it a
   set_time_limit(2m)
   var show = Show([])
   for (kind, x, dx) in [(kinds.0, along.0, speed.0), (kinds.1, along.1, speed.1)] {
-    place = Vector { x: 12.6 + F64(x) / 100.0, y: 3.0, z: 2.2 + F64(show.things.size) }
-    show.add(kind, shapes.build(kind, place, velocity: Vector { x: F64(dx) / 12.0 }))
+    place = Vector { x: 12.6 + either_way(x, 1.3), y: 3.0, z: 2.2 + F64(show.things.size) }
+    show.add(kind, shapes.build(kind, place, velocity: Vector { x: either_way(dx, 11.0) }))
   }
 
   run(edit show, 4.0)

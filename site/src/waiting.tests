@@ -1,6 +1,6 @@
 import ./helpers {
-  Luck, center, expect_arrivals, grab, is_on_floor, lay, reliefs_since, run, run_aloft, toss_in,
-  waiters,
+  Luck, any_angle, between, center, either_way, expect_arrivals, grab, is_on_floor, lay,
+  reliefs_since, run, run_aloft, toss_in, waiters,
 }
 import ./report
 import ./shapes { Kind }
@@ -241,11 +241,11 @@ test "wherever a ride is stopped by the stage, and whenever its rider gets on, t
 ) {
   set_time_limit(3m)
   var show = Show(audience(1))
-  (kind, angle) = (if halt.is_sofa { Kind.sofa } else { :mattress }, F64(halt.turn) / 40.0)
-  lay(edit show, kind, 8.5, 1.5 + F64(halt.across) / 72.9, z: 2.0, angle: angle)
+  (kind, angle) = (if halt.is_sofa { Kind.sofa } else { :mattress }, any_angle(halt.turn))
+  lay(edit show, kind, 8.5, between(halt.across, 1.5, 5.0), z: 2.0, angle: angle)
   run(edit show, 1.0)
   if not halt.boards_later { toss_in(edit show, :surfer) }
-  while center(show).x < 12.1 - F64(halt.short) / 196.0 { show.tick() }
+  while center(show).x < 12.4 - between(halt.short, 0.3, 1.6) { show.tick() }
   place = stop(edit show)
   if halt.boards_later {
     expect show.is_waiting(0)
@@ -262,8 +262,8 @@ data Stop { kind: Kind, along: u8, across: u8, turn: u8 }
 test "a thing waits wherever it's stopped in a full crowd" (at: Stop) {
   set_time_limit(2m)
   var show = Show(audience(1))
-  (x, y) = (0.8 + F64(at.along) / 23.5, 1.0 + F64(at.across) / 56.7)
-  lay(edit show, at.kind, x, y, z: 2.1, angle: F64(at.turn) / 40.0)
+  (x, y) = (between(at.along, 0.8, 11.7), between(at.across, 1.0, 5.5))
+  lay(edit show, at.kind, x, y, z: 2.1, angle: any_angle(at.turn))
   run(edit show, 0.6)
   run_near(edit show, stop(edit show), 10)
   expect show.is_waiting(0)
@@ -323,8 +323,8 @@ data Miss { along: i8, across: i8, turn: u8 }
 
 fn expect_top_to_go_on(stack: Stack) {
   var show = Show(audience(1))
-  angle = F64(stack.turn) / 40.0
-  lay(edit show, stack.under, 7.0, 1.0 + F64(stack.across) / 56.7, z: 2.0, angle: angle)
+  angle = any_angle(stack.turn)
+  lay(edit show, stack.under, 7.0, between(stack.across, 1.0, 5.5), z: 2.0, angle: angle)
   place = stop(edit show)
   run(edit show, 1.0)
   if stack.has_rider and stack.under != :surfer {
@@ -334,8 +334,8 @@ fn expect_top_to_go_on(stack: Stack) {
 
   staying = show.things.keys()
   miss = stack.miss else Miss { along: 0, across: 0, turn: 0 }
-  over = place + Vector { x: F64(miss.along) / 128.0, y: F64(miss.across) / 256.0 }
-  top = lay(edit show, stack.on_top, over.x, over.y, z: 3.3, angle: angle + F64(miss.turn) / 40.0)
+  over = place + Vector { x: either_way(miss.along, 1.0), y: either_way(miss.across, 0.5) }
+  top = lay(edit show, stack.on_top, over.x, over.y, z: 3.3, angle: angle + any_angle(miss.turn))
   run_aloft(edit show, 3.0)
   if show.ride_of(top) == 0 { return }
   expect_arrivals(edit show, 1, 30.0)

@@ -21,15 +21,15 @@ fn figure(tab: BrowserTab, selector: Str) -> Int {
 test "the page opens with a surfer, who is caught and carried to the stage" {
   set_time_limit(2m)
   tab = open_show()
-  expect news(tab) == "The surfer is in the air!"
+  expect news(tab) == in_the_air
   wait(4s)
-  expect news(tab) == "The surfer is being passed along."
+  expect news(tab) == passed_along
   expect 10 <= figure(tab, "#hands") <= 18 and 55 <= figure(tab, "#weight") <= 75
   expect figure(tab, "#arrivals") == 0
-  expect becomes_true(14s, () => news(tab) == "The surfer made it to the stage!")
+  expect becomes_true(14s, () => news(tab) == made_it)
   expect figure(tab, "#arrivals") == 1
   wait(5.5s)
-  expect news(tab) == "The crowd is waiting. Toss something in!" and figure(tab, "#arrivals") == 1
+  expect news(tab) == empty_hall and figure(tab, "#arrivals") == 1
 }
 
 test "clearing the hall empties every hand, and a surfer who follows a sofa rides on it" {
@@ -48,15 +48,46 @@ test "clearing the hall empties every hand, and a surfer who follows a sofa ride
 
 const canvas = css("canvas")
 
-// Finds the first surfer in the picture, by their yellow shirt.
-fn find_surfer(tab: BrowserTab) -> (F64, F64)? {
+data Pixel { x: F64, y: F64 }
+
+// Places in the picture, in a window of the tests' usual size. The close camera keeps its subject
+// in the same place, a little left of the middle.
+const on_the_subject = Pixel { x: 520.0, y: 360.0 }
+const on_its_rider = Pixel { x: 500.0, y: 322.0 }
+const high_over_the_crowd = Pixel { x: 800.0, y: 130.0 }
+const middle_of_the_crowd = Pixel { x: 600.0, y: 420.0 }
+const crowd_ahead = Pixel { x: 1000.0, y: 430.0 }  // This is well clear of the subject.
+const foreground = Pixel { x: 430.0, y: 690.0 }
+
+fn point_at(tab: BrowserTab, point: Pixel) { tab.point_at(canvas, point.x, point.y) }
+
+fn touch(tab: BrowserTab, point: Pixel) { tab.finger_down(canvas, point.x, point.y) }
+
+fn tap_with_second_finger(tab: BrowserTab, point: Pixel) {
+  tab.finger_down(canvas, point.x, point.y, finger: 2)
+  tab.finger_up(finger: 2)
+}
+
+// Presses the pointer where it is, and lets go at once.
+fn tap(tab: BrowserTab) {
+  tab.pointer_down()
+  tab.pointer_up()
+}
+
+// The two arrows cancel out, so they hold the subject where it is.
+fn hold_by_keys(tab: BrowserTab) {
+  for arrow in ["left", "right"] { tab.key_down(arrow) }
+}
+
+// Finds a carried surfer by their yellow shirt, in a box around `on_the_subject`.
+fn find_surfer(tab: BrowserTab) -> Pixel {
   for y in 330..410 by 16 {
     for x in 440..620 by 16 {
-      if is_shirt_at(tab, F64(x), F64(y)) { return (F64(x), F64(y)) }
+      if is_shirt_at(tab, F64(x), F64(y)) { return Pixel { x: F64(x), y: F64(y) } }
     }
   }
 
-  none
+  panic("the surfer isn't in the picture")
 }
 
 fn is_shirt_at(tab: BrowserTab, x: F64, y: F64) -> Bool {
@@ -65,8 +96,7 @@ fn is_shirt_at(tab: BrowserTab, x: F64, y: F64) -> Bool {
 
 fn grab_surfer(tab: BrowserTab) {
   wait(3s)
-  (x, y) = find_surfer(tab) else panic("the surfer isn't in the picture")
-  tab.point_at(canvas, x, y)
+  point_at(tab, find_surfer(tab))
   tab.pointer_down()
 }
 
@@ -74,39 +104,40 @@ test "a surfer who is dragged high leaves the hands, and falls back onto them wh
   set_time_limit(2m)
   tab = open_show()
   grab_surfer(tab)
-  tab.point_at(canvas, 800.0, 130.0)
+  point_at(tab, high_over_the_crowd)
   wait(2s)
-  expect news(tab) == "The surfer is in your hand." and figure(tab, "#hands") == 0
-  expect [-30.0, 0.0, 30.0].any(
-    dx => [15.0, 30.0, 45.0].any(dy => is_shirt_at(tab, 800.0 + dx, 130.0 + dy))
-  )
+  expect news(tab) == in_hand and figure(tab, "#hands") == 0
+
+  // They hang a little below the pointer.
+  Pixel { x, y } = high_over_the_crowd
+  expect [x - 30.0, x, x + 30.0].any(across => {
+    [y + 15.0, y + 30.0, y + 45.0].any(down => is_shirt_at(tab, across, down))
+  })
+
   tab.pointer_up()
   wait(3s)
-  expect news(tab) == "The surfer is being passed along."
+  expect news(tab) == passed_along
 }
 
 test "a second finger doesn't disturb a drag, and an interrupted touch lets go" {
   set_time_limit(2m)
   tab = open_show()
   wait(3s)
-  (x, y) = find_surfer(tab) else panic("the surfer isn't in the picture")
-  tab.finger_down(canvas, x, y)
-  tab.finger_down(canvas, 1000.0, 400.0, finger: 2)
-  tab.finger_up(finger: 2)
+  touch(tab, find_surfer(tab))
+  tap_with_second_finger(tab, crowd_ahead)
   wait(1s)
-  expect news(tab) == "The surfer is in your hand."
+  expect news(tab) == in_hand
   tab.cancel_touch()
   wait(2s)
-  expect news(tab) == "The surfer is being passed along." and figure(tab, "#weight") < 90
+  expect news(tab) == passed_along and figure(tab, "#weight") < 90
 }
 
 test "a click on the crowd drops a second surfer there" {
   tab = open_show()
   wait(2s)
-  tab.point_at(canvas, 1000.0, 430.0)
-  tab.pointer_down()
-  tab.pointer_up()
-  expect news(tab) == "The surfer is in the air!"
+  point_at(tab, crowd_ahead)
+  tap(tab)
+  expect news(tab) == in_the_air
   wait(3s)
   expect 110 <= figure(tab, "#weight") <= 150
 }
@@ -116,9 +147,8 @@ test "the brushes send people away and call them back, and never drop a surfer" 
   tab.click("Clear the hall")
   tab.click("Thin out")
   wait(3s)
-  tab.point_at(canvas, 600.0, 420.0)
-  tab.pointer_down()
-  tab.pointer_up()
+  point_at(tab, middle_of_the_crowd)
+  tap(tab)
   expect figure(tab, "#people") == 322 and tab.value("Turnout") == "own"
 
   // A circle with a radius of a meter holds about 13 people, at four to a square meter.
@@ -127,11 +157,11 @@ test "the brushes send people away and call them back, and never drop a surfer" 
   tab.pointer_up()
   expect 11 <= 325 - figure(tab, "#people") <= 15
   tab.click("Fill in")
-  tab.point_at(canvas, 600.0, 420.0)
+  point_at(tab, middle_of_the_crowd)
   tab.pointer_down()
   wait(1s)
   tab.pointer_up()
-  expect figure(tab, "#people") == 325 and news(tab) == "The crowd is waiting. Toss something in!"
+  expect figure(tab, "#people") == 325 and news(tab) == empty_hall
 }
 
 test "thin patches lower the surfer to the floor, and a sell-out brings everyone back" {
@@ -147,11 +177,11 @@ test "thin patches lower the surfer to the floor, and a sell-out brings everyone
 
 test "Help up is on at the start, its button and H both switch it, and the help has it" {
   tab = open_show()
-  expect tab.attribute("Help up", "aria-pressed") == "true"
+  expect is_pressed(tab, "Help up")
   tab.click("Help up")
-  expect tab.attribute("Help up", "aria-pressed") == "false"
+  expect not is_pressed(tab, "Help up")
   tab.press("h")
-  expect tab.attribute("Help up", "aria-pressed") == "true"
+  expect is_pressed(tab, "Help up")
   tab.press("?")
   expect tab.is_visible("Switch Help up on or off")
 }
@@ -167,13 +197,13 @@ test "a surfer in a thin patch is helped up once it's filled, let down by H, and
   wait(1s)
   expect figure(tab, "#hands") >= 10
   tab.press("h")
-  expect tab.attribute("Help up", "aria-pressed") == "false"
+  expect not is_pressed(tab, "Help up")
   wait(3s)
   expect news(tab) == "The surfer is down on the floor. Drag to lift."
     and figure(tab, "#hands") == 0
   tab.press("h")
   expect news(tab) == "The surfer is down. Help is coming."
-  expect becomes_true(20s, () => news(tab) == "The surfer made it to the stage!")
+  expect becomes_true(20s, () => news(tab) == made_it)
   expect figure(tab, "#arrivals") == 1
 }
 
@@ -181,10 +211,10 @@ test "from the stage, the stage's floor fills the foreground, and from the side 
   tab = open_show()
   stage_floor = TestColor { r: 90, g: 48, b: 104, a: 255 }
   wait(1s)
-  expect tab.color_at(canvas, 430.0, 690.0) != stage_floor
+  expect tab.color_at(canvas, foreground.x, foreground.y) != stage_floor
   tab.type("Camera", "From the stage")
   wait(3s)
-  expect tab.color_at(canvas, 430.0, 690.0) == stage_floor
+  expect tab.color_at(canvas, foreground.x, foreground.y) == stage_floor
 }
 
 test "a pause holds a surfer in the air, and a toss ends it" {
@@ -203,9 +233,9 @@ test "slow motion takes four times as long" {
 
   // At full speed, the surfer is caught within a second.
   wait(2.5s)
-  expect news(tab) == "The surfer is in the air!"
+  expect news(tab) == in_the_air
   wait(2s)
-  expect news(tab) == "The surfer is being passed along."
+  expect news(tab) == passed_along
 }
 
 test "someone who has asked for less motion gets a still picture until they press Play" {
@@ -214,7 +244,7 @@ test "someone who has asked for less motion gets a still picture until they pres
   tab.visit("/")
   expect news(tab) == "The show is paused." and figure(tab, "#hands") >= 10
   tab.click("Play")
-  expect news(tab) == "The surfer is being passed along."
+  expect news(tab) == passed_along
 }
 
 test "each key does what the help says, and a held one only acts once" {
@@ -233,8 +263,8 @@ test "each key does what the help says, and a held one only acts once" {
   tab.key_repeat("b")
   tab.key_up("b")
   for key in ["x", "c", "s"] { tab.press(key) }
-  expect news(tab) == "The crowd is waiting. Toss something in!" and tab.value("Camera") == "hall"
-  for button in ["Bounce", "Slow motion"] { expect tab.attribute(button, "aria-pressed") == "true" }
+  expect news(tab) == empty_hall and tab.value("Camera") == "hall"
+  for button in ["Bounce", "Slow motion"] { expect is_pressed(tab, button) }
   tab.press("p")
   expect news(tab) == "The show is paused."
   tab.press("?")
@@ -270,10 +300,10 @@ test "the arrow keys drag a surfer to the stage, much sooner than the crowd woul
   tab.key_down("up")
   tab.key_up("up")
   wait(5s)
-  expect news(tab) == "The surfer is in your hand."
+  expect news(tab) == in_hand
   tab.key_up("right")
   wait(1.5s)
-  expect news(tab) == "The surfer made it to the stage!"
+  expect news(tab) == made_it
 }
 
 test "clearing the hall in the middle of a drag ends the drag" {
@@ -281,20 +311,20 @@ test "clearing the hall in the middle of a drag ends the drag" {
   grab_surfer(tab)
   tab.press("x")
   tab.press("3")
-  tab.point_at(canvas, 800.0, 130.0)
+  point_at(tab, high_over_the_crowd)
   wait(2s)
   expect news(tab) == "The sofa is being passed along."
 }
 
 test "the music is off until it's asked for, and the show goes on while it plays" {
   tab = open_show()
-  expect tab.attribute("Music", "aria-pressed") == "false"
+  expect not is_pressed(tab, "Music")
   tab.click("Music")
   tab.click("Bounce")
   wait(3s)
-  expect tab.attribute("Music", "aria-pressed") == "true" and figure(tab, "#weight") > 0
+  expect is_pressed(tab, "Music") and figure(tab, "#weight") > 0
   tab.press("m")
-  expect tab.attribute("Music", "aria-pressed") == "false"
+  expect not is_pressed(tab, "Music")
 }
 
 test "nothing that's pressed at random breaks the page" {
@@ -305,7 +335,10 @@ test "nothing that's pressed at random breaks the page" {
 
 // Whether the middle of the picture, where the camera keeps its subject, has a color that fits.
 fn shows_color(tab: BrowserTab, fits: fn(TestColor) -> Bool) -> Bool {
-  [340.0, 360.0, 380.0].any(y => [480.0, 520.0, 560.0].any(x => fits(tab.color_at(canvas, x, y))))
+  Pixel { x, y } = on_the_subject
+  [y - 20.0, y, y + 20.0].any(down => {
+    [x - 40.0, x, x + 40.0].any(across => fits(tab.color_at(canvas, across, down)))
+  })
 }
 
 test "the mattress is painted turquoise and the sofa orange, like their buttons" {
@@ -349,7 +382,7 @@ test "the keys can drag a thing that isn't the newest" {
   tab.press("n")
   tab.key_down("right")
   wait(1s)
-  expect news(tab) == "The surfer is in your hand."
+  expect news(tab) == in_hand
 }
 
 test "Shift and the up arrow lift a surfer out of reach, and the next drag starts low again" {
@@ -359,14 +392,13 @@ test "Shift and the up arrow lift a surfer out of reach, and the next drag start
   tab.key_down("shift")
   tab.key_down("up")
   wait(1.5s)
-  expect news(tab) == "The surfer is in your hand." and figure(tab, "#hands") == 0
+  expect news(tab) == in_hand and figure(tab, "#hands") == 0
   tab.key_up("up")
   tab.key_up("shift")
   wait(3s)
-  expect news(tab) == "The surfer is being passed along."
-  tab.key_down("left")
-  tab.key_down("right")
-  expect becomes_true(3s, () => news(tab) == "The surfer is in your hand.")
+  expect news(tab) == passed_along
+  hold_by_keys(tab)
+  expect becomes_true(3s, () => news(tab) == in_hand)
   wait(1s)
   expect figure(tab, "#hands") > 0
 }
@@ -387,53 +419,42 @@ test "each of the pointer's tools works by the keys alone" {
   tab.key_down("shift")
   wait(1s)
   match tool {
-    :drag => expect news(tab) == "The surfer is in your hand." and figure(tab, "#people") == before
-    :thin => expect figure(tab, "#people") < before and news(tab) != "The surfer is in your hand."
-    :fill => expect figure(tab, "#people") > before and news(tab) != "The surfer is in your hand."
+    :drag => expect news(tab) == in_hand and figure(tab, "#people") == before
+    :thin => expect figure(tab, "#people") < before and news(tab) != in_hand
+    :fill => expect figure(tab, "#people") > before and news(tab) != in_hand
   }
 }
 
-// Goes once around the hall with N, and expects these things, in this order. N can only do that
-// when the pointer is holding nothing.
-fn expect_next_things(tab: BrowserTab, names: [Text]) {
-  for name in names {
+test "a surfer who is held, either way, is still in the player's hand after eight mattresses" {
+  set_time_limit(2m)
+  is_by_keys = each(false, true)
+  tab = open_show()
+  if is_by_keys {
+    wait(2s)
+    hold_by_keys(tab)
+  } else {
+    grab_surfer(tab)
+    point_at(tab, high_over_the_crowd)
+  }
+
+  wait(1s)
+  for _ in 0..8 {
+    tab.press("2")
+    wait(500ms)
+  }
+
+  expect news(tab) == in_hand
+  if is_by_keys {
+    for arrow in ["left", "right"] { tab.key_up(arrow) }
+  } else {
+    tab.pointer_up()
+  }
+
+  // N goes once around the hall, which it can only do when the pointer is holding nothing.
+  for name in List.filled(7, "air mattress") + ["surfer"] {
     tab.press("n")
     expect news(tab).starts_with("The {name} ")
   }
-}
-
-test "a surfer who is held by the pointer is still in the player's hand after eight mattresses" {
-  set_time_limit(2m)
-  tab = open_show()
-  grab_surfer(tab)
-  tab.point_at(canvas, 800.0, 130.0)
-  wait(1s)
-  for _ in 0..8 {
-    tab.press("2")
-    wait(500ms)
-  }
-
-  expect news(tab) == "The surfer is in your hand."
-  tab.pointer_up()
-  expect_next_things(tab, List.filled(7, "air mattress") + ["surfer"])
-}
-
-test "a surfer who is held by the keys is still in the player's hand after eight mattresses" {
-  set_time_limit(2m)
-  tab = open_show()
-  wait(2s)
-  tab.key_down("left")
-  tab.key_down("right")
-  wait(1s)
-  for _ in 0..8 {
-    tab.press("2")
-    wait(500ms)
-  }
-
-  expect news(tab) == "The surfer is in your hand."
-  tab.key_up("left")
-  tab.key_up("right")
-  expect_next_things(tab, List.filled(7, "air mattress") + ["surfer"])
 }
 
 type Hold = finger | keys
@@ -447,18 +468,15 @@ test "however a thing is held, and however another is tossed in, the drag goes o
   tab.press("3")
   wait(3s)
   match hold {
-    :finger => tab.finger_down(canvas, 520.0, 360.0)
-    :keys => for arrow in ["left", "right"] { tab.key_down(arrow) }
+    :finger => touch(tab, on_the_subject)
+    :keys => hold_by_keys(tab)
   }
 
   wait(1s)
   match toss {
     :button => tab.press_in("Surfer", "enter")
     :key => tab.press("1")
-    :press_on_crowd => {
-      tab.finger_down(canvas, 1000.0, 430.0, finger: 2)
-      tab.finger_up(finger: 2)
-    }
+    :press_on_crowd => tap_with_second_finger(tab, crowd_ahead)
   }
 
   expect news(tab) == "The sofa is in your hand."
@@ -475,17 +493,19 @@ test "however a thing is held, and however another is tossed in, the drag goes o
 test "clearing the hall while a surfer is on the stage leaves them in Made it" {
   set_time_limit(3m)
   tab = open_show()
-  expect becomes_true(18s, () => news(tab) == "The surfer made it to the stage!")
+  expect becomes_true(18s, () => news(tab) == made_it)
   expect figure(tab, "#arrivals") == 1
   tab.click("Clear the hall")
-  expect news(tab) == "The crowd is waiting. Toss something in!" and figure(tab, "#arrivals") == 1
+  expect news(tab) == empty_hall and figure(tab, "#arrivals") == 1
   tab.click("Surfer")
-  expect becomes_true(18s, () => news(tab) == "The surfer made it to the stage!")
+  expect becomes_true(18s, () => news(tab) == made_it)
   expect figure(tab, "#arrivals") == 2
 }
 
 fn is_pressed(tab: BrowserTab, button: Str) -> Bool {
-  tab.attribute(button, "aria-pressed") == "true"
+  state = tab.attribute(button, "aria-pressed")
+  expect state == "true" or state == "false"
+  state == "true"
 }
 
 fn is_wait_on(tab: BrowserTab) -> Bool { is_pressed(tab, "Wait here") }
@@ -550,7 +570,7 @@ test "grabbing a waiting surfer ends the wait, and W does nothing until they're 
   wait(2s)
   tab.key_down("right")
   wait(600ms)
-  expect news(tab) == "The surfer is in your hand." and not is_wait_on(tab)
+  expect news(tab) == in_hand and not is_wait_on(tab)
   tab.press("w")
   expect not is_wait_on(tab)
   tab.key_up("right")
@@ -561,21 +581,20 @@ test "even the briefest grab ends a wait, and letting go over the button doesn't
   set_time_limit(2m)
   tab = open_show()
   wait(3s)
-  (x, y) = find_surfer(tab) else panic("the surfer isn't in the picture")
+  surfer = find_surfer(tab)
   tab.press("w")
-  tab.point_at(canvas, x, y)
+  point_at(tab, surfer)
   expect is_wait_on(tab)
-  tab.pointer_down()
-  tab.pointer_up()
+  tap(tab)
   expect not is_wait_on(tab)
 
   tab.pointer_down()
   tab.point_at("Wait here", 10.0, 10.0)
   wait(600ms)
-  expect news(tab) == "The surfer is in your hand."
+  expect news(tab) == in_hand
   tab.pointer_up()
   wait(600ms)
-  expect news(tab) != "The surfer is in your hand." and not is_wait_on(tab)
+  expect news(tab) != in_hand and not is_wait_on(tab)
 }
 
 test "W does nothing in an empty hall, or to a surfer on the stage" {
@@ -592,9 +611,9 @@ test "W does nothing in an empty hall, or to a surfer on the stage" {
 
   // The figures and the news can each be up to half a second behind.
   wait(4.3s)
-  expect news(tab) == "The surfer made it to the stage!"
+  expect news(tab) == made_it
   wait(1.3s)
-  expect news(tab) == "The crowd is waiting. Toss something in!"
+  expect news(tab) == empty_hall
 }
 
 test "a sofa doesn't take over the wait of one that was cleared away" {
@@ -703,7 +722,11 @@ test "each key in the help does just the same with the focus on a list as on a b
   for list in lists { expect state_after(key, list) == usual }
 }
 
+const in_the_air = "The surfer is in the air!"
+const passed_along = "The surfer is being passed along."
+const in_hand = "The surfer is in your hand."
 const made_it = "The surfer made it to the stage!"
+const empty_hall = "The crowd is waiting. Toss something in!"
 
 // A sofa is waiting, and the news is about a surfer who has a second or less left on the stage.
 fn surfer_about_to_leave() -> BrowserTab {
@@ -777,10 +800,10 @@ test "whatever changes what the button stands for, the news changes in the same 
     :next => tab.press("n")
     :clear => tab.press("x")
     :rider_lands => tab.press("1")
-    :rider_is_grabbed | :sofa_is_grabbed => for arrow in ["left", "right"] { tab.key_down(arrow) }
+    :rider_is_grabbed | :sofa_is_grabbed => hold_by_keys(tab)
     :other_is_grabbed => {
-      tab.finger_down(canvas, 500.0, 322.0)
-      expect news(tab) == "The surfer is in your hand."
+      touch(tab, on_its_rider)
+      expect news(tab) == in_hand
     }
   }
 

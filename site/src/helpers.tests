@@ -9,6 +9,7 @@ import ./shapes { Kind }
 import ./show { Show }
 import ./thing { Thing, Things }
 import ./tossing
+import ./turnout { audience }
 import ./vector { Vector }
 
 // These spread a drawn byte evenly over a range.
@@ -143,6 +144,21 @@ pub fn thinned_to(count: Int, take people: List<Person>) -> List<Person> {
   }
 
   people
+}
+
+// The sold-out crowd, without those whose places are within `radius` of (5, 3.25).
+pub fn with_a_hole(radius: F64) -> List<Person> {
+  audience(1).map(person => {
+    Person { ..person, is_here: (person.home.x - 5.0).hypot(person.home.y - 3.25) > radius }
+  })
+}
+
+// A sold-out hall in which a thing, whose number is 0, has waited for a second, 5 m from the back.
+pub fn waiting_at(kind: Kind, y: F64) -> Show {
+  var show = Show(audience(1))
+  show.toggle_wait(lay(edit show, kind, 5.0, y, z: 2.0))
+  run(edit show, 1.0)
+  show
 }
 
 pub fn center(show: Show, id: Int = 0) -> Vector { show.things[id].body.center() }

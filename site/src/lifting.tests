@@ -2,7 +2,7 @@ import random
 import ./fallen
 import ./helpers {
   Landing, any_angle, between, center, dropped_on, expect_arrivals, fallen_among, grab, hang,
-  is_on_floor, land, lay, reliefs_since, run, run_until, thinned_to,
+  is_on_floor, land, lay, reliefs_since, run, run_until, thinned_to, with_a_hole,
 }
 import ./show { Show }
 import ./turnout { audience }
@@ -161,10 +161,7 @@ test "a surfer lets go of a grounded ride and is lifted off, and the ride stays 
 
 // A mattress or a sofa, whose number is 0, on the floor at (5, 3.25) with nobody within 2 m.
 fn grounded_in_a_hole(kind: Kind) -> Show {
-  var show = Show(audience(1).map(person => {
-    Person { ..person, is_here: (person.home.x - 5.0).hypot(person.home.y - 3.25) > 2.0 }
-  }))
-
+  var show = Show(with_a_hole(2.0))
   lay(edit show, kind, 5.0, 3.25)
   show
 }

@@ -1,5 +1,7 @@
 import ./contacts { are_in_contact }
-import ./helpers { Landing, center, dropped_on, grab, land, lay, pick_ball, run }
+import ./helpers {
+  Landing, center, dropped_on, grab, land, lay, pick_ball, run, run_until, toss_in, waiting_at,
+}
 import ./shapes { Kind }
 import ./show { Show }
 import ./turnout
@@ -33,6 +35,23 @@ test "a thing that's held over the stage doesn't arrive until it's let go, and a
     run(edit show, 2.0)
     expect show.arrivals == 1
   }
+}
+
+test "a thing that's dragged back from the stage is carried there again, and only counted once" {
+  set_time_limit(2m)
+  var show = Show(turnout.audience(1))
+  toss_in(edit show, each(Kind.all))
+  run_until(edit show, 18.0, now => now.arrivals == 1)
+  run(edit show, 1.0)
+  grabbed_at = show.seconds()
+  grab(edit show, 0, 4, Vector { x: 8.0, y: 3.25, z: 2.6 })
+  run_until(edit show, 3.0, now => now.arrivals != 1)
+  expect show.arrivals == 1 and show.things[0].body.balls[4].place().x.is_near(8.0, 0.35)
+  show.pull = none
+  run_until(edit show, 22.0, now => now.arrivals != 1 or now.things[0].is_on_stage())
+  expect show.arrivals == 1 and show.things[0].is_on_stage()
+  run_until(edit show, grabbed_at + 30.0 - show.seconds(), now => now.arrivals != 1)
+  expect show.arrivals == 1 and show.things.is_empty()
 }
 
 test "a surfer can be dragged onto a ride, and off it again" {
@@ -74,14 +93,6 @@ test "a surfer who is held still under a mattress or a sofa isn't hoisted into t
     drag(edit show, 0, target, 1.0 / 60.0)
     expect center(show).z < 4.0
   }
-}
-
-// A sold-out hall in which a thing, whose number is 0, is waiting 5 m from the back.
-fn waiting_at(kind: Kind, y: F64) -> Show {
-  var show = Show(turnout.audience(1))
-  show.toggle_wait(lay(edit show, kind, 5.0, y, z: 2.0))
-  run(edit show, 1.0)
-  show
 }
 
 // Holds thing 1 by a ball, 6 m up, and expects thing 0 to be left on the crowd's hands throughout.

@@ -4,6 +4,7 @@ import ./helpers {
   Luck, center, expect_arrivals, expect_nobody_to_help_two, is_on_floor, reliefs_since, run,
   run_aloft, run_until, toss_in,
 }
+import ./report
 import ./show { Show }
 import ./turnout
 
@@ -135,6 +136,24 @@ test "a surfer lands on an empty ride, and the next one goes in at the back" {
   expect center(show, id: 2).x < 1.0
   run(edit show, 17.0)
   expect show.arrivals == 3
+}
+
+test "a surfer aims for a waiting ride, unless it's in the last 2 m before the stage" {
+  (x, is_aimed_for) = each((10.0, true), (10.8, false))
+  var show = Show(turnout.audience(1))
+  toss_in(edit show, each(Kind.mattress, Kind.sofa))
+  while center(show).x < x { show.tick() }
+  show.toggle_wait(0)
+  run(edit show, 2.0)
+  toss_in(edit show, :surfer)
+  expect is_aimed_for or center(show, id: 1).x < 1.0
+  run(edit show, 3.0)
+  expect show.is_waiting(0)
+    and if is_aimed_for {
+      show.ride_of(1) == 0
+    } else {
+      report.of(show, 1).news == "The surfer is being passed along."
+    }
 }
 
 test "things that are tossed all at once don't start inside each other, and the oldest make way" {

@@ -1,6 +1,6 @@
 import ./helpers {
-  Luck, any_angle, between, center, either_way, expect_arrivals, grab, is_on_floor, lay,
-  reliefs_since, run, run_aloft, toss_in, waiters,
+  Luck, any_angle, between, center, either_way, expect_arrivals, fallen_among, grab, is_on_floor,
+  lay, reliefs_since, run, run_aloft, run_until, toss_in, waiters, waiting_at, with_a_hole,
 }
 import ./report
 import ./shapes { Kind }
@@ -85,6 +85,48 @@ test "a thing that's stopped in mid-air falls as ever, and is brought back under
   expect center(show) == center(unasked) and report.of(show, 0).news.ends_with("is in the air!")
   run_aloft(edit show, 6.0)
   expect show.is_waiting(0) and (center(show) - place).flat().length() < 0.2
+}
+
+test "a surfer who's stopped as soon as they've been helped up waits there, at the usual height" {
+  var show = fallen_among(audience(1))
+  run_until(edit show, 3.0, now => now.crowd.is_helping(0))
+  run_until(edit show, 10.0, now => not now.crowd.is_helping(0))
+  place = stop(edit show)
+  expect place.z.is_near(1.5, 0.01)
+  run(edit show, 10.0)
+  expect show.is_waiting(0) and 2.0 < center(show).z < 2.3
+  for near in [place, Vector { x: 4.0, y: 3.25 }] {
+    expect (center(show) - near).flat().length() < 0.1
+  }
+}
+
+test "a wait ends when the people under it leave, and only a surfer goes on once they're back" {
+  set_time_limit(2m)
+  kind = each(Kind.all)
+  var show = waiting_at(kind, 3.25)
+  run(edit show, 1.0)
+  expect show.is_waiting(0)
+  show.crowd.recast(with_a_hole(2.5))
+  run(edit show, 5.0)
+  expect is_on_floor(show.things[0]) and not show.is_waiting(0)
+  show.crowd.recast(audience(1))
+  run(edit show, 30.0)
+  expect if kind == :surfer {
+    show.arrivals == 1
+  } else {
+    show.arrivals == 0 and is_on_floor(show.things[0])
+  }
+}
+
+test "each kind of thing goes on waiting in a bouncing crowd, until it's sent on" {
+  set_time_limit(2m)
+  var show = carrying(each(Kind.all))
+  show.toggle_wait(0)
+  show.crowd.is_bouncing = true
+  run(edit show, 30.0)
+  expect show.is_waiting(0) and show.arrivals == 0
+  show.toggle_wait(0)
+  expect_arrivals(edit show, 1, 15.0)
 }
 
 test "a waiting surfer who is dragged a meter and let go reaches the stage" {

@@ -39,6 +39,23 @@ test "the brushes send people away and call them back, and never drop a surfer" 
   expect figure(tab, "#people") == 325 and news(tab) == empty_hall
 }
 
+test "filling in a crowd that's already full leaves it sold out" {
+  tab = open_show()
+  for button in ["Clear the hall", "Fill in"] { tab.click(button) }
+  wait(200ms)
+  point_at(tab, middle_of_the_crowd)
+  tab.pointer_down()
+  wait(1s)
+  tab.pointer_up()
+  expect figure(tab, "#people") == 325 and tab.value("Turnout") == "sold_out"
+
+  // The brush is over people, so it's only that there was nobody to call back.
+  tab.click("Thin out")
+  point_at(tab, middle_of_the_crowd)
+  tap(tab)
+  expect tab.value("Turnout") == "own"
+}
+
 test "Help up is on at the start, its button and H both switch it, and the help has it" {
   tab = open_show()
   expect is_pressed(tab, "Help up")

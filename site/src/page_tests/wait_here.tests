@@ -45,6 +45,17 @@ test "for a surfer on a waiting sofa, the button is on, and W sends them both on
   expect becomes_true(15s, () => figure(tab, "#arrivals") == 2)
 }
 
+test "W works during a pause, and the surfer waits once the show goes on" {
+  set_time_limit(3m)
+  tab = open_show()
+  wait(3s)
+  for key in ["p", "w"] { tab.press(key) }
+  expect news(tab) == "The show is paused." and is_wait_on(tab)
+  tab.press("p")
+  wait(15s)
+  expect news(tab) == "The surfer is waiting here." and figure(tab, "#arrivals") == 0
+}
+
 test "grabbing a waiting surfer ends the wait, and W does nothing until they're let go" {
   set_time_limit(3m)
   tab = open_show()

@@ -44,6 +44,18 @@ pub fn Body.velocity(self) -> Vector {
   total / F64(@balls.size)
 }
 
+// The space straight above or below a ball. It runs from `low` to `high` microns above the ball's
+// center, and takes in what comes within `margin` meters of the upright line through that.
+pub data Column { low: Int, high: Int, margin: F64 }
+
+pub fn Body.has_ball_in(self, column: Column, from: Ball) -> Bool {
+  place = from.place()
+  @balls.any(ball => {
+    column.low < ball.at.z - from.at.z < column.high
+      and (ball.place() - place).flat().length() < ball.radius + column.margin
+  })
+}
+
 // These are the height and the upward speed of the center of mass, times the number of balls.
 spec fn height(balls: [Ball]) -> Int { balls.sum(ball => ball.at.z) }
 spec fn climb(balls: [Ball]) -> Int { balls.sum(ball => ball.step.z) }

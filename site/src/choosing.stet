@@ -1,5 +1,6 @@
 // Which spots people would like. This only makes offers, and grips.stet decides.
 import ./ball { Ball }
+import ./body { Column }
 import ./effort { Handling }
 import ./fallen
 import ./grips { Grips, Hand, Spot, is_in_reach }
@@ -85,16 +86,14 @@ fn hands_near(center: Vector, people: [Person], grips: Grips) -> List<Hand> {
   hands
 }
 
-// An arm can get in between two balls if one is this many microns above the other.
-const room_for_an_arm = 800_000
+// Where another ball keeps a hand from coming up to a spot. Any lower, and an arm can get in
+// between the two. Any higher, and they're side by side. The margin closes the gaps between a
+// ride's balls.
+const in_an_arms_way = Column { low: -800_000, high: -150_000, margin: 0.06 }
 
-// Whether another ball is in the way, as a mattress is for whoever lies on it.
+// Whether another ball is in the way from below, as a mattress is for whoever lies on it.
 fn is_sheltered(ball: Ball, things: Things) -> Bool {
-  place = ball.place()
-  things.any((_, thing) => thing.body.balls.any(other => {
-    150_000 < ball.at.z - other.at.z < room_for_an_arm
-      and (other.place() - place).flat().length() < other.radius + 0.06
-  }))
+  things.any((_, thing) => thing.body.has_ball_in(in_an_arms_way, ball))
 }
 
 // People like a spot that's still coming toward them, and use their fresher arm. It's none for one
@@ -107,7 +106,7 @@ fn awkwardness(person: Person, side: Side, ball: Ball, middle: F64, is_waiting: 
   // A spot that's waiting needs no room to be pushed along, so more people can take it.
   furthest = if is_waiting { 0.55 } else { 0.25 }
   is_handy = place.z > person.height * 0.62 and offset.x < furthest and offset.length() < 0.7
-  if (not is_handy or effort.is_lowering(middle)) and not is_sinking(ball) { return none }
+  if (not is_handy or fallen.is_low(middle)) and not is_sinking(ball) { return none }
   (offset - Vector { x: -0.3 }).length() - person.arm(side).energy
 }
 
@@ -140,6 +139,6 @@ pub fn is_done_with(
 ) -> Bool {
   if handling != :passing { return false }
   is_past = ball.place().x - person.shoulder(side).x > person.reach() * 0.6
-  is_down = ball.underside().z < 0.4 or effort.is_lowering(middle)
+  is_down = ball.underside().z < 0.4 or fallen.is_low(middle)
   (is_past or is_down) and not is_sinking(ball)
 }

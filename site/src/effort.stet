@@ -1,14 +1,12 @@
 // How hard an arm pushes on the spot that it holds, and how that tires it.
 import ./ball { Ball, tick_seconds }
+import ./fallen
 import ./hall
 import ./person { Arm, Person, Side }
 import ./vector { Vector }
 
 // How fast the crowd tries to pass things toward the stage, in m/s.
 pub const passing_speed = 0.8
-
-// Once a body's middle is down among the shoulders, people stop lifting, and just ease it down.
-pub fn is_lowering(middle: F64) -> Bool { middle < 1.1 }
 
 // What a hand is doing with its spot. Only a helper's lifts a body that's down among the shoulders.
 pub type Handling = passing | lifting | easing
@@ -39,7 +37,9 @@ pub fn force_on(
   claim not (result.z > 0.0 and result.z > strength(person, side))
 
   (spot, velocity) = (ball.underside(), ball.velocity())
-  is_low = handling == :passing and is_lowering(middle)
+
+  // Once a body is down among the shoulders, people stop lifting, and just ease it down.
+  is_low = handling == :passing and fallen.is_low(middle)
   (aim, steadiness) = match handling {
     :passing => if is_low { (spot.z + 0.03, 2.0) } else { (middle + 0.1, 1.0) }
 

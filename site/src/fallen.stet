@@ -1,16 +1,18 @@
 // What can be told about a fallen surfer by looking. rescues.stet decides what's done about it.
 import ./ball { Ball }
-import ./body { Body }
+import ./body { Body, Column }
 import ./contacts
-import ./effort
 import ./person { Person }
 import ./shapes { Joint }
 import ./thing { Thing, Things }
 import ./vector { Vector }
 
+// A body whose center is this low is down among people's shoulders.
+pub fn is_low(center_height: F64) -> Bool { center_height < 1.1 }
+
 // Such a surfer is down, unless somebody is holding them.
 pub fn is_low_surfer(thing: Thing) -> Bool {
-  thing.kind == :surfer and effort.is_lowering(thing.body.center().z) and not thing.is_on_stage()
+  thing.kind == :surfer and is_low(thing.body.center().z) and not thing.is_on_stage()
 }
 
 // It goes by where someone usually stands, since people step back from whatever falls among them.
@@ -29,7 +31,7 @@ pub fn is_pinned(surfer: Thing, things: Things) -> Bool {
     var limbs = 0
     for i, ball in surfer.body.balls {
       if not is_under(ball, ride.body) { continue }
-      if i <= Int(Joint.right_hip) { return true }
+      if not Joint.all[i].is_limb { return true }
       limbs += 1
     }
 
@@ -37,13 +39,12 @@ pub fn is_pinned(surfer: Thing, things: Things) -> Bool {
   })
 }
 
-// There's room for another surfer between the two, but what the crowd is carrying is too high.
-pub fn is_under(ball: Ball, body: Body) -> Bool {
-  body.balls.any(other => {
-    120_000 < other.at.z - ball.at.z < 700_000
-      and (other.place() - ball.place()).flat().length() < other.radius
-  })
-}
+// Where a ride has to be to lie on a ball. Any lower, and it's beside the ball. There's room for
+// another surfer between the two, but what the crowd is carrying is too high. There's no margin,
+// since a ride that's only near a ball puts no weight on it.
+const on_top = Column { low: 120_000, high: 700_000, margin: 0.0 }
+
+pub fn is_under(ball: Ball, body: Body) -> Bool { body.has_ball_in(on_top, ball) }
 
 // This goes by their centers, since two tangled surfers can each have a limb over the other.
 pub fn lies_on(upper: Body, lower: Body) -> Bool {

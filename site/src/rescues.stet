@@ -16,7 +16,7 @@ const ticks_of_rest = 5 * ticks_per_second
 const ticks_to_come_free = 2 * ticks_per_second
 
 // The help is over once the surfer's center is this high.
-const lifted_height = 1.5
+pub const lifted_height = 1.5
 
 // It takes this many to start, which is a hand for each of a surfer's spots and two to spare.
 const team_size = 10

@@ -11,25 +11,25 @@ pub table Kind | label: Str     | kilograms: F64 {
 }
 
 // The surfer's balls, in order, for someone who lies face up.
-pub table Joint  | along: F64 | across: F64 | radius: F64 {
-  head           | 0.8        | 0.0         | 0.15
-  neck           | 0.56       | 0.0         | 0.11
-  left_shoulder  | 0.52       | -0.2        | 0.11
-  right_shoulder | 0.52       | 0.2         | 0.11
-  left_ribs      | 0.27       | -0.12       | 0.12
-  right_ribs     | 0.27       | 0.12        | 0.12
-  left_hip       | 0.02       | -0.12       | 0.12
-  right_hip      | 0.02       | 0.12        | 0.12
-  left_elbow     | 0.58       | -0.52       | 0.09
-  right_elbow    | 0.58       | 0.52        | 0.09
-  left_hand      | 0.78       | -0.76       | 0.09
-  right_hand     | 0.78       | 0.76        | 0.09
-  left_thigh     | -0.21      | -0.17       | 0.1
-  right_thigh    | -0.21      | 0.17        | 0.1
-  left_knee      | -0.44      | -0.22       | 0.1
-  right_knee     | -0.44      | 0.22        | 0.1
-  left_foot      | -0.88      | -0.32       | 0.1
-  right_foot     | -0.88      | 0.32        | 0.1
+pub table Joint  | along: F64 | across: F64 | radius: F64 | is_limb: Bool {
+  head           | 0.8        | 0.0         | 0.15        | false
+  neck           | 0.56       | 0.0         | 0.11        | false
+  left_shoulder  | 0.52       | -0.2        | 0.11        | false
+  right_shoulder | 0.52       | 0.2         | 0.11        | false
+  left_ribs      | 0.27       | -0.12       | 0.12        | false
+  right_ribs     | 0.27       | 0.12        | 0.12        | false
+  left_hip       | 0.02       | -0.12       | 0.12        | false
+  right_hip      | 0.02       | 0.12        | 0.12        | false
+  left_elbow     | 0.58       | -0.52       | 0.09        | true
+  right_elbow    | 0.58       | 0.52        | 0.09        | true
+  left_hand      | 0.78       | -0.76       | 0.09        | true
+  right_hand     | 0.78       | 0.76        | 0.09        | true
+  left_thigh     | -0.21      | -0.17       | 0.1         | true
+  right_thigh    | -0.21      | 0.17        | 0.1         | true
+  left_knee      | -0.44      | -0.22       | 0.1         | true
+  right_knee     | -0.44      | 0.22        | 0.1         | true
+  left_foot      | -0.88      | -0.32       | 0.1         | true
+  right_foot     | -0.88      | 0.32        | 0.1         | true
 }
 
 // The mattress is a grid of balls, and so is the sofa's seat. Both are listed a row at a time.

@@ -3,6 +3,7 @@ import ./band { Musician }
 import ../camera { Camera }
 import ../hall
 import ../person { Person }
+import ../rescues { lifted_height }
 import ../show { Show }
 import ../thing { Things }
 import ../vector { Vector, up }
@@ -44,7 +45,9 @@ pub fn opacity_of(person: Person, show: Show, camera: Camera) -> F64 {
     (offset, outward) = ((person.feet - center).flat(), (camera.eye - center).flat().unit())
     is_in_the_way = 0.0 < offset.dot(outward) < 2.6 and offset.cross(outward).length() < 1.4
     if is_in_the_way and not person.intent.is_helping {
-      fade = max(fade, min(min(F64(ticks) / F64(ticks_to_fade), (1.5 - center.z) * 3.0), 1.0))
+      // They fade as the lift begins, and are back over its last third of a meter.
+      (begun, left) = (F64(ticks) / F64(ticks_to_fade), (lifted_height - center.z) * 3.0)
+      fade = max(fade, min(min(begun, left), 1.0))
     }
   }
 

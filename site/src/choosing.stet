@@ -6,7 +6,7 @@ import ./fallen
 import ./grips { Grips, Hand, Spot, is_in_reach }
 import ./person { Person, Side }
 import ./rescues { Rescues }
-import ./thing { Things }
+import ./thing { Thing, Things }
 import ./vector { Vector }
 
 pub data Offer { hand: Hand, spot: Spot, awkwardness: F64 }
@@ -16,12 +16,7 @@ spec fn is_sound(offer: Offer, people: [Person], things: Things) -> Bool {
 }
 
 // Each pairing of a rested, empty hand with a spot that needs one, with the easiest first.
-pub fn offers(
-  people: [Person],
-  grips: Grips,
-  things: Things,
-  rescues: Rescues = Rescues(),
-) -> List<Offer> {
+pub fn offers(people: [Person], grips: Grips, things: Things, rescues: Rescues) -> List<Offer> {
   claim every offer in result { is_sound(offer, people, things) }
   claim every offer in result { rescues.allows(offer.hand.person, offer.spot.thing) }
 
@@ -33,20 +28,15 @@ pub fn offers(
 
     center = thing.body.center()
     hands = hands_near(center, people, grips).filter(hand => rescues.allows(hand.person, id))
-    is_helped = rescues.phase_of(id) is not :unaided
     for i, ball in thing.body.balls {
       spot = Spot { thing: id, ball: i }
       if covered.has(spot) { continue }
-      has_something_under = is_sheltered(ball, things)
-      if has_something_under and not is_helped { continue }
       for hand in hands {
         person = people[hand.person]
         rating = if rescues.helpers.has(hand.person) {
           helpers_awkwardness(person, hand.side, ball, things)
-        } else if has_something_under {
-          none
         } else {
-          awkwardness(person, hand.side, ball, center.z, thing.is_waiting())
+          passers_awkwardness(person, hand.side, ball, thing, center.z, things)
         }
 
         if rating is some(awkwardness) { found.push(Offer { hand, spot, awkwardness }) }
@@ -98,15 +88,23 @@ fn is_sheltered(ball: Ball, things: Things) -> Bool {
 
 // People like a spot that's still coming toward them, and use their fresher arm. It's none for one
 // that they wouldn't try for.
-fn awkwardness(person: Person, side: Side, ball: Ball, middle: F64, is_waiting: Bool) -> F64? {
+fn passers_awkwardness(
+  person: Person,
+  side: Side,
+  ball: Ball,
+  thing: Thing,
+  center_height: F64,
+  things: Things,
+) -> F64? {
   place = ball.underside()
   if not person.can_reach(side, place) { return none }
   offset = (place - person.shoulder(side)).flat() / person.reach()
 
   // A spot that's waiting needs no room to be pushed along, so more people can take it.
-  furthest = if is_waiting { 0.55 } else { 0.25 }
+  furthest = if thing.is_waiting() { 0.55 } else { 0.25 }
   is_handy = place.z > person.height * 0.62 and offset.x < furthest and offset.length() < 0.7
-  if (not is_handy or fallen.is_low(middle)) and not is_sinking(ball) { return none }
+  if (not is_handy or fallen.is_low(center_height)) and not is_sinking(ball) { return none }
+  if is_sheltered(ball, things) { return none }
   (offset - Vector { x: -0.3 }).length() - person.arm(side).energy
 }
 
@@ -128,17 +126,17 @@ fn helpers_awkwardness(person: Person, side: Side, ball: Ball, things: Things) -
 fn is_sinking(ball: Ball) -> Bool { ball.velocity().z < -0.3 and ball.place().z < 1.8 }
 
 // Whether a hand has pushed its spot as far as it comfortably can, or has set it down. A body
-// whose `middle` is down among the shoulders is only held while it sinks, however it lies. A
+// whose center is down among the shoulders is only held while it sinks, however it lies. A
 // helper holds on until the help is over.
 pub fn is_done_with(
   person: Person,
   side: Side,
   ball: Ball,
-  middle: F64,
-  handling: Handling = :passing,
+  center_height: F64,
+  handling: Handling,
 ) -> Bool {
   if handling != :passing { return false }
   is_past = ball.place().x - person.shoulder(side).x > person.reach() * 0.6
-  is_down = ball.underside().z < 0.4 or fallen.is_low(middle)
+  is_down = ball.underside().z < 0.4 or fallen.is_low(center_height)
   (is_past or is_down) and not is_sinking(ball)
 }

@@ -19,7 +19,7 @@ fn put(edit show: Show, placing: Placing, z: F64) {
 }
 
 fn offers_for_first(show: Show) -> List<Offer> {
-  offers(people, Grips(), show.things).filter(offer => offer.spot.thing == 0)
+  offers(people, Grips(), show.things, Rescues()).filter(offer => offer.spot.thing == 0)
 }
 
 test "what lies on the floor makes no difference to who reaches for a thing overhead" (

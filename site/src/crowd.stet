@@ -2,7 +2,7 @@
 import ./ball { tick_seconds }
 import ./body { Body, Push }
 import ./choosing
-import ./effort { Handling }
+import ./effort { Job }
 import ./grips { Grips, Hand, Spot, is_in_reach }
 import ./lifting
 import ./person { Person, Side }
@@ -112,7 +112,7 @@ spec fn Crowd.has_finished(self, hand: Hand, spot: Spot, things: Things) -> Bool
       hand.side,
       ball,
       thing.body.center().z,
-      handling: @rescues.handling(hand.person, spot.thing),
+      @rescues.handling(hand.person, spot.thing),
     )
 }
 
@@ -141,7 +141,8 @@ pub spec fn Crowd.has_helped_rightly(self, before: Crowd, things: Things, pulled
     and (before.helps_up or @rescues.lifts_nobody())
 }
 
-pub fn Crowd.tick(edit self, things: Things, pulled: Int? = none) {
+// `pulled` is what the player is holding.
+pub fn Crowd.tick(edit self, things: Things, pulled: Int?) {
   claim @has_all_in_reach(things)
   claim @has_held_on(old @grips, things) and @has_spared_the_tired(old @grips)
   claim @has_helped_rightly(old self, things, pulled)
@@ -178,13 +179,7 @@ fn Crowd.pass_on(edit self, things: Things) {
     body = things[spot.thing].body
     ball = body.balls[spot.ball]
     handling = @rescues.handling(hand.person, spot.thing)
-    if choosing.is_done_with(
-      @people[hand.person],
-      hand.side,
-      ball,
-      body.center().z,
-      handling: handling,
-    ) {
+    if choosing.is_done_with(@people[hand.person], hand.side, ball, body.center().z, handling) {
       @grips.let_go(hand)
     }
   }
@@ -200,7 +195,7 @@ fn Crowd.take_spots(edit self, things: Things) {
     @grips.spots.get(hand) == spot or @has_relieved(hand, spot)
   }
 
-  for offer in choosing.offers(@people, @grips, things, rescues: @rescues) {
+  for offer in choosing.offers(@people, @grips, things, @rescues) {
     invariant @has_all_in_reach(things) and identical(@people, old @people)
     invariant @has_spared_the_tired(old @grips)
     invariant every hand, spot in (old @grips).spots {
@@ -217,14 +212,18 @@ fn Crowd.take_spots(edit self, things: Things) {
 }
 
 fn Crowd.move_arms(edit self, things: Things, courses: Map<Int, Vector>) {
-  middles = Map.of(things.keys(), id => (id, things[id].body.center().z))
+  heights = Map.of(things.keys(), id => (id, things[id].body.center().z))
   for i, edit person in @people {
     for side in Side.all {
       spot = @grips.spots.get(Hand { person: i, side })
       if spot is some(held) and things.get(held.thing) is some(thing) {
-        handling = @rescues.handling(i, held.thing)
-        (middle, course) = (middles[held.thing], courses.get(held.thing))
-        work(edit person, side, thing.body, held.ball, middle, handling: handling, course: course)
+        job = Job {
+          handling: @rescues.handling(i, held.thing),
+          center_height: heights[held.thing],
+          course: courses.get(held.thing),
+        }
+
+        work(edit person, side, thing.body, held.ball, job)
       } else {
         rest(edit person, side)
       }
@@ -232,27 +231,11 @@ fn Crowd.move_arms(edit self, things: Things, courses: Map<Int, Vector>) {
   }
 }
 
-fn work(
-  edit person: Person,
-  side: Side,
-  body: Body,
-  index: Size,
-  middle: F64,
-  handling: Handling = :passing,
-  course: Vector? = none,
-) {
+fn work(edit person: Person, side: Side, body: Body, index: Size, job: Job) {
   ball = body.balls[index]
   person.reach_for(side, ball.underside(), ball.velocity().length())
   person.arms[Int(side)].force = if person.touches(side, ball.underside()) {
-    effort.force_on(
-      ball,
-      body.ball_kilograms(),
-      middle,
-      person,
-      side,
-      handling: handling,
-      course: course,
-    )
+    effort.force_on(ball, body.ball_kilograms(), person, side, job)
   } else {
     Vector {}
   }

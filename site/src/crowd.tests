@@ -144,7 +144,7 @@ test "under a sofa that stays where it is, tired arms give way to fresh ones" {
   var crowd = Crowd(turnout.audience(1)), reliefs = 0
   for _ in 0..2400 {
     before = crowd.grips
-    crowd.tick(things)
+    crowd.tick(things, none)
     relieved = reliefs_since(before, crowd, things)
     reliefs += relieved.size
     for hand, spot in before.spots {
@@ -239,7 +239,7 @@ fn next_holder(
 
   var crowd = Crowd(people)
   expect crowd.grips.grab(bearer, lone_spot, crowd.people, things)
-  crowd.tick(things)
+  crowd.tick(things, none)
   crowd.grips.holder_of(lone_spot)
 }
 
@@ -260,12 +260,12 @@ test "a spent arm with nobody to take over holds on, and doesn't recover until i
   var crowd = Crowd([one_armed(0.0, 0.0)])
   expect crowd.grips.grab(bearer, lone_spot, crowd.people, things)
   for _ in 0..720 {
-    crowd.tick(things)
+    crowd.tick(things, none)
     expect crowd.grips.holder_of(lone_spot) == bearer
   }
 
   expect crowd.people[0].arm(:left).energy == 0.0 and crowd.people[0].load() > 0.0
-  for _ in 0..240 { crowd.tick(Map()) }
+  for _ in 0..240 { crowd.tick(Map(), none) }
   expect crowd.people[0].arm(:left).energy.is_near(0.16, 0.001)
 }
 
@@ -316,7 +316,7 @@ test "a palm stays on its spot for as long as that's in reach, however fast it m
   var person = one_armed(0.0, 1.0)
   person.arms[0].palm = body.balls[0].underside()
   while person.can_reach(:left, body.balls[0].underside()) {
-    work(edit person, :left, body, 0, 1.7)
+    work(edit person, :left, body, 0, Job { handling: :passing, center_height: 1.7, course: none })
     expect person.arm(:left).palm.distance_to(body.balls[0].underside()) < 0.01
     body.advance([], hall.bounds)
   }

@@ -11,6 +11,13 @@ pub const passing_speed = 0.8
 // What a hand is doing with its spot. Only a helper's lifts a body that's down among the shoulders.
 pub type Handling = passing | lifting | easing
 
+// All that an arm has to know of the body that it holds, besides its own spot.
+pub data Job {
+  handling: Handling,
+  center_height: F64,
+  course: Vector?,  // This takes the place of the usual push toward the stage.
+}
+
 const stiffness = 620.0      // Newtons for each meter that the arm is bent.
 const damping = 75.0         // Newtons for each m/s at which the spot comes down.
 const full_strength = 230.0  // The most that a fresh arm can lift, in newtons.
@@ -21,30 +28,22 @@ fn strength(person: Person, side: Side) -> F64 {
 }
 
 // The arm is a spring that tries to straighten. A short person's is straight sooner, so a body dips
-// as it crosses them. Nobody lifts their part far above the body's `middle`, so when one end sinks,
-// the other is lowered with it and isn't tipped over. A `course` takes the place of the usual push
-// toward the stage.
-pub fn force_on(
-  ball: Ball,
-  kilograms: F64,
-  middle: F64,
-  person: Person,
-  side: Side,
-  handling: Handling = :passing,
-  course: Vector? = none,
-) -> Vector {
+// as it crosses them. Nobody lifts their part far above the body's center, so when one end sinks,
+// the other is lowered with it and isn't tipped over.
+pub fn force_on(ball: Ball, kilograms: F64, person: Person, side: Side, job: Job) -> Vector {
   // Whatever a hand is doing, and for a helper too, it lifts no more than its arm's strength.
   claim not (result.z > 0.0 and result.z > strength(person, side))
 
+  Job { handling, center_height, course } = job
   (spot, velocity) = (ball.underside(), ball.velocity())
 
   // Once a body is down among the shoulders, people stop lifting, and just ease it down.
-  is_low = handling == :passing and fallen.is_low(middle)
+  is_low = handling == :passing and fallen.is_low(center_height)
   (aim, steadiness) = match handling {
-    :passing => if is_low { (spot.z + 0.03, 2.0) } else { (middle + 0.1, 1.0) }
+    :passing => if is_low { (spot.z + 0.03, 2.0) } else { (center_height + 0.1, 1.0) }
 
     // A hard, steady heave goes at much the same pace however many hands there are.
-    :lifting => (middle + 0.15, 3.0)
+    :lifting => (center_height + 0.15, 3.0)
     :easing => (spot.z, 1.0)
   }
 

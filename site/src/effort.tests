@@ -6,7 +6,7 @@ fn force_of(height: F64, energy: F64, velocity: Vector, handling: Handling) -> V
   var person = Person(height, Vector { x: 5.0, y: 3.0 })
   person.arms[Int(Side.left)].energy = energy
   ball = Ball(person.shoulder(:left) + Vector { z: 0.2 }, velocity, 0.1)
-  force_on(ball, 100.0, 3.0, person, :left, handling: handling)
+  force_on(ball, 100.0, person, :left, Job { handling, center_height: 3.0, course: none })
 }
 
 test "a fresh arm lifts at most 230 N, and a tired one or a short person's lifts less" {

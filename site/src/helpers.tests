@@ -175,13 +175,8 @@ pub fn reliefs_since(before: Grips, crowd: Crowd, things: Things) -> List<Spot> 
     if next == hand or person.arm(hand.side).energy >= 0.35 { continue }
     expect crowd.people[next.person].arm(next.side).energy > 0.65
     handling = crowd.rescues.handling(hand.person, spot.thing)
-    is_done = choosing.is_done_with(
-      person,
-      hand.side,
-      body.balls[spot.ball],
-      body.center().z,
-      handling: handling,
-    )
+    is_done =
+      choosing.is_done_with(person, hand.side, body.balls[spot.ball], body.center().z, handling)
     if is_in_reach(hand, spot, crowd.people, things) and not is_done { relieved.push(spot) }
   }
 

@@ -303,7 +303,7 @@ pub fn Show.tick(edit self) {
   @move_things()
   @run_stage()
   @end_waits()
-  @crowd.tick(@things, pulled: @pull?.spot.thing)
+  @crowd.tick(@things, @pull?.spot.thing)
 }
 
 // All of the pushes are worked out before anything moves, so the order of the things doesn't

@@ -101,7 +101,7 @@ fn passers_awkwardness(
   offset = (place - person.shoulder(side)).flat() / person.reach()
 
   // A spot that's waiting needs no room to be pushed along, so more people can take it.
-  furthest = if thing.is_waiting() { 0.55 } else { 0.25 }
+  furthest = if thing.is_asked_to_wait() { 0.55 } else { 0.25 }
   is_handy = place.z > person.height * 0.62 and offset.x < furthest and offset.length() < 0.7
   if (not is_handy or fallen.is_low(center_height)) and not is_sinking(ball) { return none }
   if is_sheltered(ball, things) { return none }

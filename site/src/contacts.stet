@@ -106,24 +106,6 @@ fn push_apart(body: Body, i: Size, other: Body, j: Size) -> (Push, Push) {
   (push, Push { ball: j, nudge })
 }
 
-// A surfer hangs on to what they're riding, or they'd soon be shaken off. This is the pull on
-// either one of the two, and it's level, so it holds nothing up.
-pub fn clinging(thing: Thing, other: Thing) -> List<Push> {
-  claim every push in result { push.nudge.z == 0 }
-
-  // Over a long wait, a looser grip lets the rider creep to one side, and tip the ride.
-  grip = if thing.is_waiting() or other.is_waiting() { 1500.0 } else { 500.0 }
-  newtons = (other.body.center() - thing.body.center()) * grip
-  nudge = Microns.level(newtons * (tick_seconds * tick_seconds / thing.kind.kilograms))
-  List.filled_by(thing.body.balls.size, ball => Push { ball, nudge })
-}
-
-pub fn is_riding(rider: Thing, ride: Thing) -> Bool {
-  if rider.kind != :surfer or ride.kind == :surfer { return false }
-  offset = rider.body.center() - ride.body.center()
-  offset.z > 0.0 and offset.flat().length() < 0.8 and are_in_contact(rider.body, ride.body)
-}
-
 // This is much quicker than a distance, and rules out most pairs. No two radiuses add up to more.
 fn are_close(ball: Ball, other: Ball) -> Bool {
   (ball.at.x - other.at.x).abs() < 400_000 and (ball.at.y - other.at.y).abs() < 400_000

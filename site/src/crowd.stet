@@ -9,7 +9,6 @@ import ./person { Person, Side }
 import ./rescues { Holds, Rescues }
 import ./thing { Things }
 import ./vector { Vector }
-import ./waiting
 import ./watching
 
 // People make up their minds 60 times a second.
@@ -141,8 +140,9 @@ pub spec fn Crowd.has_helped_rightly(self, before: Crowd, things: Things, pulled
     and (before.helps_up or @rescues.lifts_nobody())
 }
 
-// `pulled` is what the player is holding.
-pub fn Crowd.tick(edit self, things: Things, pulled: Int?) {
+// `pulled` is what the player is holding, and `courses` has the velocity to give each thing that
+// isn't just to be passed toward the stage.
+pub fn Crowd.tick(edit self, things: Things, pulled: Int?, courses: Map<Int, Vector>) {
   claim @has_all_in_reach(things)
   claim @has_held_on(old @grips, things) and @has_spared_the_tired(old @grips)
   claim @has_helped_rightly(old self, things, pulled)
@@ -157,7 +157,7 @@ pub fn Crowd.tick(edit self, things: Things, pulled: Int?) {
   }
 
   for edit person in @people { person.follow_intent() }
-  @move_arms(things, waiting.courses(things, pulled))
+  @move_arms(things, courses)
   @grips.drop_unreachable(@people, things)
   if is_thinking {
     @pass_on(things)

@@ -144,7 +144,7 @@ test "under a sofa that stays where it is, tired arms give way to fresh ones" {
   var crowd = Crowd(turnout.audience(1)), reliefs = 0
   for _ in 0..2400 {
     before = crowd.grips
-    crowd.tick(things, none)
+    crowd.tick(things, none, Map())
     relieved = reliefs_since(before, crowd, things)
     reliefs += relieved.size
     for hand, spot in before.spots {
@@ -239,7 +239,7 @@ fn next_holder(
 
   var crowd = Crowd(people)
   expect crowd.grips.grab(bearer, lone_spot, crowd.people, things)
-  crowd.tick(things, none)
+  crowd.tick(things, none, Map())
   crowd.grips.holder_of(lone_spot)
 }
 
@@ -260,12 +260,12 @@ test "a spent arm with nobody to take over holds on, and doesn't recover until i
   var crowd = Crowd([one_armed(0.0, 0.0)])
   expect crowd.grips.grab(bearer, lone_spot, crowd.people, things)
   for _ in 0..720 {
-    crowd.tick(things, none)
+    crowd.tick(things, none, Map())
     expect crowd.grips.holder_of(lone_spot) == bearer
   }
 
   expect crowd.people[0].arm(:left).energy == 0.0 and crowd.people[0].load() > 0.0
-  for _ in 0..240 { crowd.tick(Map(), none) }
+  for _ in 0..240 { crowd.tick(Map(), none, Map()) }
   expect crowd.people[0].arm(:left).energy.is_near(0.16, 0.001)
 }
 

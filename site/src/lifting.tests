@@ -72,7 +72,7 @@ test "a helper's tired arm is relieved by a fresh one" {
   var crowd = show.crowd, reliefs = 0
   for _ in 0..240 * 10 {
     before = crowd.grips
-    crowd.tick(show.things, none)
+    crowd.tick(show.things, none, Map())
     reliefs += reliefs_since(before, crowd, show.things).size
   }
 

@@ -83,7 +83,8 @@ fn news_of(show: Show, subject: Int?) -> Text {
 
   if not has_hands { return "{name} is in the air!" }
   if thing.body.center().z < 1.5 { return "{name} is sinking…" }
-  if thing.is_waiting() { "{name} is waiting here." } else { "{name} is being passed along." }
+  if thing.is_asked_to_wait() { return "{name} is waiting here." }
+  "{name} is being passed along."
 }
 
 // This is none for anything but a fallen surfer, and while Help up is off.

@@ -82,7 +82,7 @@ test "after ten seconds of trying, the crowd rests for five, and tries again" {
   var crowd = show.crowd, changes = List<F64>()
   for _ in 0..240 * 33 {
     was_helping = crowd.is_helping(0)
-    crowd.tick(show.things, none)
+    crowd.tick(show.things, none, Map())
     if crowd.is_helping(0) != was_helping { changes.push((crowd.seconds() * 10.0).round() / 10.0) }
   }
 
@@ -142,7 +142,7 @@ test "people are counted from where the surfer lay, until the surfer is shoved h
   run(edit show, 2.05)
   for (x, is_helping) in [(4.48, true), (4.52, false)] {
     var crowd = copy show.crowd
-    crowd.tick(fallen_among([], x: x).things, none)
+    crowd.tick(fallen_among([], x: x).things, none, Map())
     expect crowd.is_helping(0) == is_helping
   }
 }

@@ -1,11 +1,10 @@
 import ./helpers {
   between, center, dropped_on, either_way, expect_nobody_to_help_two, fallen_among, grab,
-  is_on_floor, lay, pick_ball, run, toss_in, waiters,
+  is_on_floor, lay, pick_ball, run, toss_in,
 }
 import ./report
 import ./tossing
 import ./turnout { Turnout, audience }
-import ./vector { Vector }
 
 // A place in the hall, up to as high as the player can drag.
 data Place { along: u8, across: u8, high: u8 }
@@ -175,22 +174,6 @@ test "the player's hand holds up one thing, and the others fall" {
   expect [0, 1, 2].map(id => center(show, id: id).z < 4.0) == [true, false, true]
 }
 
-test "a thing arrives once it's low over the stage, and is cleared away five seconds later" {
-  for (x, z, arrivals) in [(12.41, 2.29, 1), (12.39, 2.29, 0), (12.41, 2.31, 0)] {
-    var show = Show([])
-    show.add(:mattress, shapes.build(:mattress, Vector { x, y: 3.0, z }))
-    show.tick()
-    expect show.arrivals == arrivals
-  }
-
-  var show = Show([])
-  show.add(:sofa, shapes.build(:sofa, Vector { x: 14.0, y: 3.0, z: 1.5 }))
-  run(edit show, 4.99)
-  expect show.things.size == 1 and show.arrivals == 1
-  run(edit show, 0.03)
-  expect show.things.is_empty() and show.arrivals == 1
-}
-
 // A thing that's thrown in among people's shoulders, anywhere in the crowd.
 data Tumble { kind: Kind, turnout: Turnout, place: Place, speed: (i8, i8) }
 
@@ -221,32 +204,6 @@ test "what gets in among the crowd is either lifted out again, or set down and l
   expect report.of(show, 0).news.ends_with("is down on the floor. Drag to lift.")
 }
 
-test "a surfer who is flung from over the stage back onto the floor isn't left in the count" {
-  var show = Show([])
-  place = Vector { x: 12.8, y: 3.0, z: 2.2 }
-  show.add(:surfer, shapes.build(:surfer, place, velocity: Vector { x: -8.0 }))
-  run(edit show, 2.0)
-  expect is_on_floor(show.things[0]) and show.arrivals == 0
-}
-
-test "of things that are thrown about by the stage, just those that stay on it are counted" (
-  kinds: (Kind, Kind),
-  along: (i8, i8),
-  speed: (i8, i8),
-) {
-  set_time_limit(2m)
-  var show = Show([])
-  for (kind, x, dx) in [(kinds.0, along.0, speed.0), (kinds.1, along.1, speed.1)] {
-    place = Vector { x: 12.6 + either_way(x, 1.3), y: 3.0, z: 2.2 + F64(show.things.size) }
-    show.add(kind, shapes.build(kind, place, velocity: Vector { x: either_way(dx, 11.0) }))
-  }
-
-  run(edit show, 4.0)
-  on_stage = show.things.count((_, thing) => thing.body.center().x > 12.4)
-  below = show.things.count((_, thing) => thing.body.center().z < 1.0)
-  expect on_stage <= show.arrivals <= 2 - below
-}
-
 test "no part of a mattress that's dragged fast into a corner comes out through the wall" {
   var show = Show([])
   show.add(:mattress, shapes.build(:mattress, Vector { x: 14.7, y: 5.9, z: 2.4 }, angle: 0.3))
@@ -258,6 +215,8 @@ test "no part of a mattress that's dragged fast into a corner comes out through 
     }
   }
 }
+
+// The tests of the show's parts share what follows.
 
 type Whereabouts = aloft | floor | stage
 
@@ -284,127 +243,4 @@ fn displaced_by_toss(edit show: Show) -> List<Int> {
   before = show.things.keys()
   toss_in(edit show, :mattress)
   before.filter(id => not show.things.has(id))
-}
-
-test "things on the floor make way before those aloft, and the oldest of each goes first" {
-  var show = hall_with([:aloft, :aloft, :floor, :aloft, :floor, :aloft, :aloft, :aloft])
-  for id in [2, 4, 0] { expect displaced_by_toss(edit show) == [id] }
-}
-
-test "a surfer who is being helped up doesn't make way for being on the floor, and the help goes on" {
-  var show = fallen_among(audience(1), x: 10.0, y: 1.5)
-  run(edit show, 1.1)
-  for i in 1..8 {
-    (x, y) = (1.5 + F64(i / 2) * 2.0, 1.7 + F64(i % 2) * 3.1)
-    lay(edit show, if i == 2 { :sofa } else { :surfer }, x, y, z: if i == 2 { 0.0 } else { 2.2 })
-  }
-
-  // Until the helpers start, the surfer is just the oldest thing on the floor.
-  run(edit show, 0.8)
-  var earlier = copy show
-  expect displaced_by_toss(edit earlier) == [0]
-  run(edit show, 0.2)
-  expect show.things.keys().filter(id => is_on_floor(show.things[id])) == [0, 2]
-
-  var switched_off = copy show
-  switched_off.crowd.helps_up = false
-  expect displaced_by_toss(edit switched_off) == [0]
-
-  expect displaced_by_toss(edit show) == [2]
-  while show.crowd.is_helping(0) { show.tick() }
-  expect center(show).z >= 1.5
-}
-
-test "a thing on the stage makes way before one on the floor, and stays in the count" {
-  var show = hall_with([:aloft, :floor, :aloft, :aloft, :aloft, :stage, :aloft, :aloft])
-  expect show.arrivals == 1
-  expect displaced_by_toss(edit show) == [5]
-  run(edit show, 0.5)
-  expect show.arrivals == 1
-}
-
-test "a thing that the player has just grabbed doesn't make way, and the drag goes on" {
-  var show = hall_with(List.filled(8, Whereabouts.floor))
-  grab(edit show, 0, 4, center(show).at_height(4.0))
-  expect is_on_floor(show.things[0])
-  expect displaced_by_toss(edit show) == [1]
-  run(edit show, 2.0)
-  expect show.is_pulled(0) and center(show).z > 3.0
-}
-
-test "an eighth thing removes nothing, even from the floor or the stage" {
-  var show = hall_with([:aloft, :floor, :aloft, :stage, :aloft, :aloft, :aloft])
-  expect displaced_by_toss(edit show).is_empty() and show.things.size == 8
-}
-
-test "clearing the hall leaves the count as it is, and the next arrival adds to it" {
-  var show = Show(audience(1))
-  for arrivals in [1, 2] {
-    toss_in(edit show, :surfer)
-    run(edit show, 16.0)
-    expect show.things.size == 1 and show.arrivals == arrivals
-    show.clear()
-    expect show.things.is_empty() and show.arrivals == arrivals
-  }
-}
-
-test "each thing's wait is switched on and off by itself, and is for where it was at the press" {
-  var show = hall_with([:aloft, :aloft, :aloft])
-  for (pressed, waiting) in [(1, [1][..]), (2, [1, 2][..]), (1, [2][..])] {
-    show.toggle_wait(pressed)
-    expect waiters(show) == waiting
-      and show.things.keys().filter(id => show.is_waiting(id)) == waiting
-  }
-
-  place = center(show, id: 2)
-  run(edit show, 1.0)
-  expect show.things[2].waits_at == place
-}
-
-test "a thing on the floor, on the stage or in the player's hand can't be made to wait" {
-  var show = hall_with([:floor, :stage, :aloft, :aloft])
-  grab(edit show, 2, 0, center(show, id: 2))
-  for id in 0..4 { show.toggle_wait(id) }
-  expect waiters(show) == [3]
-}
-
-test "a surfer who is being helped up can't be made to wait, even once they're off the floor" {
-  var show = fallen_among(audience(1))
-  while center(show).z < 1.2 { show.tick() }
-  expect show.crowd.is_helping(0) and not is_on_floor(show.things[0])
-  show.toggle_wait(0)
-  expect waiters(show).is_empty()
-}
-
-test "a press for a rider acts on the ride, unless that's in the player's hand" {
-  var show = dropped_on(audience(1), each(Kind.mattress, Kind.sofa), 2.0)
-  run(edit show, 2.0)
-  toss_in(edit show, :surfer)
-  run(edit show, 2.0)
-  show.toggle_wait(1)
-  expect waiters(show) == [0] and show.is_waiting(1)
-  show.toggle_wait(1)
-  expect waiters(show).is_empty() and not show.is_waiting(1)
-  grab(edit show, 0, 0, center(show))
-  show.toggle_wait(1)
-  expect waiters(show).is_empty()
-}
-
-test "a wait ends when its thing is grabbed, or comes down on the floor or the stage" {
-  var show = Show([])
-  for (x, z) in [(2.0, 5.0), (5.0, 5.0), (8.0, 0.5), (14.0, 2.4)] {
-    show.toggle_wait(lay(edit show, :surfer, x, 3.0, z: z))
-  }
-
-  expect waiters(show) == [0, 1, 2, 3]
-  grab(edit show, 1, 0, center(show, id: 1))
-  run(edit show, 0.5)
-  expect waiters(show) == [0]
-}
-
-test "waiting makes no difference to which thing makes way, and its successor doesn't wait" {
-  var show = hall_with([:aloft, :aloft, :floor, :aloft, :aloft, :aloft, :aloft, :aloft])
-  for id in [0, 3] { show.toggle_wait(id) }
-  for id in [2, 0, 1] { expect displaced_by_toss(edit show) == [id] }
-  expect waiters(show) == [3]
 }

@@ -23,7 +23,8 @@ pub fn Thing.is_on_stage(self) -> Bool {
   @body.center().x > hall.stage_edge and @body.center().z < hall.stage_height + 1.0
 }
 
-pub fn Thing.is_waiting(self) -> Bool { @waits_at is not none }
+// A rider on a waiting ride isn't asked to wait themselves. Show.is_waiting takes them in too.
+pub fn Thing.is_asked_to_wait(self) -> Bool { @waits_at is not none }
 
 pub fn Thing.has_made_it(self) -> Bool { @has_arrived and @is_on_stage() }
 

@@ -45,7 +45,7 @@ fn throw_onto(ride: Thing, things: Things) -> Body {
   seconds = (2.0 * (start.z - seat.z) / gravity).sqrt()
 
   // A ride that has only just been asked to wait will have stopped by the time the surfer lands.
-  drift = if ride.is_waiting() { Vector {} } else { ride.body.velocity().flat() }
+  drift = if ride.is_asked_to_wait() { Vector {} } else { ride.body.velocity().flat() }
   velocity = drift + (seat - start).flat() / seconds
   shapes.build(:surfer, start, angle: angle, velocity: velocity)
 }

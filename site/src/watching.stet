@@ -3,9 +3,8 @@ import ./body { Body }
 import ./dancing
 import ./hall
 import ./person { Intent, Person }
-import ./thing { Things }
+import ./thing { Thing, Things }
 import ./vector { Vector }
-import ./waiting
 
 // `heading` is where the thing will be by the time that someone has raised their arms.
 data Sight { id: Int, center: Vector, heading: Vector, sag: F64 = 0.0 }
@@ -17,7 +16,7 @@ pub fn make_up_minds(edit people: List<Person>, things: Things, seconds: F64, is
   sights = things.map((id, thing) => {
     center = thing.body.center()
     heading = center + thing.body.velocity().flat().limited_to(3.0) * 0.6
-    Sight { id, center, heading, sag: waiting.sag(thing) }
+    Sight { id, center, heading, sag: sag(thing) }
   })
 
   for edit person in people {
@@ -32,6 +31,16 @@ pub fn make_up_minds(edit people: List<Person>, things: Things, seconds: F64, is
 
     person.intent = intent
   }
+}
+
+// About how high the crowd holds the center of what it carries.
+const carrying_height = 2.2
+
+// How much too low a waiting thing is, which is zero for any other. A thing that was stopped in
+// mid-air can't be held any higher than the rest are.
+fn sag(thing: Thing) -> F64 {
+  place = thing.waits_at else return 0.0
+  max(min(place.z, carrying_height) - thing.body.center().z, 0.0)
 }
 
 fn distance(person: Person, place: Vector) -> F64 { (place - person.feet).flat().length() }

@@ -26,7 +26,7 @@ test "people step back from a sofa on the floor, and go home when it's gone" {
   expect show.crowd.people.all(person => distance(person, middle) > 0.65)
 
   var crowd = show.crowd
-  for _ in 0..2000 { crowd.tick(Map(), none) }
+  for _ in 0..2000 { crowd.tick(Map(), none, Map()) }
   expect crowd.people.all(person => distance(person, person.home) < 0.01)
 }
 

@@ -79,7 +79,7 @@ fn Show.pushes_on(self, id: Int, thing: Thing) -> List<Push> {
   for other_id, other in @things {
     if other_id == id { continue }
     if @is_clinging(id, other_id) or @is_clinging(other_id, id) {
-      pushes.append(contacts.clinging(thing, other))
+      pushes.append(clinging(thing, other))
     }
   }
 

@@ -1,12 +1,72 @@
-import ./helpers {
-  Luck, any_angle, between, center, either_way, expect_arrivals, fallen_among, grab, is_on_floor,
-  lay, reliefs_since, run, run_aloft, run_until, toss_in, waiters, waiting_at, with_a_hole,
+import ../helpers {
+  Luck, any_angle, between, center, dropped_on, either_way, expect_arrivals, fallen_among, grab,
+  is_on_floor, lay, reliefs_since, run, run_aloft, run_until, toss_in, waiters, waiting_at,
+  with_a_hole,
 }
-import ./report
-import ./shapes { Kind }
-import ./show { Show }
-import ./tossing
-import ./turnout { audience }
+import ../report
+import ../tossing
+import ../turnout { audience }
+
+test "each thing's wait is switched on and off by itself, and is for where it was at the press" {
+  var show = hall_with([:aloft, :aloft, :aloft])
+  for (pressed, waiting) in [(1, [1][..]), (2, [1, 2][..]), (1, [2][..])] {
+    show.toggle_wait(pressed)
+    expect waiters(show) == waiting
+      and show.things.keys().filter(id => show.is_waiting(id)) == waiting
+  }
+
+  place = center(show, id: 2)
+  run(edit show, 1.0)
+  expect show.things[2].waits_at == place
+}
+
+test "a thing on the floor, on the stage or in the player's hand can't be made to wait" {
+  var show = hall_with([:floor, :stage, :aloft, :aloft])
+  grab(edit show, 2, 0, center(show, id: 2))
+  for id in 0..4 { show.toggle_wait(id) }
+  expect waiters(show) == [3]
+}
+
+test "a surfer who is being helped up can't be made to wait, even once they're off the floor" {
+  var show = fallen_among(audience(1))
+  while center(show).z < 1.2 { show.tick() }
+  expect show.crowd.is_helping(0) and not is_on_floor(show.things[0])
+  show.toggle_wait(0)
+  expect waiters(show).is_empty()
+}
+
+test "a press for a rider acts on the ride, unless that's in the player's hand" {
+  var show = dropped_on(audience(1), each(Kind.mattress, Kind.sofa), 2.0)
+  run(edit show, 2.0)
+  toss_in(edit show, :surfer)
+  run(edit show, 2.0)
+  show.toggle_wait(1)
+  expect waiters(show) == [0] and show.is_waiting(1)
+  show.toggle_wait(1)
+  expect waiters(show).is_empty() and not show.is_waiting(1)
+  grab(edit show, 0, 0, center(show))
+  show.toggle_wait(1)
+  expect waiters(show).is_empty()
+}
+
+test "a wait ends when its thing is grabbed, or comes down on the floor or the stage" {
+  var show = Show([])
+  for (x, z) in [(2.0, 5.0), (5.0, 5.0), (8.0, 0.5), (14.0, 2.4)] {
+    show.toggle_wait(lay(edit show, :surfer, x, 3.0, z: z))
+  }
+
+  expect waiters(show) == [0, 1, 2, 3]
+  grab(edit show, 1, 0, center(show, id: 1))
+  run(edit show, 0.5)
+  expect waiters(show) == [0]
+}
+
+test "waiting makes no difference to which thing makes way, and its successor doesn't wait" {
+  var show = hall_with([:aloft, :aloft, :floor, :aloft, :aloft, :aloft, :aloft, :aloft])
+  for id in [0, 3] { show.toggle_wait(id) }
+  for id in [2, 0, 1] { expect displaced_by_toss(edit show) == [id] }
+  expect waiters(show) == [3]
+}
 
 // A sold-out hall, five seconds after a thing, whose number is 0, was tossed in.
 fn carrying(kind: Kind, luck: Luck = 30) -> Show {
@@ -207,6 +267,18 @@ test "grabbing a rider leaves their sofa waiting" {
   show.toggle_wait(1)
   run_near(edit show, place, 3)
   expect waiters(show) == [0]
+}
+
+test "a rider who is picked up stops waiting at once, but is held back until they're lifted clear" {
+  var show = waiting_at(each(Kind.mattress, Kind.sofa), 3.25)
+  toss_in(edit show, :surfer)
+  run(edit show, 2.0)
+  expect not show.things[1].is_asked_to_wait()
+  expect show.is_waiting(1) and is_held_back(1, show.things)
+  grab(edit show, 1, 4, center(show).at_height(4.0))
+  expect not show.is_waiting(1) and is_held_back(1, show.things)
+  run(edit show, 1.0)
+  expect not is_held_back(1, show.things)
 }
 
 test "a surfer who was asked to wait, and then lands on a sofa, doesn't hold it back" {

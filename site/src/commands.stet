@@ -48,12 +48,12 @@ pub fn press(event: KeyEvent) {
 
 pub fn run(chosen: Action) {
   match chosen {
-    :toss(kind) => concert.toss(kind)
-    :clear => concert.clear()
-    :next_thing => concert.follow_next()
-    :wait_here => concert.toggle_wait()
-    :bounce => concert.toggle_bouncing()
-    :help_up => concert.toggle_help_up()
+    :toss(kind) => concert.make(:toss(kind))
+    :clear => concert.make(:clear)
+    :next_thing => concert.make(:follow_next)
+    :wait_here => concert.make(:toggle_wait)
+    :bounce => concert.make(:toggle_bouncing)
+    :help_up => concert.make(:toggle_help_up)
     :next_camera => director.next_viewpoint()
     :pause => concert.toggle_pause()
     :slow_motion => concert.toggle_slow_motion()

@@ -1,4 +1,5 @@
-// The show that's running, and what the player can do to it.
+// The show that's running, and what the player can do to it. It only changes in two ways: time
+// passes in `advance`, and the player makes a `Change`. Those two keep the report up to date.
 import ./ball { tick_seconds }
 import ./body { Body }
 import ./grips { Spot }
@@ -23,7 +24,7 @@ pub live is_waiting = subject() is some(id) and @show.is_waiting(id)
 pub var is_paused = false
 pub var is_slow = false
 
-// This is only brought up to date once a beat, so that its figures can be read.
+// A report stands until the next beat or change, so that it can be read.
 pub var latest_report = report.of(Show([]), none)
 pub live news = @latest_report.news_now(@show, subject())
 var scales = report.Scales()
@@ -36,14 +37,6 @@ var last_touched = 0
 // The camera and the news follow what the player touched last, or else the newest thing.
 pub fn subject() -> Int? {
   if @show.things.has(@last_touched) { @last_touched } else { @show.things.keys().last() }
-}
-
-// Makes the next thing the subject, and after the newest, the oldest.
-pub fn follow_next() {
-  current = subject() else return
-  ids = @show.things.keys()
-  @last_touched = ids.first_where(id => id > current) else ids[0]
-  update_report()
 }
 
 pub fn subject_place() -> Vector? { @show.things[try subject()].body.center() }
@@ -62,22 +55,58 @@ fn update_report() {
   @latest_report = report.of(@show, subject(), scales: @scales)
 }
 
-fn luck() -> F64 { F64(Random.below(201) - 100) / 100.0 }
-
 // Someone who has asked for less motion starts with a still picture of a surfer being carried.
 pub fn open(is_still: Bool) {
-  toss(:surfer)
+  make(:toss(:surfer))
   if is_still {
     advance(3.0)
     @is_paused = true
   }
 }
 
-pub fn toss(kind: Kind) { add(kind, tossing.toss(kind, @show.things, luck())) }
+pub fn toggle_pause() { @is_paused = not @is_paused }
+pub fn toggle_slow_motion() { @is_slow = not @is_slow }
 
-pub fn drop_surfer(place: Vector) {
-  add(:surfer, tossing.drop(:surfer, @show.things, place, luck()))
+// All that the player can do to the show, or to what the news is about. A new handler needs a case
+// here and an arm in `make`, and does nothing about the report itself.
+pub type Change =
+  | toss(Kind)
+  | drop_surfer(Vector)
+  | clear
+  | follow_next
+  | toggle_wait
+  | toggle_bouncing
+  | toggle_help_up
+  | invite(Turnout)
+  | brush(place: Vector, is_wanted: Bool)
+  | pull(spot: Spot, target: Vector)
+  | let_go
+
+pub fn make(change: Change) {
+  match change {
+    :toss(kind) => add(kind, tossing.toss(kind, @show.things, luck()))
+    :drop_surfer(place) => add(:surfer, tossing.drop(:surfer, @show.things, place, luck()))
+    :clear => clear()
+    :follow_next => follow_after(subject() else return)
+    :toggle_wait => @show.toggle_wait(subject() else return)
+    :toggle_bouncing => @show.crowd.is_bouncing = not @is_bouncing
+    :toggle_help_up => @show.crowd.helps_up = not @helps_up
+    :invite(chosen) => invite(chosen)
+    :brush(place, is_wanted) => change_one_person_near(place, is_wanted)
+    :pull(spot, target) => pull(spot, target)
+    :let_go => @show.pull = none
+  }
+
+  if not plays_out_over_time(change) { update_report() }
 }
+
+// Such a change is left to the next beat's report. A drag is made again in every frame, so the
+// figures would flicker, and a bounce shows in them only once people have jumped.
+fn plays_out_over_time(change: Change) -> Bool {
+  change is :pull(_, _) | :let_go | :toggle_bouncing
+}
+
+fn luck() -> F64 { F64(Random.below(201) - 100) / 100.0 }
 
 // Whatever sets something moving also ends a pause, or it would seem to have done nothing.
 fn add(kind: Kind, take body: Body) {
@@ -86,14 +115,32 @@ fn add(kind: Kind, take body: Body) {
   // The keys drag the subject, so that stays the same for as long as the player is holding it.
   if @show.pull is none { @last_touched = id }
   @is_paused = false
-  update_report()
 }
 
-pub fn toggle_pause() { @is_paused = not @is_paused }
-pub fn toggle_slow_motion() { @is_slow = not @is_slow }
+fn clear() {
+  @show.clear()
+  @scales = report.Scales()
+}
+
+// Makes the next thing the subject, and after the newest, the oldest.
+fn follow_after(current: Int) {
+  ids = @show.things.keys()
+  @last_touched = ids.first_where(id => id > current) else ids[0]
+}
+
+fn invite(chosen: Turnout) {
+  @lineup = chosen
+  @show.crowd.recast(audience(audience_seed, turnout: chosen))
+}
+
+fn change_one_person_near(place: Vector, is_wanted: Bool) {
+  before = @show.crowd.headcount()
+  @show.crowd.change_one_near(place, is_wanted)
+  if @show.crowd.headcount() != before { @lineup = none }
+}
 
 // Has the player's hand draw a spot toward `target`, unless the spot's thing has gone.
-pub fn pull(spot: Spot, target: Vector) {
+fn pull(spot: Spot, target: Vector) {
   if not @show.things.has(spot.thing) { return }
   if @show.pull is none { @is_paused = false }
   @last_touched = spot.thing
@@ -101,38 +148,4 @@ pub fn pull(spot: Spot, target: Vector) {
 
   // Even a grab that's over before the next tick ends a wait.
   @show.end_waits()
-}
-
-pub fn let_go() { @show.pull = none }
-
-pub fn toggle_bouncing() { @show.crowd.is_bouncing = not @is_bouncing }
-
-pub fn toggle_help_up() {
-  @show.crowd.helps_up = not @helps_up
-  update_report()
-}
-
-pub fn toggle_wait() {
-  id = subject() else return
-  @show.toggle_wait(id)
-  update_report()
-}
-
-pub fn invite(chosen: Turnout) {
-  @lineup = chosen
-  @show.crowd.recast(audience(audience_seed, turnout: chosen))
-  update_report()
-}
-
-pub fn change_one_person_near(place: Vector, is_wanted: Bool) {
-  before = @show.crowd.headcount()
-  @show.crowd.change_one_near(place, is_wanted)
-  if @show.crowd.headcount() != before { @lineup = none }
-  update_report()
-}
-
-pub fn clear() {
-  @show.clear()
-  @scales = report.Scales()
-  update_report()
 }

@@ -16,10 +16,10 @@ pub view Controls() {
       <IconButton label="Clear the hall" does={:clear}><Icon name={icons.trash_2}/></IconButton>
     </Group>
     <Group title="Crowd">
-      <button aria-pressed={concert.is_bouncing} on.click={concert.toggle_bouncing()}>
+      <button aria-pressed={concert.is_bouncing} on.click={concert.make(:toggle_bouncing)}>
         <Icon name={icons.chevrons_up}/>"Bounce"
       </button>
-      <button aria-pressed={concert.helps_up} on.click={concert.toggle_help_up()}>
+      <button aria-pressed={concert.helps_up} on.click={concert.make(:toggle_help_up)}>
         <Icon name={icons.hand_helping}/>"Help up"
       </button>
       <TurnoutPicker/>
@@ -36,13 +36,13 @@ pub view Controls() {
 
 // This is on the picture, since the row under it has no room left on a laptop or a phone.
 pub view WaitButton() {
-  <button class="wait" aria-pressed={concert.is_waiting} on.click={concert.toggle_wait()}>
+  <button class="wait" aria-pressed={concert.is_waiting} on.click={concert.make(:toggle_wait)}>
     <Icon name={icons.hand}/>"Wait here"
   </button>
 }
 
 view TossButton(kind: Kind) {
-  <button class="toss toss-{kind.name}" on.click={concert.toss(kind)}>
+  <button class="toss toss-{kind.name}" on.click={concert.make(:toss(kind))}>
     match kind {
       :surfer => <Icon name={icons.person_standing}/>
       :mattress => <Icon name={icons.waves}/>
@@ -56,7 +56,7 @@ view TurnoutPicker() {
   <select
     aria-label="Turnout"
     value={concert.lineup?.name else "own"}
-    on.change={if Turnout.from_name(value) is some(chosen) { concert.invite(chosen) }}
+    on.change={if Turnout.from_name(value) is some(chosen) { concert.make(:invite(chosen)) }}
   >
     for choice in Turnout.all { <option value={choice.name}>{choice.label}</option> }
     if concert.lineup is none { <option value="own">"Your own"</option> }

@@ -57,7 +57,8 @@ pub fn press(event: PointerEvent) {
   camera = director.camera else return
   if event.button != 0 or @pressed is not none { return }
   point = Point { x: event.x, y: event.y }
-  gesture = gesture_at(point) else return concert.drop_surfer(camera.place_under(point, 1.8))
+  gesture = gesture_at(point) else return concert.make(:drop_surfer(camera.place_under(point, 1.8)))
+
   @pressed = Press { pointer_id: event.id, point, gesture }
   act(0.0)
 }
@@ -95,7 +96,7 @@ pub fn lift(event: PointerEvent) {
 
 fn end_gesture() {
   @pressed = none
-  concert.let_go()
+  concert.make(:let_go)
 }
 
 // A button that's let go in another window is never reported.
@@ -118,7 +119,7 @@ pub fn act(seconds: F64) {
 fn pull(point: Point, spot: Spot, rise: F64) {
   camera = director.camera else return
   if not concert.show.things.has(spot.thing) { return end_gesture() }
-  concert.pull(spot, camera.place_under(point, dragging_height + rise) - up * rise)
+  concert.make(:pull(spot, camera.place_under(point, dragging_height + rise) - up * rise))
 }
 
 const people_brushed_per_second = 30.0
@@ -127,6 +128,6 @@ const people_brushed_per_second = 30.0
 pub fn brush(owed: F64, seconds: F64) -> F64 {
   place = brush_place() else return 0.0
   due = owed + seconds * people_brushed_per_second
-  for _ in 0..due.floor().to_int_clamped() { concert.change_one_person_near(place, @tool == :fill) }
+  for _ in 0..due.floor().to_int_clamped() { concert.make(:brush(place, @tool == :fill)) }
   due - due.floor()
 }

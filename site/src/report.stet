@@ -60,6 +60,7 @@ pub fn of(show: Show, subject: Int?, scales: Scales = Scales {}) -> Report {
 }
 
 // A report's news stands until the next, so that it can be read, but never once its topic changes.
+// A tick or a drag can do that between reports, and the news mustn't disagree with Wait here.
 pub fn Report.news_now(self, show: Show, subject: Int?) -> Text {
   if @topic == topic_of(show, subject) { @news } else { news_of(show, subject) }
 }

@@ -35,7 +35,7 @@ pub fn release(event: KeyEvent) {
 fn stop() {
   @held_keys = Set()
   @height = dragging_height
-  if pointer.pressed_at() is none { concert.let_go() }
+  if pointer.pressed_at() is none { concert.make(:let_go) }
 }
 
 // A key that's let go in another window is never reported.
@@ -72,5 +72,5 @@ fn drag(right: F64, up: F64, seconds: F64) {
   @height = (@height + lift * lifting_speed * seconds).clamp(dragging_height, hall.highest_drag)
   heading = camera.right * right + camera.ahead.flat().unit() * away
   target = concert.show.things[id].body.balls[0].place() + heading.unit() * lead
-  concert.pull(Spot { thing: id, ball: 0 }, hall.nearest_inside(target.at_height(@height)))
+  concert.make(:pull(Spot { thing: id, ball: 0 }, hall.nearest_inside(target.at_height(@height))))
 }

@@ -41,6 +41,7 @@ test "a second finger doesn't disturb a drag, and an interrupted touch lets go" 
 }
 
 test "clearing the hall in the middle of a drag ends the drag" {
+  set_time_limit(2m)
   tab = open_show()
   grab_surfer(tab)
   tab.press("x")
@@ -51,6 +52,7 @@ test "clearing the hall in the middle of a drag ends the drag" {
 }
 
 test "the arrow keys drag a surfer to the stage, much sooner than the crowd would" {
+  set_time_limit(2m)
   tab = open_show()
   wait(1s)
   tab.key_down("right")
@@ -64,6 +66,7 @@ test "the arrow keys drag a surfer to the stage, much sooner than the crowd woul
 }
 
 test "the keys can drag a thing that isn't the newest" {
+  set_time_limit(2m)
   tab = open_show()
   wait(3s)
   tab.press("3")

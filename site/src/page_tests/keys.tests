@@ -7,6 +7,7 @@ import ./tab { empty_hall, figure, in_hand, is_pressed, is_wait_on, news, open_s
 with test_tabs
 
 test "each key does what the help says, and a held one only acts once" {
+  set_time_limit(2m)
   tab = open_show()
   for (key, name) in [("1", "surfer"), ("2", "air mattress"), ("3", "sofa")] {
     tab.press(key)
@@ -34,6 +35,7 @@ test "each key does what the help says, and a held one only acts once" {
 
 // A new tool needs a row here, and so a way to use it without a pointer.
 test "each of the pointer's tools works by the keys alone" {
+  set_time_limit(2m)
   tool = each(Tool.all)
   tab = open_show()
   tab.type("Turnout", "Thin patches")

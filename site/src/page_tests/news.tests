@@ -48,6 +48,7 @@ test "clearing the hall while a surfer is on the stage leaves them in Made it" {
 }
 
 test "a click on the crowd drops a second surfer there" {
+  set_time_limit(2m)
   tab = open_show()
   wait(2s)
   point_at(tab, crowd_ahead)

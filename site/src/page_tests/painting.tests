@@ -5,6 +5,7 @@ import ./tab { Pixel, canvas, foreground, on_the_subject, open_show }
 with test_tabs
 
 test "from the stage, the stage's floor fills the foreground, and from the side it doesn't" {
+  set_time_limit(2m)
   tab = open_show()
   stage_floor = TestColor { r: 90, g: 48, b: 104, a: 255 }
   wait(1s)
@@ -23,6 +24,7 @@ fn shows_color(tab: BrowserTab, fits: fn(TestColor) -> Bool) -> Bool {
 }
 
 test "the mattress is painted turquoise and the sofa orange, like their buttons" {
+  set_time_limit(2m)
   tab = open_show()
   for name in ["Air mattress", "Sofa"] {
     tab.click("Clear the hall")

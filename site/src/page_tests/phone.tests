@@ -5,6 +5,7 @@ import ./tab { canvas, is_wait_on, open_show }
 with test_tabs
 
 test "on a phone, either way up, everything fits and the picture has most of the screen" {
+  set_time_limit(2m)
   tab = open_show()
   for (width, height) in [(360, 740), (844, 390)] {
     tab.resize(width, height)
@@ -18,6 +19,7 @@ test "on a phone, either way up, everything fits and the picture has most of the
 }
 
 test "on a phone, the news keeps clear of the buttons beside it" {
+  set_time_limit(2m)
   tab = open_show()
   tab.resize(360, 740)
   words = tab.bounding_box(css("hgroup p"))

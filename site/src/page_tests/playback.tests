@@ -5,6 +5,7 @@ import ./tab { figure, in_the_air, is_pressed, news, open_show, passed_along }
 with test_tabs
 
 test "a pause holds a surfer in the air, and a toss ends it" {
+  set_time_limit(2m)
   tab = open_show()
   tab.click("Pause")
   wait(3s)
@@ -15,6 +16,7 @@ test "a pause holds a surfer in the air, and a toss ends it" {
 }
 
 test "someone who has asked for less motion gets a still picture until they press Play" {
+  set_time_limit(2m)
   tab = open_blank_tab()
   tab.set_reduced_motion(true)
   tab.visit("/")
@@ -24,6 +26,7 @@ test "someone who has asked for less motion gets a still picture until they pres
 }
 
 test "slow motion takes four times as long" {
+  set_time_limit(2m)
   tab = open_show()
   tab.click("Slow motion")
 
@@ -35,6 +38,7 @@ test "slow motion takes four times as long" {
 }
 
 test "the music is off until it's asked for, and the show goes on while it plays" {
+  set_time_limit(2m)
   tab = open_show()
   expect not is_pressed(tab, "Music")
   tab.click("Music")

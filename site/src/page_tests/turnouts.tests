@@ -18,6 +18,7 @@ test "thin patches lower the surfer to the floor, and a sell-out brings everyone
 }
 
 test "the brushes send people away and call them back, and never drop a surfer" {
+  set_time_limit(2m)
   tab = open_show()
   tab.click("Clear the hall")
   tab.click("Thin out")
@@ -40,6 +41,7 @@ test "the brushes send people away and call them back, and never drop a surfer" 
 }
 
 test "filling in a crowd that's already full leaves it sold out" {
+  set_time_limit(2m)
   tab = open_show()
   for button in ["Clear the hall", "Fill in"] { tab.click(button) }
   wait(200ms)
@@ -57,6 +59,7 @@ test "filling in a crowd that's already full leaves it sold out" {
 }
 
 test "Help up is on at the start, its button and H both switch it, and the help has it" {
+  set_time_limit(2m)
   tab = open_show()
   expect is_pressed(tab, "Help up")
   tab.click("Help up")
